@@ -1,0 +1,102 @@
+// How the storekeeper decides what a note asks for. This module can't see the order that the note
+// was trimmed from.
+import ./catalog { Item, Quantity }
+import ./scraps { Scrap, fits }
+
+const whole_name_points = 10
+const missing_first_letter_cost = 2
+
+pub type Nearness = exact | near | far
+
+table quantity_points(nearness: Nearness) -> Int {
+  :exact => 3
+  :near  => 1
+  :far   => 0
+}
+
+// The points that he gives an item as the meaning of one scrap.
+pub data Score { item: Item, spelling: Int, quantity: Int }
+
+pub fn Score.total(self) -> Int { @spelling + @quantity }
+
+// A digit, and its position in the note.
+pub data Number { at: Size, value: Quantity }
+
+pub data Parcel { item: Item, quantity: Quantity }
+
+// What he made of one scrap. `scores` has the items that he weighed, best first. If he weighed none
+// and it isn't a name in full, he passed over it, and there's no parcel.
+pub data Guess { scrap: Scrap, number: Number?, scores: List<Score>, parcel: Parcel? }
+
+pub type Storekeeper {}
+
+pub fn Storekeeper.new() -> Storekeeper { Storekeeper {} }
+
+pub fn Storekeeper.usual(self, item: Item) -> Quantity { item.usual }
+
+pub fn Storekeeper.read(self, note: Str) -> List<Guess> uses nothing {
+  all = scraps.split(note)
+  var guesses = List<Guess>(), packed = all.filter_map(scrap => scrap.in_full), packed_to = 0
+  for scrap in all {
+    // A number carries over words such as "tins of", but counts for only one parcel.
+    number = last_number(note, packed_to, scrap.start)
+    guess = @guess(scrap, number, packed)
+    if guess.parcel is some(parcel) {
+      packed.push_unique(parcel.item)
+      packed_to = scrap.start
+    }
+
+    guesses.push(guess)
+  }
+
+  guesses
+}
+
+pub fn parcels(guesses: [Guess]) -> List<Parcel> { guesses.filter_map(guess => guess.parcel) }
+
+fn last_number(note: [u8], from: Int, to: Int) -> Number? {
+  for at in reverse from..to {
+    if note[at] is '1'..='9' { return Number { at, value: Int(note[at] - '0') } }
+  }
+
+  none
+}
+
+// He doesn't expect an order to name an item twice, so he leaves out those that are `packed`.
+fn Storekeeper.guess(self, scrap: Scrap, number: Number?, packed: [Item]) -> Guess {
+  if scrap.in_full is some(item) {
+    return Guess { scrap, number, scores: [], parcel: @parcel(item, number) }
+  }
+
+  scores = Item.all
+    .filter(item => fits(scrap.letters, item.name) and not packed.has(item))
+    .map(item => @score(item, scrap.letters, number))
+    .sorted_by(score => -score.total())
+  Guess { scrap, number, scores, parcel: scores.first().map(best => @parcel(best.item, number)) }
+}
+
+fn Storekeeper.parcel(self, item: Item, number: Number?) -> Parcel {
+  Parcel { item, quantity: number?.value else @usual(item) }
+}
+
+fn Storekeeper.score(self, item: Item, letters: Str, number: Number?) -> Score {
+  Score {
+    item,
+    spelling: spelling_points(letters, item.name),
+    quantity: quantity_points(@nearness_to_usual(item, number)),
+  }
+}
+
+fn spelling_points(letters: [u8], name: [u8]) -> Int {
+  points = whole_name_points - (name.size - letters.size)
+  if letters.first() == name.first() { points } else { points - missing_first_letter_cost }
+}
+
+fn Storekeeper.nearness_to_usual(self, item: Item, number: Number?) -> Nearness {
+  written = number else return :far
+  match (written.value - @usual(item)).abs() {
+    0 => :exact
+    1 => :near
+    else => :far
+  }
+}
