@@ -14,10 +14,16 @@ table quantity_points(nearness: Nearness) -> Int {
   :far   => 0
 }
 
-// The points that he gives an item as the meaning of one scrap.
-pub data Score { item: Item, spelling: Int, quantity: Int }
+table habit_points(nearness: Nearness) -> Int {
+  :exact => 4
+  :near  => 2
+  :far   => 0
+}
 
-pub fn Score.total(self) -> Int { @spelling + @quantity }
+// The points that he gives an item as the meaning of one scrap.
+pub data Score { item: Item, spelling: Int, quantity: Int, habit: Int }
+
+pub fn Score.total(self) -> Int { @spelling + @quantity + @habit }
 
 // A digit, and its position in the note.
 pub data Number { at: Size, value: Quantity }
@@ -28,11 +34,38 @@ pub data Parcel { item: Item, quantity: Quantity }
 // and it isn't a name in full, he passed over it, and there's no parcel.
 pub data Guess { scrap: Scrap, number: Number?, scores: List<Score>, parcel: Parcel? }
 
-pub type Storekeeper {}
+// All that he remembers of earlier orders. Nobody tells him of his mistakes, so an abbreviation
+// stands for the item that he last took it for.
+pub type Storekeeper { history: List<Parcel> = [], abbreviations: Map<Text, Item> = Map() }
 
 pub fn Storekeeper.new() -> Storekeeper { Storekeeper {} }
 
-pub fn Storekeeper.usual(self, item: Item) -> Quantity { item.usual }
+// The quantity that he has packed most often, or the latest of those that tie. The catalog's figure
+// counts as one order.
+pub fn Storekeeper.usual(self, item: Item) -> Quantity {
+  var seen: List<Quantity> = [item.usual]
+  for parcel in @history {
+    if parcel.item == item { seen.push(parcel.quantity) }
+  }
+
+  seen.reversed().max_by(quantity => seen.count(other => other == quantity))
+    else panic("the catalog's figure is always there")
+}
+
+// Returns the abbreviations that he knows for an item, shortest first.
+pub fn Storekeeper.abbreviations_for(self, item: Item) -> List<Text> {
+  @abbreviations
+    .filter_map((letters, meaning) => if meaning == item { copy letters } else { none })
+    .sorted_by(letters => letters.size)
+}
+
+pub fn Storekeeper.remember(edit self, guesses: [Guess]) {
+  for guess in guesses {
+    parcel = guess.parcel else continue
+    @history.push(parcel)
+    if guess.scrap.in_full is none { @abbreviations[guess.scrap.letters] = parcel.item }
+  }
+}
 
 pub fn Storekeeper.read(self, note: Str) -> List<Guess> uses nothing {
   all = scraps.split(note)
@@ -84,6 +117,7 @@ fn Storekeeper.score(self, item: Item, letters: Str, number: Number?) -> Score {
     item,
     spelling: spelling_points(letters, item.name),
     quantity: quantity_points(@nearness_to_usual(item, number)),
+    habit: habit_points(@nearness_to_known(item, letters)),
   }
 }
 
@@ -99,4 +133,10 @@ fn Storekeeper.nearness_to_usual(self, item: Item, number: Number?) -> Nearness 
     1 => :near
     else => :far
   }
+}
+
+fn Storekeeper.nearness_to_known(self, item: Item, letters: Str) -> Nearness {
+  known = @abbreviations_for(item)
+  if known.any(abbreviation => abbreviation == letters) { return :exact }
+  if known.any(abbreviation => fits(letters, abbreviation)) { :near } else { :far }
 }

@@ -48,3 +48,40 @@ test "a whole line is understood, whatever is around it" (before: Text, after: T
     expect parcels(Storekeeper.new().read(note)).has(Parcel { item, quantity: n })
   }
 }
+
+fn after_reading(notes: [Str]) -> Storekeeper {
+  var storekeeper = Storekeeper.new()
+  for note in notes { storekeeper.remember(storekeeper.read(note)) }
+  storekeeper
+}
+
+test "an abbreviation that he has seen outweighs a usual quantity" {
+  expect packs("3sp") == "3 soap"
+  expect after_reading(["6sp"]).packs("3sp") == "3 soup"
+}
+
+test "he can be taught a little at a time" {
+  expect packs("b") == "3 beads"
+  expect after_reading(["brd"]).packs("b") == "7 bread"
+}
+
+test "he remembers a misreading too, until he reads it another way" {
+  expect after_reading(["3sp"]).packs("6sp") == "6 soap"
+
+  corrected = after_reading(["3sp", "sup", "6sp"])
+  expect corrected.abbreviations_for(:soup) == ["sp", "sup"]
+  expect corrected.abbreviations_for(:soap).is_empty()
+}
+
+test "a name in full isn't an abbreviation, and no habit outweighs it" {
+  expect after_reading(["soup"]).abbreviations_for(:soup).is_empty()
+  expect after_reading(["pers", "prs", "ps"]).packs("3peas") == "3 peas"
+}
+
+test "the usual quantity is the commonest, and then the latest" {
+  expect after_reading([]).usual(:soup) == 6
+  expect after_reading(["4soup"]).usual(:soup) == 4
+  expect after_reading(["4soup", "4soup", "9soup"]).usual(:soup) == 4
+  expect after_reading(["4soup", "9soup", "6soup", "2rice"]).usual(:soup) == 6
+  expect after_reading(["4soup"]).packs("soup") == "4 soup"
+}
