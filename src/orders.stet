@@ -1,0 +1,59 @@
+// The guests who book each day, and the full supply order that would feed them.
+import random
+import ./catalog { Item, Packing, Quantity }
+
+const regulars_per_season = 6
+const parties_per_day = 4
+
+pub type Food = Item where it.is_food()
+
+pub type Guests = climbers | scouts | nuns | geologists | skiers | painters | shepherds | birders
+
+// A party that has booked a dish. Each guest eats one tin, bag or jar of it.
+pub data Party { guests: Guests, size: Quantity, dish: Food }
+
+// Returns the parties for each day. They're drawn from a few regulars, who keep to one dish and
+// mostly to one size, so that it pays to teach the storekeeper.
+pub fn book_season(seed: Int, days: Size) -> List<List<Party>> {
+  var rng = random.new(seed), regulars = List<Party>(), bookings = List<List<Party>>()
+  dishes = rng.sample(Item.all.filter(item => item.is_food()), regulars_per_season)
+  for at, guests in rng.sample(Guests.all, regulars_per_season) {
+    regulars.push(Party { guests, size: rng.between(3, 8), dish: dishes[at] })
+  }
+
+  for _ in 0..days {
+    var parties = rng.sample(regulars, parties_per_day)
+    for edit party in parties {
+      if rng.below(4) == 0 {
+        party.size += if rng.below(2) == 0 { 1 } else { -1 }
+      }
+    }
+
+    bookings.push(parties)
+  }
+
+  bookings
+}
+
+// One party's part of an order, such as "6 tins of soup and ". The positions are in the order's
+// text, and the number is at `start`.
+pub data Line { party: Party, start: Size, name_start: Size, name_end: Size, end: Size }
+
+pub type Order { pub readonly text: Text, pub readonly lines: List<Line> }
+
+pub fn Order.new(parties: [Party]) -> Order {
+  var text = "", lines = List<Line>()
+  for at, party in parties {
+    start = text.size
+    text.add("{party.size} {packing(party.dish).name} of ")
+    name_start = text.size
+    text.add(party.dish.name)
+    name_end = text.size
+    if at + 1 < parties.size { text.add(" and ") }
+    lines.push(Line { party, start, name_start, name_end, end: text.size })
+  }
+
+  Order { text, lines }
+}
+
+fn packing(dish: Food) -> Packing { dish.packing else panic("food has a packing") }
