@@ -1,0 +1,56 @@
+// A full order with some of its characters dropped. That's the only way to write a note.
+import ./orders { Order }
+
+// `kept` has an entry for each character of the order.
+pub type Draft { pub readonly order: Order, pub readonly kept: List<Bool> }
+  claim @kept.size == @order.text.size
+
+pub fn Draft.new(take order: Order) -> Draft {
+  kept = List.filled(order.text.size, true)
+  Draft { order, kept }
+}
+
+// Returns the position in the order of each character of the note.
+pub fn Draft.sources(self) -> List<Size> {
+  var sources = List<Size>()
+  for at, is_kept in @kept {
+    if is_kept { sources.push(at) }
+  }
+
+  sources
+}
+
+pub fn Draft.note(self) -> Text { @kept_between(0, @kept.size) }
+
+pub fn Draft.kept_between(self, start: Size, end: Size) -> Text {
+  var text = ""
+  for at in start..end {
+    if @kept[at] { text.push(@order.text[at]) }
+  }
+
+  text
+}
+
+pub fn Draft.drop(edit self, start: Size, end: Size) {
+  for at in start..end { @kept[at] = false }
+}
+
+// Drops these characters, or puts them back if they're all dropped.
+pub fn Draft.toggle(edit self, start: Size, end: Size) {
+  restores = not @kept[start..end].has(true)
+  for at in start..end { @kept[at] = restores }
+}
+
+// Drops the words that every order repeats, which leaves each number and name with a space between.
+pub fn Draft.drop_repeated_words(edit self) {
+  for line in copy @order.lines {
+    @drop(line.start + 1, line.name_start - 1)
+    if line.name_end < line.end { @drop(line.name_end, line.end - 1) }
+  }
+}
+
+pub fn Draft.drop_spaces(edit self) {
+  for at in 0..@kept.size {
+    if @order.text[at] == ' ' { @kept[at] = false }
+  }
+}
