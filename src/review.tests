@@ -1,0 +1,98 @@
+import random
+import ./catalog { Item, Quantity }
+import ./helpers
+import ./orders { Food, Order }
+import ./storekeeper { Storekeeper }
+
+fn review_of(bookings: [(Quantity, Food)], trimmed: Str) -> Review {
+  draft = helpers.draft_of(bookings, trimmed)
+  review(draft, Storekeeper.new().read(draft.note()))
+}
+
+fn causes(bookings: [(Quantity, Food)], trimmed: Str) -> List<Cause?> {
+  review_of(bookings, trimmed).outcomes.map(outcome => outcome.cause)
+}
+
+test "a line that's understood has no cause" {
+  expect causes([(6, :soup), (5, :rice)], "6.........s..p...............r.c.") == [none, none]
+}
+
+test "a wrong item is traced to its cause" {
+  expect causes([(3, :soup)], "3.........s..p")
+    is [some(:outscored(Score { item: :soap, .. }, Score { item: :soup, .. }))]
+  expect causes([(3, :pears)], "3.........pea.s") == [:spelled_another]
+  expect causes([(3, :soup)], "..............") == [:left_out]
+  expect causes([(4, :peas), (6, :soup)], "4.........p..................s...")
+    == [none, :ran_together]
+  expect causes([(6, :stew), (6, :soup)], "6.........s........6.........s..p")
+    is [some(:outscored(_, _)), some(:already_packed(_))]
+}
+
+test "a wrong quantity is traced to its cause" {
+  expect causes([(2, :soup)], "..........soup") == [:number_dropped]
+  expect causes([(2, :soup)], "2 t.......soup") is [some(:number_taken(_))]
+  expect causes([(3, :rice), (2, :soup)], "3............................soup")
+    == [:left_out, :number_of_another_line]
+}
+
+test "a parcel that comes from stray letters is an extra" {
+  extras = review_of([(2, :soup)], "..t...... soup").extras
+  expect extras.map(guess => guess.scrap.letters) == ["t"]
+}
+
+// Checks the outcome's cause against the draft and the parcels.
+fn expect_true_cause(draft: Draft, line: Line, outcome: Outcome, all: [Guess]) {
+  (dish, sources) = (line.party.dish, draft.sources())
+  cause = outcome.cause else {
+    expect storekeeper.parcels(outcome.guesses)
+      == [Parcel { item: dish, quantity: line.party.size }]
+    return
+  }
+
+  match cause {
+    :left_out => expect not draft.kept[line.name_start..line.name_end].has(true)
+    :ran_together => expect outcome.guesses.any(guess => {
+      sources[guess.scrap.start] < line.name_start or sources[guess.scrap.end - 1] >= line.name_end
+    })
+    :spelled_another => expect Item.from_name(outcome.letters) is some(other) and other != dish
+    :outscored(winner, meant) => {
+      expect outcome.guesses[0].parcel?.item == winner.item and meant.item == dish
+      expect (-winner.total(), winner.item.name) < (-meant.total(), dish.name)
+    }
+    :already_packed(other) => {
+      expect other.parcel?.item == dish and not outcome.guesses.has(other) and all.has(other)
+    }
+    :number_dropped => expect not draft.kept[line.start] and outcome.guesses[0].number is none
+    :number_taken(other) => {
+      expect other.number is some(number) and sources[number.at] == line.start
+      expect other.parcel?.quantity == line.party.size
+    }
+    :number_of_another_line => {
+      expect outcome.guesses[0].number is some(number) and sources[number.at] != line.start
+    }
+  }
+}
+
+test "whatever is dropped, each difference has a true cause" (seed: Int) {
+  var rng = random.new(seed), reader = Storekeeper.new()
+  for parties in orders.book_season(seed, 10) {
+    var draft = Draft(Order(parties))
+    if rng.below(2) == 0 { draft.drop_repeated_words() }
+    share = rng.float()
+    for at in 0..draft.kept.size {
+      if rng.chance(share) { draft.drop(at, at + 1) }
+    }
+
+    guesses = reader.read(draft.note())
+    reader.remember(guesses)
+    found = review(draft, guesses)
+    for at, line in draft.order.lines {
+      expect_true_cause(draft, line, found.outcomes[at], guesses)
+    }
+
+    if found.extras.is_empty() and found.outcomes.all(outcome => outcome.cause is none) {
+      expect storekeeper.parcels(guesses)
+        == parties.map(party => Parcel { item: party.dish, quantity: party.size })
+    }
+  }
+}
