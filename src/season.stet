@@ -1,0 +1,76 @@
+// A whole game: an order, a note, a delivery and a supper for each day, while the battery fades.
+import ./draft { Draft }
+import ./hut { Hut, Plate, Supper }
+import ./orders { Order, Party }
+import ./review { Review }
+import ./storekeeper { Guess, Storekeeper }
+
+// How many characters the device can send on each day. Spaces count.
+pub const allowances: List<Size> = [34, 24, 19, 16, 14, 12, 10, 9, 8, 7]
+
+// A day that has been played.
+pub data Day { note: Text, guesses: List<Guess>, review: Review, plates: List<Plate> }
+
+pub type Season {
+  bookings: List<List<Party>>,
+  pub readonly storekeeper: Storekeeper,
+  pub readonly hut: Hut,
+  pub readonly days: List<Day> = [],
+}
+  // No note that was sent is longer than its day's allowance.
+  claim @days.size <= allowances.size
+  claim every at, day in @days { day.note.size <= allowances[at] }
+
+pub proof fn battery_fades() {
+  claim every day in 1..allowances.size { 0 < allowances[day] < allowances[day - 1] }
+}
+
+pub fn Season.new(seed: Int) -> Season {
+  Season {
+    bookings: orders.book_season(seed, allowances.size),
+    storekeeper: Storekeeper.new(),
+    hut: Hut.new(),
+  }
+}
+
+pub fn Season.is_over(self) -> Bool { @days.size == allowances.size }
+
+pub fn Season.allowance(self) -> Size {
+  require not @is_over()
+
+  allowances[@days.size]
+}
+
+pub fn Season.order(self) -> Order {
+  require not @is_over()
+
+  Order(@bookings[@days.size])
+}
+
+// Plays the day with this draft of its order. Returns false if the note is too long.
+pub fn Season.send(edit self, draft: Draft) -> Bool uses nothing {
+  require not @is_over() and draft.order == @order()
+  claim result == (draft.note().size <= allowances[old @days.size])
+  claim if not result { identical(self, old self) }
+
+  note = draft.note()
+  if note.size > @allowance() { return false }
+
+  guesses = @storekeeper.read(note)
+  @storekeeper.remember(guesses)
+  @hut.unpack(storekeeper.parcels(guesses))
+  plates = @hut.serve(@bookings[@days.size])
+  @days.push(Day { note, review: review.review(draft, guesses), guesses, plates })
+  true
+}
+
+pub fn Day.count(self, supper: Supper) -> Size { @plates.count(plate => plate.supper() == supper) }
+
+pub fn Day.points(self) -> Int { @plates.sum(plate => plate.supper().points) }
+
+pub fn Day.most_points(self) -> Int { @plates.size * Supper.as_booked.points }
+
+pub fn Season.points(self) -> Int { @days.sum(day => day.points()) }
+
+// The most that the days played so far could have scored.
+pub fn Season.most_points(self) -> Int { @days.sum(day => day.most_points()) }

@@ -1,0 +1,44 @@
+fn cut_to(season: Season, size: Size) -> Draft {
+  var draft = Draft(season.order())
+  draft.drop(size, draft.kept.size)
+  draft
+}
+
+test "each day, a note of exactly the allowance goes, and a longer one doesn't" (seed: Int) {
+  var season = Season(seed)
+  for day, allowance in allowances {
+    expect not season.send(Draft(season.order()))
+    expect not season.send(cut_to(season, allowance + 1)) and season.days.size == day
+    expect season.send(cut_to(season, allowance)) and season.days[day].note.size == allowance
+  }
+
+  expect season.is_over()
+}
+
+test "dropping the repeated words is enough for a perfect first day" (seed: Int) {
+  var season = Season(seed), draft = Draft(season.order())
+  draft.drop_repeated_words()
+  expect season.send(draft) and season.points() == season.most_points()
+}
+
+test "after an empty note, there are only last season's beans" {
+  var season = Season(1)
+  expect season.send(cut_to(season, 0))
+  day = season.days[0]
+  expect day.count(:hungry) == day.plates.size - 4 and season.hut.pantry.is_empty()
+}
+
+test "the same notes bring the same parcels, whatever was meant" (seed: Int) {
+  var season = Season(seed), stranger = Storekeeper.new()
+  for day, allowance in allowances {
+    var draft = Draft(season.order())
+    draft.drop_repeated_words()
+    for at in 0..draft.kept.size by 3 { draft.drop(at, at + 1) }
+    if draft.sources().get(allowance) is some(at) { draft.drop(at, draft.kept.size) }
+    expect season.send(draft)
+
+    guesses = stranger.read(draft.note())
+    stranger.remember(guesses)
+    expect season.days[day].guesses == guesses
+  }
+}
