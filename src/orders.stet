@@ -2,7 +2,7 @@
 import random
 import ./catalog { Item, Packing, Quantity }
 
-const regulars_per_season = 6
+const regulars_per_season = 7
 const parties_per_day = 4
 
 pub type Food = Item where it.is_food()

@@ -6,7 +6,7 @@ import ./review { Review }
 import ./storekeeper { Guess, Storekeeper }
 
 // How many characters the device can send on each day. Spaces count.
-pub const allowances: List<Size> = [34, 24, 19, 16, 14, 12, 10, 9, 8, 7]
+pub const allowances: List<Size> = [34, 21, 16, 13, 11, 9, 8, 7, 6, 5]
 
 // A day that has been played.
 pub data Day { note: Text, guesses: List<Guess>, review: Review, plates: List<Plate> }
