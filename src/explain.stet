@@ -1,0 +1,101 @@
+// Puts a day's review and supper into words.
+import ./catalog { Item }
+import ./hut { Plate }
+import ./orders { Party }
+import ./review { Cause, Outcome }
+import ./storekeeper { Guess, Score }
+
+// Returns the paragraphs that say why a line was misread, or none if it wasn't.
+pub fn misreading(outcome: Outcome) -> List<Text> {
+  cause = outcome.cause else return []
+  (dish, letters) = (outcome.party.dish.name, outcome.letters)
+  match cause {
+    :left_out => ["Not a letter of {dish} was in your note."]
+    :ran_together => [
+      "Your \"{letters}\" ran together with the letters beside it.",
+      "He saw {outcome.guesses.map(guess => reading(guess)).join(", then ")}.",
+    ]
+    :spelled_another => ["Your letters spell {letters} in full, so he had no doubt."]
+    :outscored(winner, meant) => [contest(letters, winner, meant), points(winner), points(meant)]
+    :already_packed(other) => [
+      "He took \"{other.scrap.letters}\" for {dish}, and he never guesses at an item twice.",
+    ]
+    :number_dropped => ["It had no number, so he packed the usual quantity."]
+    :number_taken(other) => [
+      "The {outcome.party.size} went to {reading(other)}, so he packed the usual quantity of {dish}.",
+    ]
+    :number_of_another_line => ["Its number was dropped, so he used one from an earlier line."]
+  }
+}
+
+pub fn extra(guess: Guess) -> Text {
+  "Some leftover letters made a word of their own: {reading(guess)}."
+}
+
+// Returns what these guesses brought, such as "6 soup, 2 rice".
+pub fn contents(guesses: [Guess]) -> Text {
+  parcels = storekeeper.parcels(guesses)
+  if parcels.is_empty() { return "nothing" }
+  parcels.map(parcel => "{parcel.quantity} {parcel.item.name}").join(", ")
+}
+
+fn reading(guess: Guess) -> Text { "\"{guess.scrap.letters}\" ({contents([guess])})" }
+
+fn contest(letters: Str, winner: Score, meant: Score) -> Text {
+  (won, lost) = (winner.item.name, meant.item.name)
+  if winner.total() > meant.total() { return "For \"{letters}\", {won} beat {lost} on points." }
+  "For \"{letters}\" it was a tie, and {won} comes before {lost} in his catalog."
+}
+
+fn points(score: Score) -> Text {
+  var text =
+    "{score.item.name.pad_end(7)} {"{score.total()}".pad_start(2)} = {score.spelling} for spelling"
+  if score.quantity > 0 { text.add(" + {score.quantity} for the quantity") }
+  if score.habit > 0 { text.add(" + {score.habit} for a known abbreviation") }
+  text
+}
+
+// Says what one party ate. `plates` may include other parties' plates.
+pub fn supper(party: Party, plates: [Plate]) -> Text {
+  own = plates.filter(plate => plate.party == party)
+  as_booked = own.count(plate => plate.supper() is :as_booked)
+  if as_booked == party.size {
+    return "The {party.guests.name} had their {party.dish.name}."
+  }
+
+  var parts = List<Text>()
+  if as_booked > 0 { parts.push("{as_booked} had {party.dish.name}") }
+  for item in Item.all {
+    made_do = own.count(plate => plate.supper() is :made_do and plate.food == item)
+    if made_do > 0 { parts.push("{made_do} made do with {item.name}") }
+  }
+
+  hungry = own.count(plate => plate.supper() is :hungry)
+  if hungry > 0 { parts.push("{hungry} went hungry") }
+  "Of the {party.guests.name}, {parts.join(", ")}."
+}
+
+// Counts some stores, as in "4 beans, 1 rice".
+pub fn stores(items: [Item]) -> Text {
+  if items.is_empty() { return "empty" }
+  Item.all
+    .filter(item => items.has(item))
+    .map(item => "{items.count(other => other == item)} {item.name}")
+    .join(", ")
+}
+
+// What happens at the hut when this arrives.
+pub table remark(item: Item) -> Str? {
+  :beads  => "Somebody has started a necklace."
+  :boots  => "The boots were boiled for an hour, to no effect."
+  :cards  => "A game of rummy takes everyone's mind off supper."
+  :chains => "The mule would like a word about the chains."
+  :cord   => "Cord, it turns out, is not a kind of noodle."
+  :oars   => "The nearest lake is a day's walk down."
+  :paste  => "The wallpaper has never looked better."
+  :pegs   => "At least the washing will stay on the line."
+  :rope   => "The rope is high in fiber, but nobody is tempted."
+  :soap   => "The guests have never been so clean."
+  :straw  => "The mule, at least, dines well."
+  else    => none
+}

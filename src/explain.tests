@@ -1,0 +1,57 @@
+import ./catalog { Quantity }
+import ./helpers
+import ./orders { Food }
+import ./storekeeper { Storekeeper }
+
+// Explains the last line.
+fn why(bookings: [(Quantity, Food)], trimmed: Str, earlier_note: Str = "") -> List<Text> {
+  var reader = Storekeeper.new()
+  reader.remember(reader.read(earlier_note))
+  draft = helpers.draft_of(bookings, trimmed)
+  misreading(review.review(draft, reader.read(draft.note())).outcomes[bookings.size - 1])
+}
+
+test "a lost contest shows both items' points" {
+  expect why([(3, :soup)], "3.........s..p", earlier_note: "sp") == [
+    `For "sp", soap beat soup on points.`,
+    "soap    15 = 8 for spelling + 3 for the quantity + 4 for a known abbreviation",
+    "soup     8 = 8 for spelling",
+  ]
+  expect why([(9, :soup)], "9.........s..p")[0]
+    == `For "sp" it was a tie, and soap comes before soup in his catalog.`
+}
+
+test "each other cause has its own words" {
+  expect why([(2, :soup)], "2.........soup").is_empty()
+  expect why([(2, :soup)], "2.............") == ["Not a letter of soup was in your note."]
+  expect why([(3, :pears)], "3.........pea.s")
+    == ["Your letters spell peas in full, so he had no doubt."]
+  expect why([(5, :beans), (6, :soup)], "5.........b..n................s..p") == [
+    `Your "sp" ran together with the letters beside it.`,
+    `He saw "bns" (5 beans), then "p" (4 peas).`,
+  ]
+  expect why([(6, :stew), (6, :soup)], "6.........s........6.........s..p")
+    == [`He took "s" for soup, and he never guesses at an item twice.`]
+  expect why([(2, :soup)], "..........soup")
+    == ["It had no number, so he packed the usual quantity."]
+  expect why([(2, :soup)], "2 t.......soup")
+    == [`The 2 went to "t" (2 boots), so he packed the usual quantity of soup.`]
+  expect why([(3, :rice), (2, :soup)], "3............................soup")
+    == ["Its number was dropped, so he used one from an earlier line."]
+}
+
+test "supper is told party by party" {
+  party = Party { guests: :nuns, size: 4, dish: :soup }
+  foods: List<Food?> = [:soup, :rice, :rice, none]
+  expect supper(party, foods.map(food => Plate { party, food }))
+    == "Of the nuns, 1 had soup, 2 made do with rice, 1 went hungry."
+  expect supper(party, List.filled(4, Plate { party, food: :soup })) == "The nuns had their soup."
+}
+
+test "stores are counted" {
+  expect stores([:rice, :beans, :rice]) == "1 beans, 2 rice" and stores([]) == "empty"
+}
+
+test "there's a remark for all that can't be eaten" {
+  expect Item.all.all(item => (remark(item) is none) == item.is_food())
+}
