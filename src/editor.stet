@@ -1,0 +1,94 @@
+// A cursor and an undo history over a draft. The cursor also visits dropped characters, so that
+// they can be put back.
+import ./draft { Draft }
+import ./orders { Line, Order }
+
+pub type Command =
+  | left
+  | right
+  | up
+  | down
+  | home
+  | end
+  | next_word
+  | toggle_character
+  | drop_previous
+  | toggle_word
+  | toggle_number
+  | drop_repeated_words
+  | drop_spaces
+  | undo
+
+type Version { draft: Draft, cursor: Size }
+
+pub type Editor {
+  pub readonly draft: Draft,
+  pub readonly cursor: Size = 0,
+  past: List<Version> = [],
+}
+
+pub fn Editor.new(take order: Order) -> Editor {
+  require not order.lines.is_empty()
+
+  Editor { cursor: order.lines[0].name_start, draft: Draft(order) }
+}
+
+pub fn Editor.line(self) -> Line { @draft.order.lines[@row()] }
+
+fn Editor.row(self) -> Size {
+  @draft.order.lines.find_where(line => @cursor < line.end) else panic("the cursor is in the order")
+}
+
+pub fn Editor.apply(edit self, command: Command) {
+  before = Version { draft: @draft, cursor: @cursor }
+  line = @line()
+  match command {
+    :left => @move_to(@cursor - 1)
+    :right => @move_to(@cursor + 1)
+    :up => @move_to_name(@row() - 1)
+    :down => @move_to_name(@row() + 1)
+    :home => @move_to(line.start)
+    :end => @move_to(line.end - 1)
+    :next_word => @move_to(@word().1)
+    :toggle_character => {
+      @draft.toggle(@cursor, @cursor + 1)
+      @move_to(@cursor + 1)
+    }
+    :drop_previous => if @draft.kept[..@cursor].find_last_where(is_kept => is_kept) is some(at) {
+      @draft.drop(at, at + 1)
+      @move_to(at)
+    }
+    :toggle_word => {
+      (start, end) = @word()
+      @draft.toggle(start, end)
+      @move_to(end)
+    }
+    :toggle_number => @draft.toggle(line.start, line.start + 1)
+    :drop_repeated_words => @draft.drop_repeated_words()
+    :drop_spaces => @draft.drop_spaces()
+    :undo => {
+      if @past.pop() is some(version) { (@draft, @cursor) = (version.draft, version.cursor) }
+      return
+    }
+  }
+
+  if @draft != before.draft { @past.push(before) }
+}
+
+// The cursor stays where it is if there's no such place.
+fn Editor.move_to(edit self, at: Int) {
+  if 0 <= at < @draft.kept.size { @cursor = at }
+}
+
+// Moving past the last line goes round to the first.
+fn Editor.move_to_name(edit self, row: Int) {
+  @cursor = @draft.order.lines[row.floor_mod(@draft.order.lines.size)].name_start
+}
+
+// Returns the start and end of the word at the cursor, including the space after it.
+fn Editor.word(self) -> (Size, Size) {
+  text = @draft.order.text.bytes
+  start = if text[..@cursor].find_last(' ') is some(at) { at + 1 } else { 0 }
+  end = if text[@cursor..].find(' ') is some(at) { @cursor + at + 1 } else { text.size }
+  (start, end)
+}
