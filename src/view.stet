@@ -1,12 +1,56 @@
-// What the screen shows, and what each key does.
+// What the screen shows, and what each key does. It's laid out for 80 columns by 24 rows.
+part writing_view
+
 import extra/term_ui as ui
+import extra/tui { Key, Run, Style }
+import ./app { App }
 import ./catalog { Item }
+import ./editor { Command, Editor }
+import ./explain
+import ./orders { Line }
+import ./scraps
+import ./season { Season, allowances }
+import ./storekeeper { Storekeeper }
 
-pub fn show() {
-  ui.panel("His catalog", height: :fill, () => {
-    for item in Item.all { ui.label("{item.name.pad_end(8)}{item.usual}") }
-  })
+const plain = Style {}
+const strong = Style { bold: true }
+const muted = Style { dim: true }
+const good = Style { color: :green }
+const bad = Style { color: :red }
+const accent = Style { color: :cyan }
 
-  if ui.is_pressed(:char('q'), help: "quit") { ui.quit() }
-  ui.key_help()
+// This runs again after every key, so change the state only inside a handler.
+pub fn show(edit app: App) {
+  if app.editor is some(editor) {
+    header(app.season, "Day {app.season.days.size + 1} of {allowances.size}")
+    writing_page(app, editor)
+    writing_keys(edit app)
+  }
+
+  if ui.is_pressed(:char('q')) { ui.quit() }
 }
+
+fn header(season: Season, stage: Str) {
+  ui.row(gap: 3, padding: (1, 0), () => {
+    ui.label("▲ Short Note Down the Mountain", style: strong)
+    ui.label(stage, style: accent)
+    ui.spacer()
+    if not season.days.is_empty() {
+      ui.label("Points: {season.points()} of {season.most_points()}")
+    }
+  })
+}
+
+// Draws one row of keys, each with what it does.
+fn key_hints(hints: [(Str, Str)]) {
+  var runs = List<Run>()
+  for (key, action) in hints {
+    runs.push(Run { text: " {key}", style: accent })
+    runs.push(Run { text: " {action} " })
+  }
+
+  ui.styled_text(runs, wraps: false)
+}
+
+// Spaces count against the allowance, so they have to be seen.
+fn with_visible_spaces(text: Str) -> Text { text.replace(" ", "·") }

@@ -1,0 +1,29 @@
+// The state of the interface. This module knows nothing about the terminal.
+import ./editor { Command, Editor }
+import ./season { Season }
+
+// `editor` has today's draft, and is none once the season is over.
+pub type App {
+  pub readonly seed: Int,
+  pub readonly season: Season,
+  pub readonly editor: Editor?,
+  // The player has just tried to send a note that's too long.
+  pub readonly was_refused: Bool = false,
+}
+
+pub fn App.new(seed: Int) -> App {
+  season = Season(seed)
+  App { seed, editor: Editor(season.order()), season }
+}
+
+pub fn App.apply(edit self, command: Command) {
+  @was_refused = false
+  if edit @editor is some(editor) { editor.apply(command) }
+}
+
+pub fn App.send(edit self) {
+  editor = @editor else return
+  @was_refused = not @season.send(editor.draft)
+  if @was_refused { return }
+  @editor = if @season.is_over() { none } else { Editor(@season.order()) }
+}

@@ -1,0 +1,139 @@
+// The page on which the player trims the order.
+part of view
+
+const catalog_columns = 3
+
+const editing_keys: List<(Key, Command)> = [
+  (:left, :left),
+  (:right, :right),
+  (:up, :up),
+  (:down, :down),
+  (:home, :home),
+  (:end, :end),
+  (:tab, :next_word),
+  (:char(' '), :toggle_character),
+  (:char('x'), :toggle_character),
+  (:delete, :toggle_character),
+  (:backspace, :drop_previous),
+  (:char('w'), :toggle_word),
+  (:char('n'), :toggle_number),
+  (:char('r'), :drop_repeated_words),
+  (:char('s'), :drop_spaces),
+  (:char('u'), :undo),
+]
+
+fn writing_keys(edit app: App) {
+  for (key, command) in editing_keys {
+    if ui.is_pressed(key) { app.apply(command) }
+  }
+
+  if ui.is_pressed(:enter) { app.send() }
+}
+
+fn writing_page(app: App, editor: Editor) {
+  ui.panel("The order", padding: (1, 0), () => {
+    for line in editor.draft.order.lines { order_line(editor, line) }
+    ui.label("In the pantry: {explain.stores(app.season.hut.pantry)}", style: muted)
+  })
+
+  device(app, editor.draft.note())
+
+  line = editor.line()
+  catalog_panel(app.season.storekeeper, editor.draft.kept_between(line.name_start, line.name_end))
+  key_hints([
+    ("←↑↓→", "move"),
+    ("Space", "drop or keep"),
+    ("w", "word"),
+    ("n", "number"),
+    ("r", "repeated words"),
+    ("s", "spaces"),
+  ])
+  key_hints([("Enter", "send"), ("u", "undo"), ("q", "quit")])
+}
+
+fn order_line(editor: Editor, line: Line) {
+  var runs = List<Run>()
+  for at in line.start..line.end {
+    character = editor.draft.order.text[at..at + 1]
+    reverse_video = at == editor.cursor
+    if editor.draft.kept[at] {
+      style = Style { bold: true, reverse: reverse_video }
+      runs.push(Run { text: with_visible_spaces(character), style })
+    } else {
+      style = Style { dim: true, strike: character != " ", reverse: reverse_video }
+      runs.push(Run { text: character, style })
+    }
+  }
+
+  ui.row(() => {
+    ui.styled_text(runs, wraps: false, width: :fixed(26))
+    kept = editor.draft.kept_between(line.start, line.end)
+    ui.label(with_visible_spaces(kept), style: accent, width: :fixed(26))
+    ui.label("for the {line.party.guests.name}", style: muted)
+  })
+}
+
+fn device(app: App, note: Str) {
+  allowance = app.season.allowance()
+  excess = note.size - allowance
+  title = "Your note: {note.size} of {allowance} characters"
+  ui.panel(title, padding: (1, 0), border_style: if excess > 0 { bad } else { good }, () => {
+    sendable = note.first_bytes(allowance)
+    ui.styled_text(
+      runs: [
+        Run { text: with_visible_spaces(sendable), style: strong },
+        Run { text: "_".repeat(allowance - sendable.size), style: muted },
+        Run { text: "┃", style: muted },
+        Run { text: with_visible_spaces(note[sendable.size..]), style: bad },
+      ],
+      wraps: false,
+    )
+    ui.row(() => {
+      if app.was_refused {
+        ui.label("Not sent! Drop {excess} more first.", style: Style { ..bad, reverse: true })
+      } else if excess > 0 {
+        ui.label("Drop {excess} more.", style: bad)
+      } else {
+        ui.label("It fits. Enter sends it.", style: good)
+      }
+
+      ui.spacer()
+      ui.label(battery(app.season), style: muted)
+    })
+  })
+}
+
+fn battery(season: Season) -> Text {
+  day = season.days.size
+  gauge = "█".repeat(allowances.size - day) + "░".repeat(day)
+  next = allowances.get(day + 1) else return "Battery {gauge}  the last note"
+  "Battery {gauge}  {next} tomorrow"
+}
+
+// The items that `letters` could mean stand out.
+fn catalog_panel(storekeeper: Storekeeper, letters: Str) {
+  rows = Item.all.size.ceil_div(catalog_columns)
+  title = "His catalog, with usual quantities and the abbreviations he knows"
+  ui.panel(title, height: :fill, padding: (1, 0), () => ui.row(gap: 1, () => {
+    for items in Item.all.chunks(rows) {
+      ui.column(width: :fill, () => {
+        for item in items { catalog_entry(storekeeper, item, letters) }
+      })
+    }
+  }))
+}
+
+fn catalog_entry(storekeeper: Storekeeper, item: Item, letters: Str) {
+  could_be_meant = not letters.is_empty() and scraps.fits(letters, item.name)
+  marker = if could_be_meant { "▸" } else { " " }
+  ui.styled_text(
+    runs: [
+      Run {
+        text: "{marker}{item.name.pad_end(8)}{storekeeper.usual(item)} ",
+        style: if could_be_meant { Style { color: :yellow, bold: true } } else { plain },
+      },
+      Run { text: storekeeper.abbreviations_for(item).join(" "), style: accent },
+    ],
+    wraps: false,
+  )
+}
