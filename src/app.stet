@@ -2,11 +2,14 @@
 import ./editor { Command, Editor }
 import ./season { Season }
 
+pub type Page = writing | delivery
+
 // `editor` has today's draft, and is none once the season is over.
 pub type App {
   pub readonly seed: Int,
   pub readonly season: Season,
   pub readonly editor: Editor?,
+  pub readonly page: Page = :writing,
   // The player has just tried to send a note that's too long.
   pub readonly was_refused: Bool = false,
 }
@@ -26,4 +29,11 @@ pub fn App.send(edit self) {
   @was_refused = not @season.send(editor.draft)
   if @was_refused { return }
   @editor = if @season.is_over() { none } else { Editor(@season.order()) }
+  @page = :delivery
 }
+
+pub fn App.show_last_delivery(edit self) {
+  if not @season.days.is_empty() { @page = :delivery }
+}
+
+pub fn App.go_on(edit self) { @page = :writing }

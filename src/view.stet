@@ -1,5 +1,5 @@
 // What the screen shows, and what each key does. It's laid out for 80 columns by 24 rows.
-part writing_view
+part writing_view, delivery_view
 
 import extra/term_ui as ui
 import extra/tui { Key, Run, Style }
@@ -7,9 +7,11 @@ import ./app { App }
 import ./catalog { Item }
 import ./editor { Command, Editor }
 import ./explain
+import ./hut { Supper }
 import ./orders { Line }
+import ./review { Outcome }
 import ./scraps
-import ./season { Season, allowances }
+import ./season { Day, Season, allowances }
 import ./storekeeper { Storekeeper }
 
 const plain = Style {}
@@ -21,10 +23,18 @@ const accent = Style { color: :cyan }
 
 // This runs again after every key, so change the state only inside a handler.
 pub fn show(edit app: App) {
-  if app.editor is some(editor) {
-    header(app.season, "Day {app.season.days.size + 1} of {allowances.size}")
-    writing_page(app, editor)
-    writing_keys(edit app)
+  match app.page {
+    :writing => if app.editor is some(editor) {
+      header(app.season, "Day {app.season.days.size + 1} of {allowances.size}")
+      writing_page(app, editor)
+      writing_keys(edit app)
+    }
+    :delivery => {
+      header(app.season, "Day {app.season.days.size} of {allowances.size}")
+      delivery_page(app.season, app.season.days.last() else panic("a note has been sent"))
+      key_hints([("Enter", "go on"), ("↑↓", "scroll"), ("q", "quit")])
+      if ui.is_pressed(:enter) { app.go_on() }
+    }
   }
 
   if ui.is_pressed(:char('q')) { ui.quit() }

@@ -34,6 +34,29 @@ test "a note that's too long isn't sent" {
 }
 
 test "a note that fits is sent, and the catalog shows what he learned" {
-  screen = screen_after("r{right}xx\r")
+  screen = screen_after("r{right}xx\r\r")
   expect screen.contains("Day 2 of 10") and screen.contains("beans   4 bns")
+}
+
+test "the delivery shows what he understood, why, and what the guests ate" {
+  screen = screen_after("r{down}{right}{right}x{right}xx{down}{down}n\r")
+  for part in [
+    "You sent  4·beans·7·cars·3·stew··pears",
+    "He packed 4 beans, 7 cards, 3 stew, 3 pears",
+    "✓ 4 beans",
+    "✗ 7 carrots became 7 cards",
+    `For "cars", cards beat carrots on points.`,
+    "✗ 4 pears became 3 pears",
+    "It had no number",
+    "◐◐◐◐○○○   Of the birders, 4 made do with beans, 3 went hungry.",
+    "A game of rummy",
+  ] {
+    expect screen.contains(part)
+  }
+}
+
+test "d goes back to the last delivery, and the draft is kept" {
+  expect screen_after("d").contains("The order")
+  expect screen_after("r\r\rrd").contains("The mule is back")
+  expect screen_after("r\r\rrd\r") == screen_after("r\r\rr")
 }

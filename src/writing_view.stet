@@ -28,6 +28,7 @@ fn writing_keys(edit app: App) {
   }
 
   if ui.is_pressed(:enter) { app.send() }
+  if ui.is_pressed(:char('d')) { app.show_last_delivery() }
 }
 
 fn writing_page(app: App, editor: Editor) {
@@ -48,7 +49,7 @@ fn writing_page(app: App, editor: Editor) {
     ("r", "repeated words"),
     ("s", "spaces"),
   ])
-  key_hints([("Enter", "send"), ("u", "undo"), ("q", "quit")])
+  key_hints([("Enter", "send"), ("u", "undo"), ("d", "last delivery"), ("q", "quit")])
 }
 
 fn order_line(editor: Editor, line: Line) {

@@ -1,0 +1,59 @@
+// The page that shows what arrived, why, and how supper went.
+part of view
+
+fn delivery_page(season: Season, day: Day) {
+  ui.scroll("delivery", () => {
+    ui.panel("The mule is back", padding: (1, 0), () => {
+      ui.styled_text([
+        Run { text: "You sent  ", style: muted },
+        Run { text: with_visible_spaces(day.note), style: strong },
+      ])
+      ui.styled_text([
+        Run { text: "He packed ", style: muted },
+        Run { text: explain.contents(day.guesses), style: strong },
+      ])
+      for outcome in day.review.outcomes { outcome_rows(outcome) }
+      for extra in day.review.extras { ui.text("✗ {explain.extra(extra)}", style: bad) }
+    })
+
+    supper_panel(season, day)
+  })
+}
+
+fn outcome_rows(outcome: Outcome) {
+  ordered = "{outcome.party.size} {outcome.party.dish.name}"
+  if outcome.cause is none { return ui.label("✓ {ordered}", style: good) }
+
+  ui.label("✗ {ordered} became {explain.contents(outcome.guesses)}", style: bad)
+  ui.column(padding: (4, 0), () => {
+    for paragraph in explain.misreading(outcome) { ui.text(paragraph) }
+  })
+}
+
+fn supper_panel(season: Season, day: Day) {
+  ui.panel("Supper: {day.points()} of {day.most_points()} points", padding: (1, 0), () => {
+    for outcome in day.review.outcomes {
+      plates = day.plates.filter(plate => plate.party == outcome.party)
+      ui.row(() => {
+        ui.styled_text(plates.map(plate => plate_mark(plate.supper())), width: :fixed(10))
+        ui.text(explain.supper(outcome.party, day.plates), width: :fill)
+      })
+    }
+
+    for guess in day.guesses {
+      if guess.parcel is some(parcel) and explain.remark(parcel.item) is some(remark) {
+        ui.text(remark, style: Style { color: :yellow, italic: true })
+      }
+    }
+
+    ui.text("Left in the pantry: {explain.stores(season.hut.pantry)}", style: muted)
+  })
+}
+
+fn plate_mark(supper: Supper) -> Run {
+  match supper {
+    :as_booked => Run { text: "●", style: good }
+    :made_do => Run { text: "◐", style: Style { color: :yellow } }
+    :hungry => Run { text: "○", style: bad }
+  }
+}
