@@ -2,7 +2,7 @@
 import ./editor { Command, Editor }
 import ./season { Season }
 
-pub type Page = writing | delivery
+pub type Page = writing | delivery | ending
 
 // `editor` has today's draft, and is none once the season is over.
 pub type App {
@@ -12,12 +12,15 @@ pub type App {
   pub readonly page: Page = :writing,
   // The player has just tried to send a note that's too long.
   pub readonly was_refused: Bool = false,
+  pub is_confirming_quit: Bool = false,
 }
 
 pub fn App.new(seed: Int) -> App {
   season = Season(seed)
   App { seed, editor: Editor(season.order()), season }
 }
+
+pub fn App.start_next_season(edit self) { self = App(@seed +% 1) }
 
 pub fn App.apply(edit self, command: Command) {
   @was_refused = false
@@ -36,4 +39,6 @@ pub fn App.show_last_delivery(edit self) {
   if not @season.days.is_empty() { @page = :delivery }
 }
 
-pub fn App.go_on(edit self) { @page = :writing }
+pub fn App.go_on(edit self) {
+  @page = if @season.is_over() { :ending } else { :writing }
+}

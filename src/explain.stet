@@ -99,3 +99,12 @@ pub table remark(item: Item) -> Str? {
   :straw  => "The mule, at least, dines well."
   else    => none
 }
+
+pub table verdict(percent: Int) -> Str {
+  100     => "Every guest had the dish they booked. The storekeeper thinks you can read his mind."
+  95..=99 => "You and the storekeeper have a language of your own. The hut is booked for years."
+  85..=94 => "The guidebook calls the kitchen \"dependable, with the odd surprise\"."
+  70..=84 => "The guidebook praises the view, and suggests bringing a sandwich."
+  40..=69 => "The guidebook lists the hut under hardware."
+  else    => "Word has spread, and the climbers now take the other ridge."
+}

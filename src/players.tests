@@ -44,9 +44,7 @@ pub fn Player.play(self, seed: Int) -> Season {
 }
 
 fn Player.percents(self) -> List<Int> {
-  List
-    .filled_by(20, seed => @play(seed))
-    .map(played => played.points() * 100 / played.most_points())
+  List.filled_by(20, seed => @play(seed)).map(played => played.percent())
 }
 
 test "a careful player scores at least 90%, and sometimes 100%" {

@@ -74,3 +74,10 @@ pub fn Season.points(self) -> Int { @days.sum(day => day.points()) }
 
 // The most that the days played so far could have scored.
 pub fn Season.most_points(self) -> Int { @days.sum(day => day.most_points()) }
+
+// This rounds down, so that only a perfect season scores 100.
+pub fn Season.percent(self) -> Int {
+  require @is_over()
+
+  @points() * 100 / @most_points()
+}

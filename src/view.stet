@@ -1,5 +1,5 @@
 // What the screen shows, and what each key does. It's laid out for 80 columns by 24 rows.
-part writing_view, delivery_view
+part writing_view, delivery_view, ending_view
 
 import extra/term_ui as ui
 import extra/tui { Key, Run, Style }
@@ -35,9 +35,34 @@ pub fn show(edit app: App) {
       key_hints([("Enter", "go on"), ("↑↓", "scroll"), ("q", "quit")])
       if ui.is_pressed(:enter) { app.go_on() }
     }
+    :ending => {
+      header(app.season, "The season is over")
+      ending_page(app)
+      key_hints([("n", "next season"), ("d", "last delivery"), ("q", "quit")])
+      if ui.is_pressed(:char('n')) { app.start_next_season() }
+      if ui.is_pressed(:char('d')) { app.show_last_delivery() }
+    }
   }
 
-  if ui.is_pressed(:char('q')) { ui.quit() }
+  quit_keys(edit app)
+}
+
+// A season isn't saved, so this asks before abandoning one.
+fn quit_keys(edit app: App) {
+  if ui.is_pressed(:char('q')) {
+    if app.season.days.is_empty() or app.season.is_over() { return ui.quit() }
+    app.is_confirming_quit = true
+  }
+
+  if not app.is_confirming_quit { return }
+  ui.dialog("quit", "Abandon this season?", () => {
+    if ui.is_pressed(:char('y'), help: "quit") { ui.quit() }
+    if ui.is_pressed(:char('n'), help: "keep playing") or ui.is_pressed(:escape) {
+      app.is_confirming_quit = false
+    }
+
+    ui.key_help()
+  })
 }
 
 fn header(season: Season, stage: Str) {

@@ -1,11 +1,17 @@
 // A Session runs the view with no terminal.
+import ./players { Player }
 
 const down = "\x1b[B"
+const home = "\x1b[H"
 const right = "\x1b[C"
 
 // Season 0 begins with 4 beans, 7 carrots, 3 stew and 4 pears.
 fn screen_after(keys: Str) -> Text {
   var app = App(0), session = ui.Session.new((80, 24))
+  press(edit session, edit app, keys)
+}
+
+fn press(edit session: ui.Session, edit app: App, keys: Str) -> Text {
   session.send_keys(keys)
   session.render((edit provider) => with ui.View = edit provider { show(edit app) }).text()
 }
@@ -59,4 +65,29 @@ test "d goes back to the last delivery, and the draft is kept" {
   expect screen_after("d").contains("The order")
   expect screen_after("r\r\rrd").contains("The mule is back")
   expect screen_after("r\r\rrd\r") == screen_after("r\r\rr")
+}
+
+// Returns the keys that trim today's order as this player would.
+fn keys_of(player: Player, season: Season) -> Text {
+  home + player.trim(season).kept.map(is_kept => if is_kept { right } else { " " }).join("")
+}
+
+test "a season is played to its end, and then the next begins" {
+  var app = App(0), session = ui.Session.new((80, 24)), screen = ""
+  for _ in allowances {
+    screen = press(edit session, edit app, keys_of(:careful, app.season) + "\r\r")
+  }
+
+  expect screen.contains("You scored {Player.careful.play(0).percent()}%")
+  expect app.season.days.all(day => screen.contains(day.note))
+  expect press(edit session, edit app, "d").contains("The mule is back")
+  expect press(edit session, edit app, "\rn").contains("Day 1 of 10") and app.seed == 1
+}
+
+test "quitting in the middle of a season has to be confirmed" {
+  var app = App(0), session = ui.Session.new((80, 24))
+  expect press(edit session, edit app, "r\r\rq").contains("Abandon this season?")
+  expect press(edit session, edit app, "n") == screen_after("r\r\r") and not session.has_quit()
+  _ = press(edit session, edit app, "qy")
+  expect session.has_quit()
 }

@@ -1,0 +1,32 @@
+// The page that sums up a season.
+part of view
+
+fn ending_page(app: App) {
+  season = app.season
+  ui.panel("Season {app.seed}", height: :fill, padding: (1, 0), () => {
+    summary_row("Day", "Note", "Points", "Hungry", muted)
+    for at, day in season.days {
+      summary_row(
+        "{at + 1}",
+        with_visible_spaces(day.note),
+        "{day.points()}/{day.most_points()}",
+        "{day.count(:hungry)}",
+        if day.points() == day.most_points() { good } else { plain },
+      )
+    }
+
+    ui.separator()
+    ui.label("The battery is dead. You scored {season.percent()}%.", style: strong)
+    ui.text(explain.verdict(season.percent()), style: accent)
+    ui.text("The shed: {explain.stores(season.hut.shed)}", style: muted)
+  })
+}
+
+fn summary_row(day: Str, note: Str, points: Str, hungry: Str, style: Style) {
+  ui.row(gap: 2, () => {
+    ui.label(day, style, align: :right, width: :fixed(3))
+    ui.label(note, style, width: :fixed(allowances[0]))
+    ui.label(points, style, align: :right, width: :fixed(7))
+    ui.label(hungry, style, align: :right, width: :fixed(6))
+  })
+}
