@@ -2,14 +2,14 @@
 import ./editor { Command, Editor }
 import ./season { Season }
 
-pub type Page = writing | delivery | ending
+pub type Page = help | writing | delivery | ending
 
 // `editor` has today's draft, and is none once the season is over.
 pub type App {
   pub readonly seed: Int,
   pub readonly season: Season,
   pub readonly editor: Editor?,
-  pub readonly page: Page = :writing,
+  pub readonly page: Page = :help,
   // The player has just tried to send a note that's too long.
   pub readonly was_refused: Bool = false,
   pub is_confirming_quit: Bool = false,
@@ -20,7 +20,10 @@ pub fn App.new(seed: Int) -> App {
   App { seed, editor: Editor(season.order()), season }
 }
 
-pub fn App.start_next_season(edit self) { self = App(@seed +% 1) }
+pub fn App.start_next_season(edit self) {
+  self = App(@seed +% 1)
+  @go_on()
+}
 
 pub fn App.apply(edit self, command: Command) {
   @was_refused = false
@@ -38,6 +41,8 @@ pub fn App.send(edit self) {
 pub fn App.show_last_delivery(edit self) {
   if not @season.days.is_empty() { @page = :delivery }
 }
+
+pub fn App.show_help(edit self) { @page = :help }
 
 pub fn App.go_on(edit self) {
   @page = if @season.is_over() { :ending } else { :writing }

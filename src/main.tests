@@ -15,7 +15,7 @@ test "q quits, and the terminal is put back" {
   run_as_written()
   Stdin.after(2s, "q")
   expect main() == 0 and Terminal.mode is :normal
-  expect Stdout.out.contains("catalog")
+  expect Stdout.out.contains("How to play")
 }
 
 test "Ctrl-C isn't a success" {
@@ -34,4 +34,12 @@ test "the terminal is put back after SIGTERM" {
 test "it says so if there's no terminal" {
   Terminal.attached = false
   expect main() == 1 and Log.lines.any(line => line.contains("can't use the terminal"))
+}
+
+test "--season chooses the guests"
+    with Env = FakeEnv { vars: Map(), arguments: ["--season", "0"] } {
+  run_as_written()
+  Stdin.after(1s, "\r")
+  Stdin.after(2s, "q")
+  expect main() == 0 and Stdout.out.contains("76 of 34 characters")
 }

@@ -1,5 +1,5 @@
 // What the screen shows, and what each key does. It's laid out for 80 columns by 24 rows.
-part writing_view, delivery_view, ending_view
+part help_view, writing_view, delivery_view, ending_view
 
 import extra/term_ui as ui
 import extra/tui { Key, Run, Style }
@@ -24,6 +24,12 @@ const accent = Style { color: :cyan }
 // This runs again after every key, so change the state only inside a handler.
 pub fn show(edit app: App) {
   match app.page {
+    :help => {
+      header(app.season, "How to play")
+      help_page()
+      key_hints([("Enter", "play"), ("↑↓", "scroll"), ("q", "quit")])
+      if ui.is_pressed(:enter) or ui.is_pressed(:escape) { app.go_on() }
+    }
     :writing => if app.editor is some(editor) {
       header(app.season, "Day {app.season.days.size + 1} of {allowances.size}")
       writing_page(app, editor)
@@ -44,6 +50,7 @@ pub fn show(edit app: App) {
     }
   }
 
+  if ui.is_pressed(:char('?')) { app.show_help() }
   quit_keys(edit app)
 }
 

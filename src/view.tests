@@ -6,8 +6,14 @@ const home = "\x1b[H"
 const right = "\x1b[C"
 
 // Season 0 begins with 4 beans, 7 carrots, 3 stew and 4 pears.
+fn first_day() -> App {
+  var app = App(0)
+  app.go_on()
+  app
+}
+
 fn screen_after(keys: Str) -> Text {
-  var app = App(0), session = ui.Session.new((80, 24))
+  var app = first_day(), session = ui.Session.new((80, 24))
   press(edit session, edit app, keys)
 }
 
@@ -73,7 +79,7 @@ fn keys_of(player: Player, season: Season) -> Text {
 }
 
 test "a season is played to its end, and then the next begins" {
-  var app = App(0), session = ui.Session.new((80, 24)), screen = ""
+  var app = first_day(), session = ui.Session.new((80, 24)), screen = ""
   for _ in allowances {
     screen = press(edit session, edit app, keys_of(:careful, app.season) + "\r\r")
   }
@@ -85,9 +91,41 @@ test "a season is played to its end, and then the next begins" {
 }
 
 test "quitting in the middle of a season has to be confirmed" {
-  var app = App(0), session = ui.Session.new((80, 24))
+  var app = first_day(), session = ui.Session.new((80, 24))
   expect press(edit session, edit app, "r\r\rq").contains("Abandon this season?")
   expect press(edit session, edit app, "n") == screen_after("r\r\r") and not session.has_quit()
   _ = press(edit session, edit app, "qy")
   expect session.has_quit()
+}
+
+test "the help fits in 80 by 24, and the draft is kept while it's read" {
+  screen = screen_after("r?")
+  expect screen.contains("You keep a mountain hut") and screen.count("╯") == 2
+  expect screen_after("r?\r") == screen_after("r")
+}
+
+test "any keys work, on any day and any screen" (days: u8, choices: List<u8>, size: (u8, u8)) {
+  var app = first_day(), session = ui.Session.new((80, 24))
+  for _ in 0..Int(days) % (allowances.size + 1) { send_carelessly(edit app) }
+
+  session.resize((Int(size.0), Int(size.1)))
+  _ = press(edit session, edit app, "")
+  for choice in choices {
+    if session.has_quit() { break }
+    events = session.active_events()
+    session.send_event(events[choice % events.size])
+    _ = press(edit session, edit app, "")
+    expect (app.editor is none) == app.season.is_over()
+  }
+}
+
+fn send_carelessly(edit app: App) {
+  app.apply(:home)
+  for is_kept in Player.careless.trim(app.season).kept {
+    app.apply(if is_kept { :right } else { :toggle_character })
+  }
+
+  app.send()
+  expect not app.was_refused
+  app.go_on()
 }

@@ -49,7 +49,13 @@ fn writing_page(app: App, editor: Editor) {
     ("r", "repeated words"),
     ("s", "spaces"),
   ])
-  key_hints([("Enter", "send"), ("u", "undo"), ("d", "last delivery"), ("q", "quit")])
+  key_hints([
+    ("Enter", "send"),
+    ("u", "undo"),
+    ("d", "last delivery"),
+    ("?", "how he reads"),
+    ("q", "quit"),
+  ])
 }
 
 fn order_line(editor: Editor, line: Line) {

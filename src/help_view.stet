@@ -1,0 +1,52 @@
+// The page that a game opens with, which says how to play.
+part of view
+
+const introduction: Text = "You keep a mountain hut, and your message device sends fewer "
+  + "characters each day. Drop characters from the supply order until it fits. Each guest scores "
+  + "3 for the dish they booked, 1 for other food, and 0 for soap."
+
+// Each of the storekeeper's rules has a heading.
+const reading_rules: List<(Text, Text)> = [
+  ("In full", "A name with all its letters is always understood."),
+  (
+    "Splitting",
+    "He reads on while the letters could be one word, until a space, a number or a name in full. "
+      + "So spbrd is sp brd, but bnsp is bns p.",
+  ),
+  ("Guessing", "Of the items with those letters in order, the most points wins:"),
+  ("", "10 for spelling, -1 for each missing letter (-3 for the first)"),
+  ("", "+3 if the number is its usual quantity, or +1 if it's one off"),
+  ("", "+4 for an abbreviation he knows, or +2 for a shortening of one"),
+  ("", "Ties go by the alphabet. He never guesses at an item twice."),
+  ("Numbers", "A number goes to the next item. With none, he packs the usual."),
+  (
+    "Memory",
+    "He learns your quantities, and your abbreviations as he read them, right or wrong. "
+      + "Teach him while you can spare the letters.",
+  ),
+]
+
+const key_guide: List<(Text, Text)> = [
+  ("Space, x", "drop a character or put it back. Backspace drops the one before."),
+  ("w, n", "do that to the word, or to the line's number. Tab skips a word."),
+  ("r, s", "drop all repeated words (tins, bags, jars, of, and), or spaces."),
+]
+
+fn help_page() {
+  ui.scroll("help", () => {
+    ui.column(padding: (1, 0), () => ui.text(introduction))
+    definitions("How the storekeeper reads", reading_rules)
+    definitions("How to trim", key_guide)
+  })
+}
+
+fn definitions(title: Str, entries: [(Text, Text)]) {
+  ui.panel(title, padding: (1, 0), () => {
+    for (term, meaning) in entries {
+      ui.row(() => {
+        ui.label(term, style: accent, width: :fixed(10))
+        ui.text(meaning, width: :fill)
+      })
+    }
+  })
+}
