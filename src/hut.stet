@@ -10,7 +10,7 @@ pub type Hut { pub readonly pantry: List<Food>, pub readonly shed: List<Item> = 
 pub data Plate { party: Party, food: Food? = none }
 
 pub table Supper | points: Int {
-  as_booked      | 2
+  as_booked      | 3
   made_do        | 1
   hungry         | 0
 }

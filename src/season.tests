@@ -42,3 +42,10 @@ test "the same notes bring the same parcels, whatever was meant" (seed: Int) {
     expect season.days[day].guesses == guesses
   }
 }
+
+test "a guest scores 3 for their dish, 1 for other food and 0 for none" {
+  // Season 0 begins with 4 beans, 7 carrots, 3 stew and 4 pears, and there are 4 beans in stock.
+  var season = Season(0)
+  expect season.send(cut_to(season, "4 tins of beans".size))
+  expect season.points() == 4 * 3 + 4 * 1 and season.most_points() == 18 * 3
+}
