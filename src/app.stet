@@ -32,6 +32,8 @@ pub fn App.apply(edit self, command: Command) {
 
 pub fn App.send(edit self) {
   editor = @editor else return
+
+  // allow(slow-guard): an order has four lines, and is compared once a day.
   @was_refused = not @season.send(editor.draft)
   if @was_refused { return }
   @editor = if @season.is_over() { none } else { Editor(@season.order()) }

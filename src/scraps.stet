@@ -20,23 +20,37 @@ pub fn fits(letters: [u8], word: [u8]) -> Bool {
   matched == letters.size
 }
 
-pub fn is_written_at(note: [u8], at: Int, item: Item) -> Bool {
+fn is_written_at(note: [u8], at: Int, item: Item) -> Bool {
   0 <= at <= note.size and note[at..].starts_with(item.name)
+}
+
+// No name begins another, so at most one is written at any place.
+fn name_at(note: [u8], at: Int) -> Item? {
+  claim every item: Item { is_written_at(note, at, item) == (result == item) }
+
+  Item.all.first_where(item => is_written_at(note, at, item))
 }
 
 // Returns the scraps in the order that they start. A name in full is always a scrap, even if it
 // shares letters with another, as in "peasoup".
 pub fn split(note: Str) -> List<Scrap> {
+  claim every item: Item {
+    if note.contains(item.name) { result.any(scrap => scrap.in_full == item) }
+  }
+
   var scraps = List<Scrap>(), read_to = 0
   for start in 0..note.size {
-    for item in Item.all {
-      if not is_written_at(note, start, item) { continue }
+    invariant every at in 0..start {
+      every item: Item {
+        if is_written_at(note, at, item) { scraps.any(scrap => scrap.in_full == item) }
+      }
+    }
+
+    if name_at(note, start) is some(item) {
       end = start + item.name.size
       scraps.push(Scrap { start, end, letters: item.name, in_full: item })
       read_to = max(read_to, end)
-    }
-
-    if start >= read_to and shortened_word_at(note, start) is some(scrap) {
+    } else if start >= read_to and shortened_word_at(note, start) is some(scrap) {
       read_to = scrap.end
       scraps.push(scrap)
     }
@@ -49,7 +63,7 @@ pub fn split(note: Str) -> List<Scrap> {
 fn shortened_word_at(note: [u8], start: Size) -> Scrap? {
   var end = start
   while end < note.size
-      and not Item.all.any(item => is_written_at(note, end, item))
+      and name_at(note, end) is none
       and vocabulary.any(word => fits(note[start..end + 1], word)) {
     end += 1
   }

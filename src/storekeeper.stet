@@ -68,9 +68,19 @@ pub fn Storekeeper.remember(edit self, guesses: [Guess]) {
 }
 
 pub fn Storekeeper.read(self, note: Str) -> List<Guess> uses nothing {
+  // An item that's written in full is always understood.
+  claim every item: Item {
+    if note.contains(item.name) { result.any(guess => guess.parcel?.item == item) }
+  }
+
   all = scraps.split(note)
   var guesses = List<Guess>(), packed = all.filter_map(scrap => scrap.in_full), packed_to = 0
-  for scrap in all {
+  for at, scrap in all {
+    invariant guesses.size == at
+    invariant every done in 0..at {
+      if all[done].in_full is some(item) { guesses[done].parcel?.item == item }
+    }
+
     // A number carries over words such as "tins of", but counts for only one parcel.
     number = last_number(note, packed_to, scrap.start)
     guess = @guess(scrap, number, packed)
