@@ -20,11 +20,25 @@ pub fn Draft.sources(self) -> List<Size> {
   sources
 }
 
-pub fn Draft.note(self) -> Text { @kept_between(0, @kept.size) }
+pub fn Draft.note(self) -> Text {
+  // The note is the characters that were kept, in their order, and nothing else.
+  claim result.bytes == kept_of(@order.text.bytes, @kept, 0, @kept.size)
+
+  @kept_between(0, @kept.size)
+}
+
+spec fn kept_of(text: [u8], kept: [Bool], start: Int, end: Int) -> [u8] {
+  if not (0 <= start < end <= min(text.size, kept.size)) { return [] }
+  kept_of(text, kept, start, end - 1) + if kept[end - 1] { [text[end - 1]] } else { [] }
+}
 
 pub fn Draft.kept_between(self, start: Size, end: Size) -> Text {
+  claim result.bytes == kept_of(@order.text.bytes, @kept, start, end)
+
   var text = ""
   for at in start..end {
+    invariant text.bytes == kept_of(@order.text.bytes, @kept, start, at)
+
     if @kept[at] { text.push(@order.text[at]) }
   }
 

@@ -33,8 +33,25 @@ pub fn Hut.unpack(edit self, parcels: [Parcel]) {
   }
 }
 
+spec fn portions(pantry: [Food], food: Food) -> Int { pantry.count(other => other == food) }
+
+spec fn served(plates: [Plate], food: Food) -> Int { plates.count(plate => plate.food == food) }
+
 // Everyone who can have their own dish gets it, before anyone makes do with another.
 pub fn Hut.serve(edit self, parties: [Party]) -> List<Plate> {
+  claim result.size == parties.sum(party => party.size)
+
+  // Serving neither makes food nor loses any.
+  claim every food: Food {
+    portions(@pantry, food) + served(result, food) == portions(old @pantry, food)
+  }
+
+  // Nobody goes hungry while there's food, or makes do while their dish is left.
+  claim every plate in result { plate.food is not none or @pantry.is_empty() }
+  claim every plate in result {
+    plate.food == plate.party.dish or not @pantry.has(plate.party.dish)
+  }
+
   var plates = List<Plate>()
   for party in parties { plates.grow_by(party.size, Plate { party }) }
 

@@ -22,6 +22,17 @@ pub data Outcome { party: Party, letters: Text, guesses: List<Guess>, cause: Cau
 pub data Review { outcomes: List<Outcome>, extras: List<Guess> }
 
 pub fn review(draft: Draft, guesses: [Guess]) -> Review {
+  // Each line either has a cause, or brought exactly what it asked for.
+  claim result.outcomes.size == draft.order.lines.size
+  claim every at, line in draft.order.lines { is_accounted_for(line, result.outcomes[at], guesses) }
+
+  // Each parcel is reported, under a line or as an extra.
+  claim every guess in guesses {
+    guess.parcel is none
+      or result.extras.has(guess)
+      or result.outcomes.any(outcome => outcome.guesses.has(guess))
+  }
+
   outcomes = draft.order.lines.map(line => outcome(draft, line, guesses))
   extras = guesses.filter(guess => {
     guess.parcel is not none and not outcomes.any(outcome => outcome.guesses.has(guess))
@@ -30,7 +41,19 @@ pub fn review(draft: Draft, guesses: [Guess]) -> Review {
   Review { outcomes, extras }
 }
 
+spec fn is_accounted_for(line: Line, outcome: Outcome, all: [Guess]) -> Bool {
+  if outcome.party != line.party { return false }
+  if outcome.cause is not none { return true }
+  outcome.guesses.size == 1
+    and all.has(outcome.guesses[0])
+    and outcome.guesses[0].parcel is some(parcel)
+    and parcel.item == line.party.dish
+    and parcel.quantity == line.party.size
+}
+
 fn outcome(draft: Draft, line: Line, all: [Guess]) -> Outcome {
+  claim is_accounted_for(line, result, all)
+
   party = line.party
   letters = draft.kept_between(line.name_start, line.name_end)
   sources = draft.sources()

@@ -53,6 +53,14 @@ pub fn Season.send(edit self, draft: Draft) -> Bool uses nothing {
   claim result == (draft.note().size <= allowances[old @days.size])
   claim if not result { identical(self, old self) }
 
+  // What he reads, and what he remembers of it, depend on nothing of the draft but its note.
+  claim if result {
+    @days.size == old @days.size + 1
+      and @days[@days.size - 1].note == draft.note()
+      and @days[@days.size - 1].guesses == (old @storekeeper).read(draft.note())
+      and identical(@storekeeper, after_reading(old @storekeeper, draft.note()))
+  }
+
   note = draft.note()
   if note.size > @allowance() { return false }
 
@@ -62,6 +70,13 @@ pub fn Season.send(edit self, draft: Draft) -> Bool uses nothing {
   plates = @hut.serve(@bookings[@days.size])
   @days.push(Day { note, review: review.review(draft, guesses), guesses, plates })
   true
+}
+
+// Only the claim above calls this.
+fn after_reading(storekeeper: Storekeeper, note: Str) -> Storekeeper {
+  var later = copy storekeeper
+  later.remember(storekeeper.read(note))
+  later
 }
 
 pub fn Day.count(self, supper: Supper) -> Size { @plates.count(plate => plate.supper() == supper) }
