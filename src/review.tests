@@ -96,3 +96,19 @@ test "whatever is dropped, each difference has a true cause" (seed: Int) {
     }
   }
 }
+
+test "a whole line is understood, however the others are trimmed" (seed: Int) {
+  var rng = random.new(seed), reader = Storekeeper.new()
+  for parties in orders.book_season(seed, 10) {
+    var draft = Draft(Order(parties))
+    row = rng.below(parties.size)
+    (line, share) = (draft.order.lines[row], rng.float())
+    for at in 0..draft.kept.size {
+      if not (line.start <= at < line.name_end) and rng.chance(share) { draft.drop(at, at + 1) }
+    }
+
+    guesses = reader.read(draft.note())
+    reader.remember(guesses)
+    expect review(draft, guesses).outcomes[row].cause is none
+  }
+}

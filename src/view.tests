@@ -129,3 +129,13 @@ fn send_carelessly(edit app: App) {
   expect not app.was_refused
   app.go_on()
 }
+
+test "a parcel that nobody ordered is explained" {
+  expect screen_after("r{home}{right}{right}xs\r").contains(`a word of their own: "t" (4 beets)`)
+}
+
+test "a delivery that's too long for the screen scrolls" {
+  var app = first_day(), session = ui.Session.new((80, 12))
+  expect not press(edit session, edit app, "r\r").contains("Left in the pantry")
+  expect press(edit session, edit app, down.repeat(10)).contains("Left in the pantry")
+}
