@@ -18,7 +18,7 @@ fn ending_page(app: App) {
     ui.separator()
     ui.label("The battery is dead. You scored {season.percent()}%.", style: strong)
     ui.text(explain.verdict(season.percent()), style: accent)
-    ui.text("The shed: {explain.stores(season.hut.shed)}", style: muted)
+    ui.text("In the shed: {explain.stores(season.hut.shed)}", style: muted)
   })
 }
 

@@ -77,7 +77,7 @@ pub fn supper(party: Party, plates: [Plate]) -> Text {
 
 // Counts some stores, as in "4 beans, 1 rice".
 pub fn stores(items: [Item]) -> Text {
-  if items.is_empty() { return "empty" }
+  if items.is_empty() { return "nothing" }
   Item.all
     .filter(item => items.has(item))
     .map(item => "{items.count(other => other == item)} {item.name}")

@@ -49,7 +49,7 @@ test "supper is told party by party" {
 }
 
 test "stores are counted" {
-  expect stores([:rice, :beans, :rice]) == "1 beans, 2 rice" and stores([]) == "empty"
+  expect stores([:rice, :beans, :rice]) == "1 beans, 2 rice" and stores([]) == "nothing"
 }
 
 test "there's a remark for all that can't be eaten" {
