@@ -18,3 +18,23 @@
 5. Whenever the delivery isn't what I ordered, I'm told why, and the reason is true.
 6. My note is the full order with characters dropped. Nothing is added or moved.
 7. Guests eat only food that the hut really has, and nobody goes hungry while there's some left.
+
+## Other rules that a player would notice
+- Four of a season's seven regular parties come each day. Each keeps to one dish, and is one guest
+  larger or smaller than usual about one day in four. A party has 2 to 9 guests.
+- The order asks for every booked portion, even if the pantry has some. A line may be left out, and
+  an empty note may be sent.
+- There's no preview of how he'll read a note. The catalog only marks the items that the current
+  name's letters could mean.
+- A quantity is one digit. A number goes to the next item that he packs, and of several numbers the
+  last counts.
+- He passes over letters that fit no item he can still guess at, such as "tns".
+- Names in full may share letters, so "peasoup" brings both. Letters that happen to spell a name
+  count as that name in full.
+- An item's usual quantity is the one that he has packed most often, with the catalog's figure
+  counting once. The latest wins a tie.
+- An abbreviation stands for the item that he last took it for.
+- The pantry starts with 4 beans, and food keeps. Everyone who can have their own dish is served
+  first, and then the others get the oldest food, in the order's order.
+- A season always runs for all ten days. Its percentage rounds down.
+- Quitting asks first if a season is under way. Ctrl-C doesn't.
