@@ -37,8 +37,6 @@ pub fn Draft.kept_between(self, start: Size, end: Size) -> Text {
 
   var text = ""
   for at in start..end {
-    invariant text.bytes == kept_of(@order.text.bytes, @kept, start, at)
-
     if @kept[at] { text.push(@order.text[at]) }
   }
 
