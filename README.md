@@ -9,7 +9,7 @@ brings soap, and the guests eat whatever arrives.
     tmp/main              # a season chosen at random
     tmp/main --season 7   # the same guests every time
 
-It needs a terminal of at least 80 by 24. A season takes about a quarter of an hour, and isn't saved.
+It needs a terminal of at least 80 by 24. A season isn't saved.
 
 ## Keys
 | Key | What it does |
