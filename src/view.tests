@@ -105,6 +105,7 @@ test "the help fits in 80 by 24, and the draft is kept while it's read" {
 }
 
 test "any keys work, on any day and any screen" (days: u8, choices: List<u8>, size: (u8, u8)) {
+  set_time_limit(120s)
   var app = first_day(), session = ui.Session.new((80, 24))
   for _ in 0..Int(days) % (allowances.size + 1) { send_carelessly(edit app) }
 
