@@ -1,4 +1,5 @@
 // Orders and drafts that the tests of several modules use.
+import random
 import ./catalog { Quantity }
 import ./draft { Draft }
 import ./orders { Food, Guests, Order, Party }
@@ -17,6 +18,33 @@ pub fn draft_of(bookings: [(Quantity, Food)], trimmed: Str) -> Draft {
   for at, letter in trimmed.bytes {
     if letter == '.' { draft.drop(at, at + 1) } else { expect letter == draft.order.text[at] }
   }
+
+  draft
+}
+
+// Drops characters at random until at most `allowance` are left. Each draft has its own taste for
+// numbers, names, spaces and small words, so some are sensible and some are nonsense.
+pub fn random_draft(edit rng: random.Rng, order: Order, allowance: Size) -> Draft {
+  (numbers, names, spaces, others) = (rng.float(), rng.float(), rng.float(), rng.float())
+  var draft = Draft(order)
+  for line in order.lines {
+    for at in line.start..line.end {
+      chance_to_keep = if at == line.start {
+        numbers.sqrt()
+      } else if line.name_start <= at < line.name_end {
+        names.sqrt()
+      } else if order.text[at] == ' ' {
+        spaces.powi(3)
+      } else {
+        others.powi(3)
+      }
+
+      if not rng.chance(chance_to_keep) { draft.drop(at, at + 1) }
+    }
+  }
+
+  sources = draft.sources()
+  for at in rng.sample(sources, max(sources.size - allowance, 0)) { draft.drop(at, at + 1) }
 
   draft
 }

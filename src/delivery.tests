@@ -1,0 +1,151 @@
+// Follows random notes as far as the screen, and reads the delivery page as a player would.
+import random
+import extra/term_ui as ui
+import ./app { App }
+import ./draft { Draft }
+import ./explain
+import ./helpers
+import ./review
+import ./storekeeper { Guess, Parcel, Storekeeper }
+import ./view
+
+const down = "\x1b[B"
+
+// A game on the smallest terminal that it's meant for.
+type Game { app: App, session: ui.Session = ui.Session.new((80, 24)) }
+
+// Returns the rows between the header and the key hints, without their borders or the scroll bar.
+fn Game.press(edit self, keys: Str) -> List<Text> {
+  @session.send_keys(keys)
+  edit app = @app
+  screen = @session.render((edit provider) => with ui.View = edit provider { view.show(edit app) })
+  screen.text().lines()[1..23].map(row => {
+    var plain = ""
+    for character in row.chars {
+      if character is not '─'..='▟' { plain.push_char(character) }
+    }
+
+    single_spaced(plain)
+  })
+}
+
+fn single_spaced(text: Str) -> Text { text.words().list().join(" ") }
+
+// Sends this draft, scrolls to the end of the delivery page and goes on. Returns the page's text.
+fn Game.play_day(edit self, draft: Draft) -> Text {
+  @app.apply(:home)
+  for is_kept in draft.kept {
+    @app.apply(if is_kept { :right } else { :toggle_character })
+  }
+
+  var page = @press("\r")
+  loop {
+    rows = @press(down)
+    if rows == page.last_items(rows.size) { break }
+    page.push(rows[rows.size - 1])
+  }
+
+  _ = @press("\r")
+  single_spaced(page.join(" "))
+}
+
+fn label(parcel: Parcel) -> Text { "{parcel.quantity} {parcel.item.name}" }
+
+// Returns each ✓ or ✗ on the page, with the words that follow it.
+fn entries(page: Str) -> List<Text> {
+  (delivery, _) = page.cut_text(" Supper:")
+  marked = delivery.replace(" ✓", "\n✓").replace(" ✗", "\n✗")
+  marked.lines()[1..].map(entry => Text(entry))
+}
+
+// Some words from each kind of reason.
+const reasons: List<Text> = [
+  "Not a letter of",
+  "ran together with",
+  "in full, so he had no doubt",
+  "on points",
+  "it was a tie",
+  "never guesses at an item twice",
+  "It had no number",
+  "went to",
+  "one from an earlier line",
+]
+
+const extra_reason = "leftover letters made a word"
+
+// Compares the page with the order and the parcels alone, so it doesn't trust the review.
+fn expect_differences_explained(page: Str, draft: Draft, packed: [Parcel]) {
+  (shown, lines) = (entries(page), draft.order.lines)
+  for at, line in lines {
+    ordered = Parcel { item: line.party.dish, quantity: line.party.size }
+    if shown[at] == "✓ {label(ordered)}" {
+      expect packed.has(ordered)
+    } else {
+      expect shown[at].starts_with("✗ {label(ordered)} became ")
+      expect not shown[at].contains("became {label(ordered)}")
+      expect reasons.count(reason => shown[at].contains(reason)) == 1
+    }
+  }
+
+  for entry in shown[lines.size..] { expect entry.contains(extra_reason) }
+
+  // What a failed line asked for doesn't count as a report of what came.
+  reports = shown.map(entry => Text(entry.cut_text(" became ").1 else entry))
+  for parcel in packed {
+    expect reports.sum(report => report.count(label(parcel)))
+      >= packed.count(other => other == parcel)
+  }
+}
+
+// The page has the whole of this note's review, with each reason under its own line.
+fn expect_whole_review(page: Str, draft: Draft, guesses: [Guess]) {
+  packed = storekeeper.parcels(guesses).map(parcel => label(parcel))
+  heading = "The mule is back You sent {draft.note().replace(" ", "·")} "
+    + "He packed {if packed.is_empty() { "nothing" } else { packed.join(", ") }}"
+  shown = entries(page)
+  expect page.starts_with("{single_spaced(heading)} {shown[0]}")
+
+  found = review.review(draft, guesses)
+  expect shown.size == found.outcomes.size + found.extras.size
+  for at, outcome in found.outcomes {
+    expect shown[at].starts_with("✓") == (outcome.cause is none)
+    if outcome.cause is not none {
+      why = single_spaced(explain.misreading(outcome).join(" "))
+      expect shown[at].ends_with(" became {explain.contents(outcome.guesses)} {why}")
+    }
+  }
+
+  expect shown[found.outcomes.size..] == found.extras.map(extra => "✗ {explain.extra(extra)}")
+}
+
+// Plays a season of random notes, checks each day's page, and returns the pages.
+fn checked_pages(seed: Int) -> List<Text> {
+  var game = Game { app: App(seed) }, rng = random.new(seed)
+  var stranger = Storekeeper.new(), pages = List<Text>()
+  _ = game.press("\r")
+  while not game.app.season.is_over() {
+    draft = helpers.random_draft(edit rng, game.app.season.order(), game.app.season.allowance())
+    page = game.play_day(draft)
+    guesses = stranger.read(draft.note())
+    stranger.remember(guesses)
+    expect_differences_explained(page, draft, storekeeper.parcels(guesses))
+    expect_whole_review(page, draft, guesses)
+    expect page.ends_with("Left in the pantry: {explain.stores(game.app.season.hut.pantry)}")
+    pages.push(page)
+  }
+
+  pages
+}
+
+test "whatever is sent, the page gives a reason for every difference" (seed: Int) {
+  set_time_limit(120s)
+  expect checked_pages(seed).size == 10
+}
+
+test "the random notes bring every kind of reason to the page" {
+  set_time_limit(120s)
+  pages = List.filled_by(12, seed => checked_pages(seed).join("\n")).join("\n")
+  for reason in reasons { expect pages.contains(reason) }
+
+  expect pages.contains(extra_reason) and pages.contains("✓")
+}
