@@ -42,6 +42,8 @@ pub data Line { party: Party, start: Size, name_start: Size, name_end: Size, end
 pub type Order { pub readonly text: Text, pub readonly lines: List<Line> }
 
 pub fn Order.new(parties: [Party]) -> Order {
+  claim result.lines.map(line => line.party) == parties
+
   var text = "", lines = List<Line>()
   for at, party in parties {
     start = text.size

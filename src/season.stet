@@ -4,6 +4,7 @@ import ./hut { Hut, Plate, Supper }
 import ./orders { Order, Party }
 import ./review { Review }
 import ./storekeeper { Guess, Storekeeper }
+import ./catalog { Item }
 
 // How many characters the device can send on each day. Spaces count.
 pub const allowances: List<Size> = [34, 21, 16, 13, 11, 9, 8, 7, 6, 5]
@@ -43,6 +44,7 @@ pub fn Season.allowance(self) -> Size {
 
 pub fn Season.order(self) -> Order {
   require not @is_over()
+  claim result.lines.map(line => line.party) == @bookings[@days.size]
 
   Order(@bookings[@days.size])
 }
@@ -60,6 +62,37 @@ pub fn Season.send(edit self, draft: Draft) -> Bool uses nothing {
       and @days[@days.size - 1].guesses == (old @storekeeper).read(draft.note())
       and identical(@storekeeper, after_reading(old @storekeeper, draft.note()))
   }
+
+  // The hut gets exactly the parcels that he packed, and loses only what's eaten.
+  claim if result and @days.last() is some(today) {
+    every item: Item {
+      @hut.stock(item) + hut.served(today.plates, item)
+        == (old @hut).stock(item)
+          + hut.delivered(today.guesses.filter_map(guess => guess.parcel), item)
+    }
+  }
+
+  // Supper is served to the parties in today's order.
+  claim if result and @days.last() is some(today) {
+    today.plates.map(plate => plate.party) == hut.seats(draft.order.lines.map(line => line.party))
+  }
+
+  // Nobody goes hungry while there's food, or makes do while their dish is left, even if it has
+  // only just come.
+  claim if result and @days.last() is some(today) {
+    every plate in today.plates {
+      (plate.food is not none or @hut.pantry.is_empty())
+        and (plate.food == plate.party.dish or not @hut.pantry.has(plate.party.dish))
+    }
+  }
+
+  // The day's review compares this draft with his reading of it.
+  claim if result and @days.last() is some(today) {
+    today.review == review.review(draft, today.guesses)
+  }
+
+  // The earlier days and the bookings stay as they were.
+  claim (old @days).is_prefix_of(@days) and @bookings == old @bookings
 
   note = draft.note()
   if note.size > @allowance() { return false }
