@@ -1,7 +1,9 @@
 // How the storekeeper decides what a note asks for. This module can't see the order that the note
 // was trimmed from.
+part reading_rules
+
 import ./catalog { Item, Quantity }
-import ./scraps { Scrap, fits }
+import ./scraps { Scrap, fits, is_trimmed_from }
 
 const whole_name_points = 10
 const missing_first_letter_cost = 2
@@ -73,17 +75,41 @@ pub fn Storekeeper.read(self, note: Str) -> List<Guess> uses nothing {
     if note.contains(item.name) { result.any(guess => guess.parcel?.item == item) }
   }
 
+  // Each parcel comes from a scrap of its own, and has the item and the number that the rules give.
+  claim is_reading(note, result)
+  claim every guess in result { @has_right_quantity(guess) }
+
   all = scraps.split(note)
   var guesses = List<Guess>(), packed = all.filter_map(scrap => scrap.in_full), packed_to = 0
+  prove every scrap in all {
+    if scrap.in_full is some(item) { appears_at(note, item.name, scrap.start) }
+  }
+
+  prove every scrap in all {
+    if scrap.in_full is some(item) { note.contains(item.name) }
+  }
+
+  prove every item: Item { packed.has(item) == note.contains(item.name) }
   for at, scrap in all {
     invariant guesses.size == at
     invariant every done in 0..at {
       if all[done].in_full is some(item) { guesses[done].parcel?.item == item }
     }
 
+    invariant every done in 0..at { guesses[done].scrap == all[done] }
+    invariant every item: Item { packed.has(item) == is_packed(note, guesses, item) }
+    invariant every guess in guesses { guess.parcel is none or guess.scrap.start <= packed_to }
+    invariant packed_to == 0
+      or any guess in guesses { guess.parcel is not none and guess.scrap.start == packed_to }
+    invariant every done in 0..at { has_best_item(note, guesses[..done], guesses[done]) }
+    invariant every done in 0..at { has_last_number(note, guesses[..done], guesses[done]) }
+    invariant every guess in guesses { @has_right_quantity(guess) }
+
     // A number carries over words such as "tins of", but counts for only one parcel.
     number = last_number(note, packed_to, scrap.start)
     guess = @guess(scrap, number, packed)
+    prove has_best_item(note, guesses, guess)
+    prove has_last_number(note, guesses, guess)
     if guess.parcel is some(parcel) {
       packed.push_unique(parcel.item)
       packed_to = scrap.start
@@ -92,12 +118,21 @@ pub fn Storekeeper.read(self, note: Str) -> List<Guess> uses nothing {
     guesses.push(guess)
   }
 
+  prove guesses.map(guess => guess.scrap) == all
   guesses
 }
 
 pub fn parcels(guesses: [Guess]) -> List<Parcel> { guesses.filter_map(guess => guess.parcel) }
 
 fn last_number(note: [u8], from: Int, to: Int) -> Number? {
+  claim if result is some(number) {
+    from <= number.at < to and note[number.at] == '0' + number.value
+  }
+
+  claim every at in from..to {
+    if is_number_at(note, at) { result is some(number) and at <= number.at }
+  }
+
   for at in reverse from..to {
     if note[at] is '1'..='9' { return Number { at, value: Int(note[at] - '0') } }
   }
@@ -107,14 +142,38 @@ fn last_number(note: [u8], from: Int, to: Int) -> Number? {
 
 // He doesn't expect an order to name an item twice, so he leaves out those that are `packed`.
 fn Storekeeper.guess(self, scrap: Scrap, number: Number?, packed: [Item]) -> Guess {
+  claim result.scrap == scrap and result.number == number and @has_right_quantity(result)
+  claim result.parcel?.item == (scrap.in_full else result.scores.first()?.item)
+  claim every item: Item {
+    result.scores.any(score => score.item == item)
+      == (scrap.in_full is none
+        and is_trimmed_from(scrap.letters, item.name)
+        and not packed.has(item))
+  }
+
+  claim every at in 1..result.scores.size { result.scores[0].beats(result.scores[at]) }
+
   if scrap.in_full is some(item) {
     return Guess { scrap, number, scores: [], parcel: @parcel(item, number) }
   }
 
-  scores = Item.all
-    .filter(item => fits(scrap.letters, item.name) and not packed.has(item))
-    .map(item => @score(item, scrap.letters, number))
-    .sorted_by(score => -score.total())
+  candidates = Item.all.filter(item => fits(scrap.letters, item.name) and not packed.has(item))
+  prove every item: Item {
+    candidates.has(item) == (is_trimmed_from(scrap.letters, item.name) and not packed.has(item))
+  }
+
+  prove every j in 0..candidates.size {
+    every i in 0..j { Int(candidates[i]) < Int(candidates[j]) }
+  }
+
+  weighed = candidates.map(item => @score(item, scrap.letters, number))
+  prove every at, item in candidates { weighed[at].item == item }
+  spec unsorted = weighed
+  scores = weighed.sorted_by(score => -score.total())
+  prove every item: Item {
+    scores.any(score => score.item == item) == unsorted.any(score => score.item == item)
+  }
+
   Guess { scrap, number, scores, parcel: scores.first().map(best => @parcel(best.item, number)) }
 }
 
@@ -123,6 +182,8 @@ fn Storekeeper.parcel(self, item: Item, number: Number?) -> Parcel {
 }
 
 fn Storekeeper.score(self, item: Item, letters: Str, number: Number?) -> Score {
+  claim result.item == item
+
   Score {
     item,
     spelling: spelling_points(letters, item.name),

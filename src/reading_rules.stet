@@ -1,0 +1,59 @@
+// The rules by which the storekeeper reads, as the claims state them. None of this is ever run.
+part of storekeeper
+
+// Whether some storekeeper could have read the note in this way, whatever he remembers.
+pub spec fn is_reading(note: [u8], guesses: [Guess]) -> Bool {
+  scraps.is_split(note, guesses.map(guess => guess.scrap))
+    and (every at, guess in guesses { has_best_item(note, guesses[..at], guess) })
+    and (every at, guess in guesses { has_last_number(note, guesses[..at], guess) })
+}
+
+// He takes a name in full as it stands. Otherwise he weighs just the items that fit and aren't
+// packed, and packs the one that beats the rest.
+pub spec fn has_best_item(note: [u8], earlier: [Guess], guess: Guess) -> Bool {
+  opaque
+  if guess.scrap.in_full is some(item) { return guess.parcel?.item == item }
+  guess.parcel?.item == guess.scores.first()?.item
+    and (every at in 1..guess.scores.size { guess.scores[0].beats(guess.scores[at]) })
+    and every item: Item {
+      guess.scores.any(score => score.item == item)
+        == (is_trimmed_from(guess.scrap.letters, item.name) and not is_packed(note, earlier, item))
+    }
+}
+
+// A name in full counts as packed from the start, wherever it is in the note.
+pub spec fn is_packed(note: [u8], earlier: [Guess], item: Item) -> Bool {
+  note.contains(item.name) or any guess in earlier { guess.parcel?.item == item }
+}
+
+// A tie goes to the item that comes first in the catalog.
+pub spec fn Score.beats(self, other: Score) -> Bool {
+  lead = (@spelling + @quantity + @habit) - (other.spelling + other.quantity + other.habit)
+  lead > 0 or (lead == 0 and Int(@item) < Int(other.item))
+}
+
+// He uses the last number before the scrap, unless a parcel has had that one.
+pub spec fn has_last_number(note: [u8], earlier: [Guess], guess: Guess) -> Bool {
+  opaque
+  start = guess.scrap.start
+  number = guess.number else return every at in 0..start { not is_unused_number(note, earlier, at) }
+  number.at < start
+    and is_unused_number(note, earlier, number.at)
+    and note[number.at] == '0' + number.value
+    and every at in number.at + 1..start { not is_number_at(note, at) }
+}
+
+pub spec fn is_number_at(note: [u8], at: Int) -> Bool {
+  0 <= at < note.size and note[at] is '1'..='9'
+}
+
+pub spec fn is_unused_number(note: [u8], earlier: [Guess], at: Int) -> Bool {
+  is_number_at(note, at)
+    and every guess in earlier { guess.parcel is none or guess.scrap.start <= at }
+}
+
+// With no number, he packs the usual quantity.
+pub spec fn Storekeeper.has_right_quantity(self, guess: Guess) -> Bool {
+  parcel = guess.parcel else return true
+  parcel.quantity == (guess.number?.value else @usual(parcel.item))
+}
