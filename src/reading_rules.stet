@@ -40,6 +40,7 @@ pub spec fn has_last_number(note: [u8], earlier: [Guess], guess: Guess) -> Bool 
   number.at < start
     and is_unused_number(note, earlier, number.at)
     and note[number.at] == '0' + number.value
+    and (guess.parcel is none or guess.parcel?.quantity == number.value)
     and every at in number.at + 1..start { not is_number_at(note, at) }
 }
 
@@ -56,4 +57,33 @@ pub spec fn is_unused_number(note: [u8], earlier: [Guess], at: Int) -> Bool {
 pub spec fn Storekeeper.has_right_quantity(self, guess: Guess) -> Bool {
   parcel = guess.parcel else return true
   parcel.quantity == (guess.number?.value else @usual(parcel.item))
+}
+
+// A number at `start` and a name in full, as in "6 tins of soup", "6 soup" or "6soup".
+pub data WholeLine { start: Size, name_start: Size, parcel: Parcel }
+
+pub spec fn WholeLine.is_in(self, note: [u8]) -> Bool {
+  if not (@start < @name_start and appears_at(note, @parcel.item.name, @name_start)) {
+    return false
+  }
+
+  between = note[@start + 1..@name_start]
+  note[@start] == '0' + @parcel.quantity
+    and (between == ""
+      or between == " "
+      or any packing: Packing { between == " {packing.name} of " })
+}
+
+// Its name brings its parcel, and no other scrap that ends in the line brings one. A second name
+// may still begin there, as in "4 peasoup".
+pub spec fn WholeLine.is_understood(self, guesses: [Guess]) -> Bool {
+  end = @name_start + @parcel.item.name.size
+  any at, guess in guesses {
+    guess.parcel == @parcel
+      and guess.scrap.start == @name_start
+      and guess.scrap.end == end
+      and every other_at, other in guesses {
+        other_at == at or other.parcel is none or not (@start < other.scrap.end <= end)
+      }
+  }
 }

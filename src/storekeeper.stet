@@ -1,8 +1,8 @@
 // How the storekeeper decides what a note asks for. This module can't see the order that the note
 // was trimmed from.
-part reading_rules
+part reading_rules, proofs/storekeeper
 
-import ./catalog { Item, Quantity }
+import ./catalog { Item, Packing, Quantity }
 import ./scraps { Scrap, fits, is_trimmed_from }
 
 const whole_name_points = 10
@@ -79,6 +79,11 @@ pub fn Storekeeper.read(self, note: Str) -> List<Guess> uses nothing {
   claim is_reading(note, result)
   claim every guess in result { @has_right_quantity(guess) }
 
+  // A whole line brings exactly its quantity of its item, and nothing else.
+  claim every line: WholeLine {
+    if line.is_in(note) { line.is_understood(result) }
+  }
+
   all = scraps.split(note)
   var guesses = List<Guess>(), packed = all.filter_map(scrap => scrap.in_full), packed_to = 0
   prove every scrap in all {
@@ -119,6 +124,13 @@ pub fn Storekeeper.read(self, note: Str) -> List<Guess> uses nothing {
   }
 
   prove guesses.map(guess => guess.scrap) == all
+  prove is_reading(note, guesses)
+  prove every line: WholeLine {
+    if line.is_in(note) { line.is_understood(guesses) }
+  } by {
+    whole_line_is_understood(note, guesses, line)
+  }
+
   guesses
 }
 
