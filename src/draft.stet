@@ -1,4 +1,6 @@
 // A full order with some of its characters dropped. That's the only way to write a note.
+part proofs/draft
+
 import ./orders { Order }
 
 // `kept` has an entry for each character of the order.
@@ -10,8 +12,21 @@ pub fn Draft.new(take order: Order) -> Draft {
   Draft { order, kept }
 }
 
+// Where this place in the order has ended up in the note.
+pub spec fn Draft.place_in_note(self, at: Int) -> Int {
+  kept_of(@order.text.bytes, @kept, 0, at).size
+}
+
+// The note's bytes, for claims to use.
+pub spec fn Draft.sent(self) -> [u8] { kept_of(@order.text.bytes, @kept, 0, @kept.size) }
+
 // Returns the position in the order of each character of the note.
 pub fn Draft.sources(self) -> List<Size> {
+  claim result.size == @sent().size
+  claim every place, at in result {
+    at < @kept.size and @kept[at] and @place_in_note(at) == place
+  }
+
   var sources = List<Size>()
   for at, is_kept in @kept {
     if is_kept { sources.push(at) }
@@ -27,7 +42,7 @@ pub fn Draft.note(self) -> Text {
   @kept_between(0, @kept.size)
 }
 
-spec fn kept_of(text: [u8], kept: [Bool], start: Int, end: Int) -> [u8] {
+pub spec fn kept_of(text: [u8], kept: [Bool], start: Int, end: Int) -> [u8] {
   if not (0 <= start < end <= min(text.size, kept.size)) { return [] }
   kept_of(text, kept, start, end - 1) + if kept[end - 1] { [text[end - 1]] } else { [] }
 }

@@ -39,13 +39,35 @@ pub fn book_season(seed: Int, days: Size) -> List<List<Party>> {
 // text, and the number is at `start`.
 pub data Line { party: Party, start: Size, name_start: Size, name_end: Size, end: Size }
 
+// The text has the line's number and its name, with no other number between them.
+pub spec fn Line.is_written_in(self, text: [u8]) -> Bool {
+  @start + 10 == @name_start
+    and @name_start < @name_end <= @end <= text.size
+    and text[@start] == '0' + @party.size
+    and (any packing: Packing { text[@start + 1..@name_start] == " {packing.name} of " })
+    and text[@name_start..@name_end] == @party.dish.name
+    and every at in @start + 1..@name_end { text[at] is not '1'..='9' }
+}
+
 pub type Order { pub readonly text: Text, pub readonly lines: List<Line> }
+  claim every line in @lines { line.is_written_in(@text) }
+  claim every byte in @text.bytes { byte < 128 }
+  // Each number begins a line.
+  claim every at, byte in @text.bytes {
+    byte is not '1'..='9' or any line in @lines { line.start == at }
+  }
 
 pub fn Order.new(parties: [Party]) -> Order {
   claim result.lines.map(line => line.party) == parties
 
   var text = "", lines = List<Line>()
   for at, party in parties {
+    invariant every line in lines { line.is_written_in(text) }
+    invariant every byte in text.bytes { byte < 128 }
+    invariant every place, byte in text.bytes {
+      byte is not '1'..='9' or any line in lines { line.start == place }
+    }
+
     start = text.size
     text.add("{party.size} {packing(party.dish).name} of ")
     name_start = text.size
