@@ -48,6 +48,8 @@ pub spec fn kept_of(text: [u8], kept: [Bool], start: Int, end: Int) -> [u8] {
 }
 
 pub fn Draft.kept_between(self, start: Size, end: Size) -> Text {
+  require end <= @kept.size
+  claim never panics
   claim result.bytes == kept_of(@order.text.bytes, @kept, start, end)
 
   var text = ""

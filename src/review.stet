@@ -1,7 +1,13 @@
 // Compares what the storekeeper read with what the player meant, and finds why they differ.
-import ./draft { Draft }
+part review_rules, proofs/review
+
+import ./catalog { Item }
+import ./draft {
+  Draft, kept_of, kept_character_is_in_note, kept_size_is_count, nothing_moves, stretch_is_in_note,
+}
 import ./orders { Line, Party }
-import ./storekeeper { Guess, Parcel, Score }
+import ./scraps { is_trimmed_from }
+import ./storekeeper { Guess, Parcel, Score, has_best_item, has_last_number, is_reading }
 
 // Why a line didn't bring what it asked for.
 pub type Cause =
@@ -22,15 +28,30 @@ pub data Outcome { party: Party, letters: Text, guesses: List<Guess>, cause: Cau
 pub data Review { outcomes: List<Outcome>, extras: List<Guess> }
 
 pub fn review(draft: Draft, guesses: [Guess]) -> Review {
+  proved require is_reading(draft.sent(), guesses)
+
+  // A panic here would lose the player's season.
+  claim never panics
+
   // Each line either has a cause, or brought exactly what it asked for.
   claim result.outcomes.size == draft.order.lines.size
   claim every at, line in draft.order.lines { is_accounted_for(line, result.outcomes[at], guesses) }
+
+  // Each cause is true, and a line that brought what it asked for has none.
+  claim every at, line in draft.order.lines { result.outcomes[at].is_true(draft, line, guesses) }
 
   // Each parcel is reported, under a line or as an extra.
   claim every guess in guesses {
     guess.parcel is none
       or result.extras.has(guess)
       or result.outcomes.any(outcome => outcome.guesses.has(guess))
+  }
+
+  // An extra is a real parcel that isn't under any line.
+  claim every extra in result.extras {
+    guesses.has(extra)
+      and extra.parcel is not none
+      and not result.outcomes.any(outcome => outcome.guesses.has(extra))
   }
 
   outcomes = draft.order.lines.map(line => outcome(draft, line, guesses))
@@ -52,46 +73,105 @@ spec fn is_accounted_for(line: Line, outcome: Outcome, all: [Guess]) -> Bool {
 }
 
 fn outcome(draft: Draft, line: Line, all: [Guess]) -> Outcome {
+  proved require is_reading(draft.sent(), all) and line.is_written_in(draft.order.text)
+  claim never panics
   claim is_accounted_for(line, result, all)
+  claim result.is_true(draft, line, all)
 
   party = line.party
   letters = draft.kept_between(line.name_start, line.name_end)
-  sources = draft.sources()
-  guesses = all.filter(guess => {
-    sources[guess.scrap.start..guess.scrap.end].any(at => line.name_start <= at < line.name_end)
-  })
-
-  right = guesses.first_where(guess => guess.parcel?.item == party.dish)
-    else return Outcome { party, letters, guesses, cause: wrong_item(line, letters, guesses, all) }
-
-  if right.parcel == Parcel { item: party.dish, quantity: party.size } {
+  guesses = guesses_at_name(draft, line, all)
+  ordered = Parcel { item: party.dish, quantity: party.size }
+  if guesses.first_where(guess => guess.parcel == ordered) is some(right) {
     return Outcome { party, letters, guesses: [right], cause: none }
   }
 
-  Outcome { party, letters, guesses: [right], cause: wrong_quantity(draft, line, right, all) }
+  if guesses.first_where(guess => guess.parcel?.item == party.dish) is some(guess) {
+    return Outcome {
+      party,
+      letters,
+      guesses: [guess],
+      cause: wrong_quantity(draft, line, guess, all),
+    }
+  }
+
+  Outcome { party, letters, guesses, cause: wrong_item(draft, line, guesses, all) }
 }
 
-fn wrong_item(line: Line, letters: Str, guesses: [Guess], all: [Guess]) -> Cause {
+fn guesses_at_name(draft: Draft, line: Line, all: [Guess]) -> List<Guess> {
+  proved require is_reading(draft.sent(), all) and line.is_written_in(draft.order.text)
+  claim never panics
+  claim result == own_guesses(draft, line, all)
+
+  sources = draft.sources()
+  proof storekeeper.scraps_are_in_note(draft.sent(), all)
+  proof stretch_is_in_note(draft, line.name_start, line.name_end)
+  spec from = draft.place_in_note(line.name_start)
+  spec to = draft.place_in_note(line.name_end)
+  prove every place, at in sources {
+    (line.name_start <= at < line.name_end) == (from <= place < to)
+  } by {
+    nothing_moves(draft, at, line.name_start)
+    nothing_moves(draft, at, line.name_end)
+  }
+
+  prove every guess in all {
+    sources[guess.scrap.start..guess.scrap.end].any(at => line.name_start <= at < line.name_end)
+      == reads_name(draft, line, guess)
+  } by {
+    if reads_name(draft, line, guess) {
+      prove line.name_start
+        <= sources[guess.scrap.start..guess.scrap.end][max(from - guess.scrap.start, 0)]
+        < line.name_end
+    }
+  }
+
+  all.filter(guess => {
+    sources[guess.scrap.start..guess.scrap.end].any(at => line.name_start <= at < line.name_end)
+  })
+}
+
+fn wrong_item(draft: Draft, line: Line, guesses: [Guess], all: [Guess]) -> Cause {
+  proved require is_reading(draft.sent(), all) and line.is_written_in(draft.order.text)
+  proved require guesses == own_guesses(draft, line, all)
+  proved require every guess in guesses { guess.parcel?.item != line.party.dish }
+  claim never panics
+  claim result.explains_item(draft, line, guesses, all)
+
+  proof name_is_read_alone(draft, line, all)
+  letters = draft.kept_between(line.name_start, line.name_end)
   if letters.is_empty() { return :left_out }
   [guess] = guesses else return :ran_together
   if guess.scrap.letters != letters { return :ran_together }
-  if guess.scrap.in_full is not none { return :spelled_another }
 
   dish = line.party.dish
+  proof storekeeper.fitting_item_is_weighed_or_packed(draft.sent(), all, guess, dish)
+  if guess.scrap.in_full is not none { return :spelled_another }
   if guess.scores.first_where(score => score.item == dish) is some(meant) {
     return :outscored(guess.scores[0], meant)
   }
 
+  prove any other in all { other.parcel?.item == dish }
   other = all.first_where(other => other.parcel?.item == dish)
     else panic("he weighs every item that fits, unless he has packed it")
   :already_packed(other)
 }
 
 fn wrong_quantity(draft: Draft, line: Line, guess: Guess, all: [Guess]) -> Cause {
+  proved require is_reading(draft.sent(), all) and line.is_written_in(draft.order.text)
+  proved require all.has(guess) and reads_name(draft, line, guess)
+  proved require guess.parcel is some(parcel) and parcel.quantity != line.party.size
+  claim never panics
+  claim result.explains_quantity(draft, line, guess, all)
+
+  proof wrong_number_is_an_earlier_lines(draft, line, guess, all)
   if guess.number is not none { return :number_of_another_line }
   if not draft.kept[line.start] { return :number_dropped }
 
   number_at = draft.kept[..line.start].count(is_kept => is_kept)
+  proof kept_size_is_count(draft.order.text, draft.kept, 0, line.start)
+  proof number_is_before_guess(draft, line, guess, all)
+  proof storekeeper.missing_number_was_taken(draft.sent(), all, guess, number_at)
   other = all.first_where(other => other.parcel is not none and other.number?.at == number_at)
     else panic("a number carries over until a parcel uses it")
   :number_taken(other)

@@ -43,3 +43,12 @@ pub proof fn kept_size_is_count(text: [u8], kept: [Bool], start: Int, end: Int) 
   require 0 <= start <= end <= min(text.size, kept.size)
   claim kept_of(text, kept, start, end).size == kept[start..end].count(is_kept => is_kept)
 }
+
+// The position in the order, before `end`, of the character at this place in the note.
+pub spec fn Draft.source_of(self, place: Int, end: Int) -> Int {
+  claim if 0 <= place < @place_in_note(end) {
+    0 <= result < end <= @kept.size and @kept[result] and @place_in_note(result) == place
+  }
+
+  if end <= 0 or @place_in_note(end - 1) <= place { end - 1 } else { @source_of(place, end - 1) }
+}

@@ -29,6 +29,13 @@ const no_name_is_part_of_another: Bool = Item.all.all(item => {
   Item.all.all(other => other == item or not other.name.contains(item.name))
 })
 
+const no_name_is_left_without_both_ends: Bool = Item.all.all(item => {
+  Item.all.all(other => {
+    not fits(other.name, item.name.bytes[1..])
+      and not fits(other.name, item.name.bytes[..item.name.size - 1])
+  })
+})
+
 const no_small_word_fits_an_item: Bool = Item.all.all(item => {
   not fits("of", item.name) and Packing.all.all(packing => not fits(packing.name, item.name))
 })
@@ -49,12 +56,12 @@ pub proof fn part_is_trimmed_too(letters: [u8], word: [u8], start: Int, end: Int
   }
 }
 
-pub proof fn part_could_be_word(letters: [u8], end: Int) {
-  require could_be_word(letters), 0 <= end <= letters.size
-  claim could_be_word(letters[..end])
+pub proof fn part_could_be_word(letters: [u8], start: Int, end: Int) {
+  require could_be_word(letters), 0 <= start <= end <= letters.size
+  claim could_be_word(letters[start..end])
 
   if vocabulary.first_where(word => is_trimmed_from(letters, word)) is some(word) {
-    part_is_trimmed_too(letters, word, 0, end)
+    part_is_trimmed_too(letters, word, start, end)
   }
 }
 
@@ -167,16 +174,55 @@ pub proof fn uncrossed_word_is_one_scrap(note: [u8], scraps: [Scrap], start: Int
     if scrap.in_full is some(item) { prove appears_at(word, item.name, scrap.start - start) }
   }
 
-  part_could_be_word(word, 1)
+  part_could_be_word(word, 0, 1)
   prove could_be_word(note[start..start + 1]) and is_covered(note, start, scraps)
   prove any scrap in scraps { scrap.start == start }
   prove every scrap in scraps {
     if scrap.start == start { scrap.end == end }
   } by {
     if scrap.end < end {
-      part_could_be_word(word, scrap.end + 1 - start)
+      part_could_be_word(word, 0, scrap.end + 1 - start)
       prove could_be_word(note[start..scrap.end + 1]) and is_covered(note, scrap.end, scraps)
       prove has_name_at(note, scrap.end)
     }
   }
+}
+
+proof fn ends_can_go(letters: [u8], word: [u8]) {
+  require is_trimmed_from(letters, word), letters.size > 0
+  claim word.size > 0 and is_trimmed_from(letters[1..], word[1..])
+  claim is_trimmed_from(letters[..letters.size - 1], word[..word.size - 1])
+  decreases word.size
+
+  rest = word[..word.size - 1]
+  if is_trimmed_from(letters, rest) {
+    ends_can_go(letters, rest)
+  } else if letters.size > 1 {
+    ends_can_go(letters[..letters.size - 1], rest)
+  }
+}
+
+// What's left of a name may be another name, as "peas" is of "pears", but never a name and more.
+pub proof fn trimmed_name_is_a_word(letters: [u8], item: Item) {
+  require is_trimmed_from(letters, item.name)
+  claim could_be_word(letters)
+  claim every at in 0..letters.size {
+    every other: Item {
+      if appears_at(letters, other.name, at) { other.name.size == letters.size }
+    }
+  } by {
+    prove no_name_is_left_without_both_ends
+    prove letters[at..at + other.name.size] == other.name
+    ends_can_go(letters, item.name)
+    (name, end) = (item.name.bytes, at + other.name.size)
+    if at > 0 {
+      part_is_trimmed_too(letters[1..], name[1..], at - 1, end - 1)
+    }
+
+    if end < letters.size {
+      part_is_trimmed_too(letters[..letters.size - 1], name[..name.size - 1], at, end)
+    }
+  }
+
+  prove any known in vocabulary { known == item.name }
 }

@@ -1,4 +1,4 @@
-// Why a whole line is understood, whatever is around it.
+// Lemmas about any reading of a note.
 part of storekeeper
 
 pub proof fn whole_line_is_understood(note: [u8], guesses: [Guess], line: WholeLine) {
@@ -60,4 +60,79 @@ proof fn small_words_bring_nothing(note: [u8], guesses: [Guess], line: WholeLine
       }
     }
   }
+}
+
+pub proof fn scraps_are_in_note(note: [u8], guesses: [Guess]) {
+  require is_reading(note, guesses)
+  claim every guess in guesses { scraps.is_scrap_of(note, guess.scrap) }
+  claim every j in 0..guesses.size {
+    every i in 0..j { guesses[i].scrap.start < guesses[j].scrap.start }
+  }
+
+  all = guesses.map(guess => guess.scrap)
+  prove every at, guess in guesses { all[at] == guess.scrap }
+}
+
+pub proof fn fitting_item_is_weighed_or_packed(
+  note: [u8],
+  guesses: [Guess],
+  guess: Guess,
+  item: Item,
+) {
+  require is_reading(note, guesses), guesses.has(guess)
+  require is_trimmed_from(guess.scrap.letters, item.name), guess.parcel?.item != item
+  claim if guess.scrap.in_full is some(other) {
+    guess.scrap.letters == other.name and guess.parcel?.item == other
+  } else if guess.scores.first_where(score => score.item == item) is some(loser) {
+    guess.parcel?.item == guess.scores[0].item and guess.scores[0].beats(loser)
+  } else {
+    guesses.first_where(other => other.parcel?.item == item) is some(first)
+      and (first.scrap.start < guess.scrap.start or first.scrap.in_full == item)
+  }
+
+  scraps_are_in_note(note, guesses)
+  at = guesses.find(guess) else return
+  prove has_best_item(note, guesses[..at], guesses[at])
+  if guess.scrap.in_full is not none or guess.scores.any(score => score.item == item) { return }
+
+  prove is_packed(note, guesses[..at], item)
+  if note.find_bytes(item.name) is some(start) {
+    all = guesses.map(other => other.scrap)
+    scraps.name_is_one_scrap(note, all, start, item)
+    if all.find_where(scrap => scrap.start == start) is some(named) {
+      prove has_best_item(note, guesses[..named], guesses[named])
+      prove guesses[named].parcel?.item == item
+    }
+  }
+
+  prove any other in guesses { other.parcel?.item == item }
+  if guesses.find_where(other => other.parcel?.item == item) is some(first) {
+    prove has_best_item(note, guesses[..first], guesses[first])
+    prove first < at or guesses[first].scrap.in_full == item
+  }
+}
+
+// If a guess has no number, then the last one before it went to an earlier parcel.
+pub proof fn missing_number_was_taken(note: [u8], guesses: [Guess], guess: Guess, place: Size) {
+  require is_reading(note, guesses), guesses.has(guess), guess.number is none
+  require place < guess.scrap.start, is_number_at(note, place)
+  require every later in place + 1..guess.scrap.start { not is_number_at(note, later) }
+  claim guesses.first_where(other => other.parcel is not none and other.number?.at == place)
+      is some(taker)
+    and taker.scrap.start < guess.scrap.start
+    and taker.parcel is some(parcel)
+    and note[place] == '0' + parcel.quantity
+
+  scraps_are_in_note(note, guesses)
+  at = guesses.find(guess) else return
+  prove has_last_number(note, guesses[..at], guesses[at])
+  prove not is_unused_number(note, guesses[..at], place)
+  next =
+    guesses.find_where(other => other.parcel is not none and place < other.scrap.start) else return
+  prove next < at and is_unused_number(note, guesses[..next], place)
+  prove has_last_number(note, guesses[..next], guesses[next])
+  prove guesses[next].number?.at == place
+  first =
+    guesses.find_where(other => other.parcel is not none and other.number?.at == place) else return
+  prove first <= next and has_last_number(note, guesses[..first], guesses[first])
 }

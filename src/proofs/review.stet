@@ -1,0 +1,116 @@
+// Lemmas that tie a line of the order to what the storekeeper read.
+part of review
+
+// Unless they run together with others, the letters of a name are one scrap.
+proof fn name_is_read_alone(draft: Draft, line: Line, all: [Guess]) {
+  require is_reading(draft.sent(), all), line.is_written_in(draft.order.text)
+
+  spec own = own_guesses(draft, line, all)
+  spec letters = kept_of_name(draft, line)
+  claim is_trimmed_from(letters, line.party.dish.name)
+  claim if not letters.is_empty() {
+    (own.size == 1 and own[0].scrap.letters.bytes == letters)
+      == every guess in own { not runs_past_name(draft, line, guess) }
+  }
+
+  (note, split) = (draft.sent(), all.map(guess => guess.scrap))
+  (from, to) = (draft.place_in_note(line.name_start), draft.place_in_note(line.name_end))
+  kept_is_trimmed(draft.order.text, draft.kept, line.name_start, line.name_end)
+  stretch_is_in_note(draft, line.name_start, line.name_end)
+  storekeeper.scraps_are_in_note(note, all)
+  if letters.is_empty() { return }
+
+  scraps.trimmed_name_is_a_word(letters, line.party.dish)
+  if every guess in own { not runs_past_name(draft, line, guess) } {
+    prove every at, guess in all { not runs_past_name(draft, line, guess) }
+    scraps.uncrossed_word_is_one_scrap(note, split, from, to)
+    if split.find_where(scrap => scrap.start == from) is some(only) {
+      prove every at, guess in all { reads_name(draft, line, guess) == (at == only) } by {
+        prove split[at] == guess.scrap
+      }
+
+      filter_keeps_one(all, only, guess => reads_name(draft, line, guess))
+    }
+  } else if own.size == 1 {
+    prove every place in from..to { own[0].scrap.start <= place < own[0].scrap.end } by {
+      scraps.part_could_be_word(letters, place - from, place - from + 1)
+      prove scraps.could_be_word(note[place..place + 1]) and scraps.is_covered(note, place, split)
+      if split.find_where(scrap => scrap.start <= place < scrap.end) is some(at) {
+        prove own.has(all[at])
+      }
+    }
+
+    prove own[0].scrap.start <= from and to - 1 < own[0].scrap.end
+    prove all.has(own[0]) and own[0].scrap.letters.size > letters.size
+  }
+}
+
+proof fn filter_keeps_one<T: Exact>(items: [T], only: Int, passes: fn(T) -> Bool) {
+  require 0 <= only < items.size, every at, item in items { passes(item) == (at == only) }
+  claim identical(items.filter(passes), [items[only]])
+
+  filter_none(items[..only], passes)
+  filter_none(items[only + 1..], passes)
+  filter_join(items[..only], [items[only]], passes)
+  filter_join(items[..only + 1], items[only + 1..], passes)
+}
+
+proof fn kept_is_trimmed(text: [u8], kept: [Bool], start: Int, end: Int) {
+  require 0 <= start <= end <= min(text.size, kept.size)
+  claim is_trimmed_from(kept_of(text, kept, start, end), text[start..end])
+  decreases end
+
+  if start < end { kept_is_trimmed(text, kept, start, end - 1) }
+}
+
+// If a line's number was sent, it's the last one before any guess at that line's name.
+proof fn number_is_before_guess(draft: Draft, line: Line, guess: Guess, all: [Guess]) {
+  require is_reading(draft.sent(), all), line.is_written_in(draft.order.text)
+  require all.has(guess), reads_name(draft, line, guess), draft.kept[line.start]
+
+  spec place = draft.place_in_note(line.start)
+  claim place < guess.scrap.start < draft.sent().size
+    and draft.sent()[place] == '0' + line.party.size
+  claim every later in place + 1..guess.scrap.start {
+    not storekeeper.is_number_at(draft.sent(), later)
+  } by {
+    source = draft.source_of(later, draft.kept.size)
+    kept_character_is_in_note(draft, source)
+    nothing_moves(draft, source, line.start)
+    nothing_moves(draft, source, line.name_end)
+  }
+
+  storekeeper.scraps_are_in_note(draft.sent(), all)
+  kept_character_is_in_note(draft, line.start)
+  nothing_moves(draft, line.start, line.name_start)
+}
+
+proof fn wrong_number_is_an_earlier_lines(draft: Draft, line: Line, guess: Guess, all: [Guess]) {
+  require is_reading(draft.sent(), all), line.is_written_in(draft.order.text)
+  require all.has(guess), reads_name(draft, line, guess)
+  require guess.parcel is some(parcel) and parcel.quantity != line.party.size
+  claim guess.number is none
+    or Cause.number_of_another_line.explains_quantity(draft, line, guess, all)
+
+  number = guess.number else return
+  note = draft.sent()
+  storekeeper.scraps_are_in_note(note, all)
+  if all.find(guess) is some(at) { prove has_last_number(note, all[..at], all[at]) }
+  prove number.at < guess.scrap.start
+    and note[number.at] == '0' + number.value
+    and guess.parcel?.quantity == number.value
+  source = draft.source_of(number.at, draft.kept.size)
+  kept_character_is_in_note(draft, source)
+  nothing_moves(draft, source, line.name_end)
+  nothing_moves(draft, source, line.start)
+  prove source < line.start
+  if draft.kept[line.start] {
+    number_is_before_guess(draft, line, guess, all)
+    prove storekeeper.is_number_at(note, draft.place_in_note(line.start))
+  }
+
+  prove not draft.kept[line.start]
+  if draft.order.lines.first_where(earlier => earlier.start == source) is some(earlier) {
+    prove used_number_of(draft, earlier, guess)
+  }
+}

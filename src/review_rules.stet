@@ -1,0 +1,93 @@
+// What it means for an outcome to be true, as the claims state it. None of this is ever run.
+part of review
+
+// Whether the guess was made from any letter that was kept of the line's name.
+spec fn reads_name(draft: Draft, line: Line, guess: Guess) -> Bool {
+  max(guess.scrap.start, draft.place_in_note(line.name_start))
+    < min(guess.scrap.end, draft.place_in_note(line.name_end))
+}
+
+spec fn own_guesses(draft: Draft, line: Line, all: [Guess]) -> [Guess] {
+  all.filter(guess => reads_name(draft, line, guess))
+}
+
+spec fn kept_of_name(draft: Draft, line: Line) -> [u8] {
+  kept_of(draft.order.text.bytes, draft.kept, line.name_start, line.name_end)
+}
+
+spec fn Outcome.is_true(self, draft: Draft, line: Line, all: [Guess]) -> Bool {
+  if @party != line.party or @letters.bytes != kept_of_name(draft, line) { return false }
+
+  own = own_guesses(draft, line, all)
+  if every guess in own { guess.parcel?.item != line.party.dish } {
+    return @guesses == own and @cause is some(cause) and cause.explains_item(draft, line, own, all)
+  }
+
+  [guess] = @guesses else return false
+  if not (own.has(guess) and guess.parcel?.item == line.party.dish) { return false }
+  ordered = Parcel { item: line.party.dish, quantity: line.party.size }
+  cause = @cause else return guess.parcel == ordered
+  (every other in own { other.parcel != ordered })
+    and cause.explains_quantity(draft, line, guess, all)
+}
+
+// Whether the guess was made from letters of the name and letters beside it.
+spec fn runs_past_name(draft: Draft, line: Line, guess: Guess) -> Bool {
+  guess.scrap.crosses(draft.place_in_note(line.name_start))
+    or guess.scrap.crosses(draft.place_in_note(line.name_end))
+}
+
+// Whether this is why none of the line's `own` guesses brought its dish.
+spec fn Cause.explains_item(self, draft: Draft, line: Line, own: [Guess], all: [Guess]) -> Bool {
+  (dish, letters) = (line.party.dish, kept_of_name(draft, line))
+  if letters.is_empty() { return self is :left_out }
+  if any guess in own { runs_past_name(draft, line, guess) } { return self is :ran_together }
+
+  [guess] = own else return false
+  if guess.scrap.letters.bytes != letters { return false }
+  if guess.scrap.in_full is some(other) {
+    return self is :spelled_another and letters == other.name and guess.parcel?.item == other
+  }
+
+  match self {
+    :outscored(winner, meant) => guess.scores.has(winner)
+      and guess.scores.has(meant)
+      and guess.parcel?.item == winner.item
+      and meant.item == dish
+      and winner.beats(meant)
+    :already_packed(other) => all.has(other)
+      and other.parcel?.item == dish
+      and (other.scrap.start < guess.scrap.start or other.scrap.in_full == dish)
+    else => false
+  }
+}
+
+// Whether this is why the guess brought the line's dish in another quantity.
+spec fn Cause.explains_quantity(
+  self,
+  draft: Draft,
+  line: Line,
+  guess: Guess,
+  all: [Guess],
+) -> Bool {
+  was_sent = draft.kept.get(line.start) == true
+  match self {
+    :number_dropped => not was_sent and guess.number is none
+    :number_taken(other) => guess.number is none
+      and all.has(other)
+      and other.scrap.start < guess.scrap.start
+      and used_number_of(draft, line, other)
+    :number_of_another_line => not was_sent and any earlier in draft.order.lines {
+      earlier.start < line.start and used_number_of(draft, earlier, guess)
+    }
+    else => false
+  }
+}
+
+// Whether the line's number was sent, and gave this guess's parcel its quantity.
+spec fn used_number_of(draft: Draft, line: Line, guess: Guess) -> Bool {
+  draft.kept.get(line.start) == true
+    and guess.number is some(number)
+    and number.at == draft.place_in_note(line.start)
+    and guess.parcel?.quantity == line.party.size
+}
