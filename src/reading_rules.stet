@@ -67,11 +67,11 @@ pub spec fn WholeLine.is_in(self, note: [u8]) -> Bool {
     return false
   }
 
-  between = note[@start + 1..@name_start]
-  note[@start] == '0' + @parcel.quantity
-    and (between == ""
-      or between == " "
-      or any packing: Packing { between == " {packing.name} of " })
+  note[@start] == '0' + @parcel.quantity and may_join_number_to_name(note[@start + 1..@name_start])
+}
+
+pub spec fn may_join_number_to_name(between: [u8]) -> Bool {
+  between == "" or between == " " or any packing: Packing { between == " {packing.name} of " }
 }
 
 // Its name brings its parcel, and no other scrap that ends in the line brings one. A second name

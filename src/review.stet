@@ -40,6 +40,11 @@ pub fn review(draft: Draft, guesses: [Guess]) -> Review {
   // Each cause is true, and a line that brought what it asked for has none.
   claim every at, line in draft.order.lines { result.outcomes[at].is_true(draft, line, guesses) }
 
+  // A line that's kept whole brings what it asks for, however the others are trimmed.
+  claim every at, line in draft.order.lines {
+    if is_kept_whole(draft, line) { result.outcomes[at].cause is none }
+  }
+
   // Each parcel is reported, under a line or as an extra.
   claim every guess in guesses {
     guess.parcel is none
@@ -77,6 +82,9 @@ fn outcome(draft: Draft, line: Line, all: [Guess]) -> Outcome {
   claim never panics
   claim is_accounted_for(line, result, all)
   claim result.is_true(draft, line, all)
+  claim if is_kept_whole(draft, line) { result.cause is none } by {
+    whole_line_brings_its_parcel(draft, line, all)
+  }
 
   party = line.party
   letters = draft.kept_between(line.name_start, line.name_end)

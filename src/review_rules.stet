@@ -15,6 +15,14 @@ spec fn kept_of_name(draft: Draft, line: Line) -> [u8] {
   kept_of(draft.order.text.bytes, draft.kept, line.name_start, line.name_end)
 }
 
+// Its number and its name are kept, and between them either everything, one space or nothing.
+spec fn is_kept_whole(draft: Draft, line: Line) -> Bool {
+  between = kept_of(draft.order.text.bytes, draft.kept, line.start + 1, line.name_start)
+  draft.kept.get(line.start) == true
+    and kept_of_name(draft, line) == line.party.dish.name
+    and storekeeper.may_join_number_to_name(between)
+}
+
 spec fn Outcome.is_true(self, draft: Draft, line: Line, all: [Guess]) -> Bool {
   if @party != line.party or @letters.bytes != kept_of_name(draft, line) { return false }
 

@@ -114,3 +114,23 @@ proof fn wrong_number_is_an_earlier_lines(draft: Draft, line: Line, guess: Guess
     prove used_number_of(draft, earlier, guess)
   }
 }
+
+proof fn whole_line_brings_its_parcel(draft: Draft, line: Line, all: [Guess]) {
+  require is_reading(draft.sent(), all), line.is_written_in(draft.order.text)
+  require is_kept_whole(draft, line)
+
+  spec parcel = Parcel { item: line.party.dish, quantity: line.party.size }
+  claim any guess in own_guesses(draft, line, all) { guess.parcel == parcel }
+
+  kept_character_is_in_note(draft, line.start)
+  stretch_is_in_note(draft, line.start + 1, line.name_start)
+  stretch_is_in_note(draft, line.name_start, line.name_end)
+  kept_size_is_count(draft.order.text, draft.kept, 0, line.name_start)
+  whole = storekeeper.WholeLine {
+    start: draft.place_in_note(line.start),
+    name_start: draft.place_in_note(line.name_start),
+    parcel,
+  }
+
+  storekeeper.whole_line_is_understood(draft.sent(), all, whole)
+}
