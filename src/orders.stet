@@ -12,18 +12,52 @@ pub type Guests = climbers | scouts | nuns | geologists | skiers | painters | sh
 // A party that has booked a dish. Each guest eats one tin, bag or jar of it.
 pub data Party { guests: Guests, size: Quantity, dish: Food }
 
+// Otherwise one parcel could pass for the delivery of two lines.
+spec fn have_different_dishes(parties: [Party]) -> Bool {
+  every j in 0..parties.size {
+    every i in 0..j { parties[i].dish != parties[j].dish }
+  }
+}
+
+pub spec fn is_one_days_bookings(parties: [Party]) -> Bool {
+  parties.size == 4
+    and have_different_dishes(parties)
+    and every party in parties { party.size >= 2 }
+}
+
 // Returns the parties for each day. They're drawn from a few regulars, who keep to one dish and
 // mostly to one size, so that it pays to teach the storekeeper.
 pub fn book_season(seed: Int, days: Size) -> List<List<Party>> {
+  claim result.size == days and every parties in result { is_one_days_bookings(parties) }
+
   var rng = random.new(seed), regulars = List<Party>(), bookings = List<List<Party>>()
   dishes = rng.sample(Item.all.filter(item => item.is_food()), regulars_per_season)
+  prove dishes.size == regulars_per_season
+  prove every j in 0..dishes.size {
+    every i in 0..j { dishes[i] != dishes[j] }
+  }
+
   for at, guests in rng.sample(Guests.all, regulars_per_season) {
+    invariant regulars.size == at
+    invariant every done, party in regulars { party.dish == dishes[done] and 3 <= party.size <= 8 }
+
     regulars.push(Party { guests, size: rng.between(3, 8), dish: dishes[at] })
   }
 
+  prove have_different_dishes(regulars)
   for _ in 0..days {
+    invariant every parties in bookings { is_one_days_bookings(parties) }
+
     var parties = rng.sample(regulars, parties_per_day)
-    for edit party in parties {
+    spec usual = parties
+    prove have_different_dishes(usual)
+    prove every party in usual { party.size >= 3 }
+    for at, edit party in parties {
+      invariant parties.size == usual.size
+      invariant every i in 0..usual.size {
+        parties[i].dish == usual[i].dish and parties[i].size >= if i < at { 2 } else { 3 }
+      }
+
       if rng.below(4) == 0 {
         party.size += if rng.below(2) == 0 { 1 } else { -1 }
       }

@@ -21,6 +21,8 @@ pub type Season {
   // No note that was sent is longer than its day's allowance.
   claim @days.size <= allowances.size
   claim every at, day in @days { day.note.size <= allowances[at] }
+  claim @bookings.size == allowances.size
+  claim every parties in @bookings { orders.is_one_days_bookings(parties) }
 
 pub proof fn battery_fades() {
   claim every day in 1..allowances.size { 0 < allowances[day] < allowances[day - 1] }
@@ -52,6 +54,7 @@ pub fn Season.order(self) -> Order {
 // Plays the day with this draft of its order. Returns false if the note is too long.
 pub fn Season.send(edit self, draft: Draft) -> Bool uses nothing {
   require not @is_over() and draft.order == @order()
+  claim never panics
   claim result == (draft.note().size <= allowances[old @days.size])
   claim if not result { identical(self, old self) }
 
