@@ -59,6 +59,59 @@ pub spec fn Storekeeper.has_right_quantity(self, guess: Guess) -> Bool {
   parcel.quantity == (guess.number?.value else @usual(parcel.item))
 }
 
+pub spec fn Storekeeper.has_right_points(self, guess: Guess) -> Bool {
+  every score in guess.scores { @is_right_score(score, guess.scrap.letters, guess.number) }
+}
+
+// These figures are the help page's, and deliberately not the code's constants.
+spec fn Storekeeper.is_right_score(self, score: Score, letters: Str, number: Number?) -> Bool {
+  opaque
+  (item, name) = (score.item, score.item.name.bytes)
+  spelling = 10
+    - (name.size - letters.size)
+    - if letters.bytes.first() == name.first() { 0 } else { 2 }
+  is_one_off = number is some(written) and (written.value - @usual(item)).abs() == 1
+  quantity = if number?.value == @usual(item) { 3 } else if is_one_off { 1 } else { 0 }
+  shortens_known = any known, meaning in @abbreviations {
+    meaning == item and is_trimmed_from(letters, known)
+  }
+
+  habit = if @abbreviations.get(letters) == item { 4 } else if shortens_known { 2 } else { 0 }
+  score.spelling == spelling and score.quantity == quantity and score.habit == habit
+}
+
+spec fn quantities_seen(history: [Parcel], item: Item) -> [Quantity] {
+  [item.usual] + history.filter(parcel => parcel.item == item).map(parcel => parcel.quantity)
+}
+
+spec fn is_commonest(seen: [Quantity], quantity: Quantity) -> Bool {
+  any at in 0..seen.size { seen[at] == quantity and is_latest_commonest(seen, at) }
+}
+
+spec fn is_latest_commonest(seen: [Quantity], at: Int) -> Bool {
+  quantity = seen.get(at) else return false
+  every other_at, other in seen {
+    times(seen, other) < times(seen, quantity)
+      or (times(seen, other) == times(seen, quantity) and other_at <= at)
+  }
+}
+
+spec fn times(seen: [Quantity], quantity: Quantity) -> Int {
+  seen.count(other => other == quantity)
+}
+
+// The item that these letters were last taken to be short for.
+spec fn last_meaning(guesses: [Guess], letters: Str) -> Item? {
+  guess = guesses.last() else return none
+  if guess.scrap.letters == letters
+      and guess.scrap.in_full is none
+      and guess.parcel is some(parcel) {
+    return parcel.item
+  }
+
+  last_meaning(guesses[..guesses.size - 1], letters)
+}
+
 // A number at `start` and a name in full, as in "6 tins of soup", "6 soup" or "6soup".
 pub data WholeLine { start: Size, name_start: Size, parcel: Parcel }
 

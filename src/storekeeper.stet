@@ -45,24 +45,52 @@ pub fn Storekeeper.new() -> Storekeeper { Storekeeper {} }
 // The quantity that he has packed most often, or the latest of those that tie. The catalog's figure
 // counts as one order.
 pub fn Storekeeper.usual(self, item: Item) -> Quantity {
+  claim is_commonest(quantities_seen(@history, item), result)
+
   var seen: List<Quantity> = [item.usual]
-  for parcel in @history {
+  for at, parcel in @history {
+    invariant seen == quantities_seen(@history[..at], item)
+
     if parcel.item == item { seen.push(parcel.quantity) }
   }
 
-  seen.reversed().max_by(quantity => seen.count(other => other == quantity))
+  commonest(seen)
+}
+
+fn commonest(seen: [Quantity]) -> Quantity {
+  claim is_commonest(seen, result)
+
+  latest_first = seen.reversed()
+  at = latest_first.find_max_by(quantity => seen.count(other => other == quantity))
     else panic("the catalog's figure is always there")
+  prove every place, quantity in seen { latest_first[seen.size - 1 - place] == quantity }
+  prove is_latest_commonest(seen, seen.size - 1 - at)
+  latest_first[at]
 }
 
 // Returns the abbreviations that he knows for an item, shortest first.
 pub fn Storekeeper.abbreviations_for(self, item: Item) -> List<Text> {
+  claim every letters: Text { result.has(letters) == (@abbreviations.get(letters) == item) }
+
   @abbreviations
     .filter_map((letters, meaning) => if meaning == item { copy letters } else { none })
     .sorted_by(letters => letters.size)
 }
 
 pub fn Storekeeper.remember(edit self, guesses: [Guess]) {
-  for guess in guesses {
+  // He remembers each parcel, and each abbreviation as he last read it. He forgets nothing else.
+  claim @history == old @history + guesses.filter_map(guess => guess.parcel)
+  claim every letters: Text {
+    @abbreviations.get(letters)
+      == (last_meaning(guesses, letters) else (old @abbreviations).get(letters))
+  }
+
+  for at, guess in guesses {
+    invariant every letters: Text {
+      @abbreviations.get(letters)
+        == (last_meaning(guesses[..at], letters) else (old @abbreviations).get(letters))
+    }
+
     parcel = guess.parcel else continue
     @history.push(parcel)
     if guess.scrap.in_full is none { @abbreviations[guess.scrap.letters] = parcel.item }
@@ -77,7 +105,7 @@ pub fn Storekeeper.read(self, note: Str) -> List<Guess> uses nothing {
 
   // Each parcel comes from a scrap of its own, and has the item and the number that the rules give.
   claim is_reading(note, result)
-  claim every guess in result { @has_right_quantity(guess) }
+  claim every guess in result { @has_right_quantity(guess) and @has_right_points(guess) }
 
   // A whole line brings exactly its quantity of its item, and nothing else.
   claim every line: WholeLine {
@@ -108,7 +136,7 @@ pub fn Storekeeper.read(self, note: Str) -> List<Guess> uses nothing {
       or any guess in guesses { guess.parcel is not none and guess.scrap.start == packed_to }
     invariant every done in 0..at { has_best_item(note, guesses[..done], guesses[done]) }
     invariant every done in 0..at { has_last_number(note, guesses[..done], guesses[done]) }
-    invariant every guess in guesses { @has_right_quantity(guess) }
+    invariant every guess in guesses { @has_right_quantity(guess) and @has_right_points(guess) }
 
     // A number carries over words such as "tins of", but counts for only one parcel.
     number = last_number(note, packed_to, scrap.start)
@@ -154,7 +182,8 @@ fn last_number(note: [u8], from: Int, to: Int) -> Number? {
 
 // He doesn't expect an order to name an item twice, so he leaves out those that are `packed`.
 fn Storekeeper.guess(self, scrap: Scrap, number: Number?, packed: [Item]) -> Guess {
-  claim result.scrap == scrap and result.number == number and @has_right_quantity(result)
+  claim result.scrap == scrap and result.number == number
+  claim @has_right_quantity(result) and @has_right_points(result)
   claim result.parcel?.item == (scrap.in_full else result.scores.first()?.item)
   claim every item: Item {
     result.scores.any(score => score.item == item)
@@ -180,13 +209,23 @@ fn Storekeeper.guess(self, scrap: Scrap, number: Number?, packed: [Item]) -> Gue
 
   weighed = candidates.map(item => @score(item, scrap.letters, number))
   prove every at, item in candidates { weighed[at].item == item }
-  spec unsorted = weighed
-  scores = weighed.sorted_by(score => -score.total())
-  prove every item: Item {
-    scores.any(score => score.item == item) == unsorted.any(score => score.item == item)
+  prove every score in weighed { @is_right_score(score, scrap.letters, number) }
+  scores = best_first(weighed)
+  prove every score in scores { weighed.has(score) }
+  prove every score in scores { @is_right_score(score, scrap.letters, number) }
+  Guess { scrap, number, scores, parcel: scores.first().map(best => @parcel(best.item, number)) }
+}
+
+// The sort is stable, so items that tie stay in the catalog's order.
+fn best_first(scores: [Score]) -> List<Score> {
+  proved require every j in 0..scores.size {
+    every i in 0..j { Int(scores[i].item) < Int(scores[j].item) }
   }
 
-  Guess { scrap, number, scores, parcel: scores.first().map(best => @parcel(best.item, number)) }
+  claim every score: Score { result.has(score) == scores.has(score) }
+  claim every at in 1..result.size { result[0].beats(result[at]) }
+
+  scores.sorted_by(score => -score.total())
 }
 
 fn Storekeeper.parcel(self, item: Item, number: Number?) -> Parcel {
@@ -194,7 +233,7 @@ fn Storekeeper.parcel(self, item: Item, number: Number?) -> Parcel {
 }
 
 fn Storekeeper.score(self, item: Item, letters: Str, number: Number?) -> Score {
-  claim result.item == item
+  claim result.item == item and @is_right_score(result, letters, number)
 
   Score {
     item,
