@@ -14,6 +14,16 @@ pub type App {
   pub readonly was_refused: Bool = false,
   pub is_confirming_quit: Bool = false,
 }
+  // The draft is always of today's order.
+  claim (@editor is none) == @season.is_over()
+  claim if @editor is some(editor) { editor.draft.order == @season.order() }
+  // Each page has something to show.
+  claim match @page {
+    :help => true
+    :writing => not @season.is_over()
+    :delivery => not @season.days.is_empty()
+    :ending => @season.is_over()
+  }
 
 pub fn App.new(seed: Int) -> App {
   season = Season(seed)
@@ -31,6 +41,18 @@ pub fn App.apply(edit self, command: Command) {
 }
 
 pub fn App.send(edit self) {
+  claim never panics
+
+  // A note that fits is sent as it stands, and its delivery is shown. Any other changes nothing.
+  claim if old @editor is some(was) and was.draft.sent().size <= (old @season).allowance() {
+    @page is :delivery
+      and @season.days.size == old @season.days.size + 1
+      and @season.days.last() is some(today)
+      and today.note.bytes == was.draft.sent()
+  } else {
+    identical(@season, old @season) and identical(@editor, old @editor)
+  }
+
   editor = @editor else return
 
   // allow(slow-guard): an order has four lines, and is compared once a day.

@@ -26,9 +26,14 @@ pub type Editor {
   pub readonly cursor: Size = 0,
   past: List<Version> = [],
 }
+  claim @cursor < @draft.kept.size
+  claim every version in @past {
+    version.draft.order == @draft.order and version.cursor < @draft.kept.size
+  }
 
 pub fn Editor.new(take order: Order) -> Editor {
   require not order.lines.is_empty()
+  claim result.draft.order == old order
 
   Editor { cursor: order.lines[0].name_start, draft: Draft(order) }
 }
@@ -40,6 +45,9 @@ fn Editor.row(self) -> Size {
 }
 
 pub fn Editor.apply(edit self, command: Command) {
+  claim never panics
+  claim @draft.order == old @draft.order
+
   before = Version { draft: @draft, cursor: @cursor }
   line = @line()
   match command {

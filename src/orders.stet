@@ -85,6 +85,7 @@ pub spec fn Line.is_written_in(self, text: [u8]) -> Bool {
 
 pub type Order { pub readonly text: Text, pub readonly lines: List<Line> }
   claim every line in @lines { line.is_written_in(@text) }
+  claim @text.size == (@lines.last()?.end else 0)
   claim every byte in @text.bytes { byte < 128 }
   // Each number begins a line.
   claim every at, byte in @text.bytes {
