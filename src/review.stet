@@ -88,9 +88,21 @@ fn outcome(draft: Draft, line: Line, all: [Guess]) -> Outcome {
 
   party = line.party
   letters = draft.kept_between(line.name_start, line.name_end)
-  guesses = guesses_at_name(draft, line, all)
+  guesses = guesses_between(draft, line.name_start, line.name_end, all)
+  proof stretch_is_in_note(draft, line.name_start, line.name_end)
+  prove if letters.is_empty() {
+    every guess in all { not reads_name(draft, line, guess) }
+  }
+
+  // With its name gone, a line may still get through by its other letters, such as the s of "tins".
+  candidates = if letters.is_empty() {
+    guesses_between(draft, line.start, line.end, all)
+  } else {
+    guesses
+  }
+
   ordered = Parcel { item: party.dish, quantity: party.size }
-  if guesses.first_where(guess => guess.parcel == ordered) is some(right) {
+  if candidates.first_where(guess => guess.parcel == ordered) is some(right) {
     return Outcome { party, letters, guesses: [right], cause: none }
   }
 
@@ -106,37 +118,33 @@ fn outcome(draft: Draft, line: Line, all: [Guess]) -> Outcome {
   Outcome { party, letters, guesses, cause: wrong_item(draft, line, guesses, all) }
 }
 
-fn guesses_at_name(draft: Draft, line: Line, all: [Guess]) -> List<Guess> {
-  proved require is_reading(draft.sent(), all) and line.is_written_in(draft.order.text)
+// Returns the guesses that were made from any letter in this stretch of the order.
+fn guesses_between(draft: Draft, start: Size, end: Size, all: [Guess]) -> List<Guess> {
+  proved require is_reading(draft.sent(), all) and start <= end <= draft.kept.size
   claim never panics
-  claim result == own_guesses(draft, line, all)
+  claim result == all.filter(guess => reads_between(draft, start, end, guess))
 
   sources = draft.sources()
   proof storekeeper.scraps_are_in_note(draft.sent(), all)
-  proof stretch_is_in_note(draft, line.name_start, line.name_end)
-  spec from = draft.place_in_note(line.name_start)
-  spec to = draft.place_in_note(line.name_end)
-  prove every place, at in sources {
-    (line.name_start <= at < line.name_end) == (from <= place < to)
-  } by {
-    nothing_moves(draft, at, line.name_start)
-    nothing_moves(draft, at, line.name_end)
+  spec from = draft.place_in_note(start)
+  spec to = draft.place_in_note(end)
+  prove every place, at in sources { (start <= at < end) == (from <= place < to) } by {
+    nothing_moves(draft, at, start)
+    nothing_moves(draft, at, end)
   }
 
   prove every guess in all {
-    sources[guess.scrap.start..guess.scrap.end].any(at => line.name_start <= at < line.name_end)
-      == reads_name(draft, line, guess)
+    sources[guess.scrap.start..guess.scrap.end].any(at => start <= at < end)
+      == reads_between(draft, start, end, guess)
   } by {
-    if reads_name(draft, line, guess) {
-      prove line.name_start
+    if reads_between(draft, start, end, guess) {
+      prove start
         <= sources[guess.scrap.start..guess.scrap.end][max(from - guess.scrap.start, 0)]
-        < line.name_end
+        < end
     }
   }
 
-  all.filter(guess => {
-    sources[guess.scrap.start..guess.scrap.end].any(at => line.name_start <= at < line.name_end)
-  })
+  all.filter(guess => sources[guess.scrap.start..guess.scrap.end].any(at => start <= at < end))
 }
 
 fn wrong_item(draft: Draft, line: Line, guesses: [Guess], all: [Guess]) -> Cause {

@@ -40,6 +40,12 @@ test "a parcel that comes from stray letters is an extra" {
   expect extras.map(guess => guess.scrap.letters) == ["t"]
 }
 
+test "a line whose other letters bring just what it asked for isn't called a misreading" {
+  found = review_of([(6, :soup)], "6....s........")
+  expect found.outcomes[0].cause is none and found.extras.is_empty()
+  expect causes([(3, :soup)], "3....s........") == [:left_out]
+}
+
 // Checks the outcome's cause against the draft and the parcels.
 fn expect_true_cause(draft: Draft, line: Line, outcome: Outcome, all: [Guess]) {
   (dish, sources) = (line.party.dish, draft.sources())

@@ -1,10 +1,14 @@
 // What it means for an outcome to be true, as the claims state it. None of this is ever run.
 part of review
 
-// Whether the guess was made from any letter that was kept of the line's name.
+// Whether the guess was made from any letter that was kept of this stretch of the order.
+spec fn reads_between(draft: Draft, start: Int, end: Int, guess: Guess) -> Bool {
+  max(guess.scrap.start, draft.place_in_note(start))
+    < min(guess.scrap.end, draft.place_in_note(end))
+}
+
 spec fn reads_name(draft: Draft, line: Line, guess: Guess) -> Bool {
-  max(guess.scrap.start, draft.place_in_note(line.name_start))
-    < min(guess.scrap.end, draft.place_in_note(line.name_end))
+  reads_between(draft, line.name_start, line.name_end, guess)
 }
 
 spec fn own_guesses(draft: Draft, line: Line, all: [Guess]) -> [Guess] {
@@ -26,6 +30,15 @@ spec fn is_kept_whole(draft: Draft, line: Line) -> Bool {
 spec fn Outcome.is_true(self, draft: Draft, line: Line, all: [Guess]) -> Bool {
   if @party != line.party or @letters.bytes != kept_of_name(draft, line) { return false }
 
+  ordered = Parcel { item: line.party.dish, quantity: line.party.size }
+  came_anyway = @letters.is_empty() and any guess in all {
+    guess.parcel == ordered and reads_between(draft, line.start, line.end, guess)
+  }
+
+  if came_anyway {
+    return @cause is none and @guesses is [guess] and all.has(guess) and guess.parcel == ordered
+  }
+
   own = own_guesses(draft, line, all)
   if every guess in own { guess.parcel?.item != line.party.dish } {
     return @guesses == own and @cause is some(cause) and cause.explains_item(draft, line, own, all)
@@ -33,7 +46,6 @@ spec fn Outcome.is_true(self, draft: Draft, line: Line, all: [Guess]) -> Bool {
 
   [guess] = @guesses else return false
   if not (own.has(guess) and guess.parcel?.item == line.party.dish) { return false }
-  ordered = Parcel { item: line.party.dish, quantity: line.party.size }
   cause = @cause else return guess.parcel == ordered
   (every other in own { other.parcel != ordered })
     and cause.explains_quantity(draft, line, guess, all)
