@@ -6,6 +6,7 @@ import ./draft { Draft }
 import ./explain
 import ./helpers
 import ./review
+import ./season { Season }
 import ./storekeeper { Guess, Parcel, Storekeeper }
 import ./view
 
@@ -118,6 +119,20 @@ fn expect_whole_review(page: Str, draft: Draft, guesses: [Guess]) {
   expect shown[found.outcomes.size..] == found.extras.map(extra => "✗ {explain.extra(extra)}")
 }
 
+// Each party has a mark for each of its guests, and then the words for what they ate.
+fn expect_supper(page: Str, draft: Draft, season: Season) {
+  for line in draft.order.lines {
+    plates = season.days[season.days.size - 1].plates.filter(plate => plate.party == line.party)
+    marks = plates.map(plate => {
+      if plate.food == line.party.dish { "●" } else if plate.food is none { "○" } else { "◐" }
+    })
+
+    expect page.contains(" {marks.join("")} {explain.supper(line.party, plates)}")
+  }
+
+  expect page.ends_with("Left in the pantry: {explain.stores(season.hut.pantry)}")
+}
+
 // Plays a season of random notes, checks each day's page, and returns the pages.
 fn checked_pages(seed: Int) -> List<Text> {
   var game = Game { app: App(seed) }, rng = random.new(seed)
@@ -130,7 +145,7 @@ fn checked_pages(seed: Int) -> List<Text> {
     stranger.remember(guesses)
     expect_differences_explained(page, draft, storekeeper.parcels(guesses))
     expect_whole_review(page, draft, guesses)
-    expect page.ends_with("Left in the pantry: {explain.stores(game.app.season.hut.pantry)}")
+    expect_supper(page, draft, game.app.season)
     pages.push(page)
   }
 

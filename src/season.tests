@@ -1,3 +1,6 @@
+import random
+import ./helpers
+
 fn cut_to(season: Season, size: Size) -> Draft {
   var draft = Draft(season.order())
   draft.drop(size, draft.kept.size)
@@ -48,4 +51,21 @@ test "a guest scores 3 for their dish, 1 for other food and 0 for none" {
   var season = Season(0)
   expect season.send(cut_to(season, "4 tins of beans".size))
   expect season.points() == 4 * 3 + 4 * 1 and season.most_points() == 18 * 3
+}
+
+test "the percentage is of every guest's points, and rounds down" (seed: Int) {
+  var season = Season(seed), rng = random.new(seed), points = 0, guests = 0
+  for day, allowance in allowances {
+    order = season.order()
+    guests += order.lines.sum(line => Int(line.party.size))
+    expect season.send(helpers.random_draft(edit rng, order, allowance))
+    for plate in season.days[day].plates {
+      if plate.food is some(food) {
+        points += if food == plate.party.dish { 3 } else { 1 }
+      }
+    }
+  }
+
+  expect season.points() == points and season.most_points() == 3 * guests
+  expect season.percent() * 3 * guests <= 100 * points < (season.percent() + 1) * 3 * guests
 }
