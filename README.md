@@ -36,21 +36,47 @@ quantity. He learns from every note, so teach him while you can spare the letter
 3 for the dish they booked, 1 for other food and 0 for none.
 
 ## What's proved
+**The note**
 - A note is sent if and only if it's within the day's allowance, and that falls every day.
-- A note is the characters of the order that were kept, in their order.
-- If a note has an item's name in full, the storekeeper reads that item from it.
+- A note is the characters of today's order that were kept, in their order.
+
+**The storekeeper**
+- If a note has an item's name in full, he reads that item from it.
+- A whole line, such as `6 tins of soup`, `6 soup` or `6soup`, brings exactly that many, whatever is
+  around it. Its letters bring nothing else, unless they begin a second name, as in `4 peasoup`.
+- He splits every note, gives points, breaks ties and uses numbers by the rules above. Each parcel
+  comes from a word of its own.
+- He remembers each parcel, and each abbreviation as he last read it. A usual quantity is the
+  commonest, and then the latest.
 - What he reads and remembers depends only on the note and on what he remembered before.
-- Each line of the order either brought exactly what it asked for or is given a cause, and each
-  parcel is reported, under a line or as an extra.
-- Serving supper neither makes food nor loses any. Nobody goes hungry while there's food, or makes
-  do while their own dish is left.
+
+**The review**
+- Each day's review compares that day's draft with his reading of it.
+- A line has a cause if and only if it didn't bring exactly what it asked for. NOTES.md says which
+  letters count as the line's. A whole line never has one.
+- Each cause is true of the draft and of his reading. src/review_rules.stet says what that means.
+- Each parcel is reported, under a line or as an extra, and each one that's reported really came.
+
+**The hut**
+- It gets exactly the parcels that he packed, and loses only what's eaten.
+- Supper has one plate for each guest of today's four parties, who all booked different dishes.
+- Nobody goes hungry while there's food, or makes do while their own dish is left.
+
+Neither editing a draft nor sending it can panic, including the reading, the review and supper.
+
+The proofs stop at the game's state, and don't reach the screen. They assume that Stet's libraries
+work as they say, that each call comes to an end, and that memory doesn't run out.
 
 ## What's only tested
-That a whole line brings its quantity, that each cause is the true one, the storekeeper's points and
-memory, unpacking parcels into the pantry, the score, and all of the wording, screens and keys. Two
-automatic players check the balance on 20 seasons: a careful one scores at least 90%, and one that
-just cuts the ends off words scores under 85%. That a draft is of today's order is checked whenever
-one is sent.
+- The words for each cause, and that the delivery page shows them. Seasons of random notes are
+  played at 80 by 24, and each page is scrolled to its end and compared with the order and the
+  parcels. Those notes bring up every kind of reason.
+- The other screens, which characters each key drops, and undo. Drawing isn't proved free of
+  panics, but is tried with random keys on screens of random sizes.
+- The score, which guests make do and with what, and how the regulars vary from day to day.
+- That the catalog, whose order settles ties, is alphabetical.
+- The balance. On 20 seasons, a careful automatic player scores at least 90%, and one that just cuts
+  the ends off words scores under 85%.
 
 ## The code
 | In src/ | What it has |
@@ -61,3 +87,5 @@ one is sent.
 | review, explain | Finding the cause of each misreading, and wording it |
 | hut, season | Supper, the allowances and the score |
 | app, view and its parts, main | The interface |
+| reading_rules, review_rules | The terms that the claims about a reading and a review use |
+| proofs/ | Lemmas, which only the prover needs |
