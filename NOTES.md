@@ -5,7 +5,8 @@
   isn't repeated, go too? Here any character may, since that's what makes usual quantities useful.
 - Does "an item written in full" include its quantity? Here a whole name always brings that item,
   and a whole line, such as "6 tins of soup", "6 soup" or "6soup", also brings that many. Stray
-  letters may take the number, as in "2 t soup", and a name with no number brings the usual quantity.
+  letters may take the number, as in "2 t soup", and a name with no number brings the usual
+  quantity.
 - Does the storekeeper ever learn that he was wrong? Here he doesn't, since he decides only from the
   text, his catalog and earlier orders. He remembers an abbreviation as he read it, right or wrong.
 

@@ -78,6 +78,8 @@ work as they say, that each call comes to an end, and that memory doesn't run ou
 - The balance. On 20 seasons, a careful automatic player scores at least 90%, and one that just cuts
   the ends off words scores under 85%.
 
+That a draft is of today's order is proved for the game, and is also checked whenever one is sent.
+
 ## The code
 | In src/ | What it has |
 |-|-|

@@ -52,11 +52,8 @@ pub fn book_season(seed: Int, days: Size) -> List<List<Party>> {
     spec usual = parties
     prove have_different_dishes(usual)
     prove every party in usual { party.size >= 3 }
-    for at, edit party in parties {
+    for edit party in parties {
       invariant parties.size == usual.size
-      invariant every i in 0..usual.size {
-        parties[i].dish == usual[i].dish and parties[i].size >= if i < at { 2 } else { 3 }
-      }
 
       if rng.below(4) == 0 {
         party.size += if rng.below(2) == 0 { 1 } else { -1 }

@@ -1,13 +1,12 @@
 // Compares what the storekeeper read with what the player meant, and finds why they differ.
 part review_rules, proofs/review
 
-import ./catalog { Item }
 import ./draft {
   Draft, kept_of, kept_character_is_in_note, kept_size_is_count, nothing_moves, stretch_is_in_note,
 }
 import ./orders { Line, Party }
 import ./scraps { is_trimmed_from }
-import ./storekeeper { Guess, Parcel, Score, has_best_item, has_last_number, is_reading }
+import ./storekeeper { Guess, Parcel, Score, has_last_number, is_reading }
 
 // Why a line didn't bring what it asked for.
 pub type Cause =
@@ -125,7 +124,6 @@ fn guesses_between(draft: Draft, start: Size, end: Size, all: [Guess]) -> List<G
   claim result == all.filter(guess => reads_between(draft, start, end, guess))
 
   sources = draft.sources()
-  proof storekeeper.scraps_are_in_note(draft.sent(), all)
   spec from = draft.place_in_note(start)
   spec to = draft.place_in_note(end)
   prove every place, at in sources { (start <= at < end) == (from <= place < to) } by {
@@ -167,7 +165,6 @@ fn wrong_item(draft: Draft, line: Line, guesses: [Guess], all: [Guess]) -> Cause
     return :outscored(guess.scores[0], meant)
   }
 
-  prove any other in all { other.parcel?.item == dish }
   other = all.first_where(other => other.parcel?.item == dish)
     else panic("he weighs every item that fits, unless he has packed it")
   :already_packed(other)

@@ -112,14 +112,10 @@ pub fn split(note: Str) -> List<Scrap> {
     invariant every scrap in scraps { is_scrap_of(note, scrap) }
     invariant every scrap in scraps { scrap.start < start and scrap.end <= read_to }
     invariant read_to == 0 or any scrap in scraps { scrap.end == read_to }
-    invariant every j in 0..scraps.size {
-      every i in 0..j { scraps[j].follows(scraps[i]) }
-    }
 
     invariant every at in 0..start { is_covered(note, at, scraps) }
 
     if name_at(note, start) is some(item) {
-      proof name_is_letters(item)
       end = start + item.name.size
       scraps.push(Scrap { start, end, letters: item.name, in_full: item })
       read_to = max(read_to, end)
@@ -144,16 +140,12 @@ fn shortened_word_at(note: [u8], start: Size) -> Scrap? {
   while end < note.size
       and name_at(note, end) is none
       and vocabulary.any(word => fits(note[start..end + 1], word)) {
-    invariant start <= end <= note.size
     invariant every at in start..end { not has_name_at(note, at) }
-    invariant end == start or could_be_word(note[start..end])
-    invariant end == start or could_be_word(note[start..start + 1])
 
     end += 1
   }
 
   if end == start { return none }
   proof word_is_letters(note[start..end])
-  proof utf8_ascii(note[start..end])
   Scrap { start, end, letters: note[start..end].utf8_lossy() }
 }

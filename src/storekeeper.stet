@@ -63,8 +63,6 @@ fn commonest(seen: [Quantity]) -> Quantity {
   latest_first = seen.reversed()
   at = latest_first.find_max_by(quantity => seen.count(other => other == quantity))
     else panic("the catalog's figure is always there")
-  prove every place, quantity in seen { latest_first[seen.size - 1 - place] == quantity }
-  prove is_latest_commonest(seen, seen.size - 1 - at)
   latest_first[at]
 }
 
@@ -85,12 +83,7 @@ pub fn Storekeeper.remember(edit self, guesses: [Guess]) {
       == (last_meaning(guesses, letters) else (old @abbreviations).get(letters))
   }
 
-  for at, guess in guesses {
-    invariant every letters: Text {
-      @abbreviations.get(letters)
-        == (last_meaning(guesses[..at], letters) else (old @abbreviations).get(letters))
-    }
-
+  for guess in guesses {
     parcel = guess.parcel else continue
     @history.push(parcel)
     if guess.scrap.in_full is none { @abbreviations[guess.scrap.letters] = parcel.item }
@@ -118,11 +111,6 @@ pub fn Storekeeper.read(self, note: Str) -> List<Guess> uses nothing {
     if scrap.in_full is some(item) { appears_at(note, item.name, scrap.start) }
   }
 
-  prove every scrap in all {
-    if scrap.in_full is some(item) { note.contains(item.name) }
-  }
-
-  prove every item: Item { packed.has(item) == note.contains(item.name) }
   for at, scrap in all {
     invariant guesses.size == at
     invariant every done in 0..at {
@@ -134,7 +122,6 @@ pub fn Storekeeper.read(self, note: Str) -> List<Guess> uses nothing {
     invariant every guess in guesses { guess.parcel is none or guess.scrap.start <= packed_to }
     invariant packed_to == 0
       or any guess in guesses { guess.parcel is not none and guess.scrap.start == packed_to }
-    invariant every done in 0..at { has_best_item(note, guesses[..done], guesses[done]) }
     invariant every done in 0..at { has_last_number(note, guesses[..done], guesses[done]) }
     invariant every guess in guesses { @has_right_quantity(guess) and @has_right_points(guess) }
 
@@ -142,7 +129,6 @@ pub fn Storekeeper.read(self, note: Str) -> List<Guess> uses nothing {
     number = last_number(note, packed_to, scrap.start)
     guess = @guess(scrap, number, packed)
     prove has_best_item(note, guesses, guess)
-    prove has_last_number(note, guesses, guess)
     if guess.parcel is some(parcel) {
       packed.push_unique(parcel.item)
       packed_to = scrap.start
@@ -152,7 +138,6 @@ pub fn Storekeeper.read(self, note: Str) -> List<Guess> uses nothing {
   }
 
   prove guesses.map(guess => guess.scrap) == all
-  prove is_reading(note, guesses)
   prove every line: WholeLine {
     if line.is_in(note) { line.is_understood(guesses) }
   } by {

@@ -14,7 +14,6 @@ pub proof fn stretch_is_in_note(draft: Draft, start: Int, end: Int) {
   claim draft.sent()[draft.place_in_note(start)..draft.place_in_note(end)]
     == kept_of(draft.order.text, draft.kept, start, end)
 
-  kept_parts_join(draft.order.text, draft.kept, start, end)
   kept_parts_join(draft.order.text, draft.kept, end, draft.kept.size)
 }
 
@@ -22,8 +21,6 @@ pub proof fn kept_character_is_in_note(draft: Draft, at: Int) {
   require 0 <= at < draft.kept.size, draft.kept[at]
   claim draft.place_in_note(at + 1) == draft.place_in_note(at) + 1
   claim draft.sent().get(draft.place_in_note(at)) == draft.order.text[at]
-
-  stretch_is_in_note(draft, at, at + 1)
 }
 
 // A character is on the same side of any place in the note as it was in the order.
@@ -31,12 +28,7 @@ pub proof fn nothing_moves(draft: Draft, at: Int, place: Int) {
   require 0 <= at < draft.kept.size, draft.kept[at], 0 <= place <= draft.kept.size
   claim (at < place) == (draft.place_in_note(at) < draft.place_in_note(place))
 
-  kept_character_is_in_note(draft, at)
-  if at < place {
-    stretch_is_in_note(draft, at + 1, place)
-  } else {
-    stretch_is_in_note(draft, place, at)
-  }
+  if place <= at { stretch_is_in_note(draft, place, at) }
 }
 
 pub proof fn kept_size_is_count(text: [u8], kept: [Bool], start: Int, end: Int) {

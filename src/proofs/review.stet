@@ -22,13 +22,8 @@ proof fn name_is_read_alone(draft: Draft, line: Line, all: [Guess]) {
 
   scraps.trimmed_name_is_a_word(letters, line.party.dish)
   if every guess in own { not runs_past_name(draft, line, guess) } {
-    prove every at, guess in all { not runs_past_name(draft, line, guess) }
     scraps.uncrossed_word_is_one_scrap(note, split, from, to)
     if split.find_where(scrap => scrap.start == from) is some(only) {
-      prove every at, guess in all { reads_name(draft, line, guess) == (at == only) } by {
-        prove split[at] == guess.scrap
-      }
-
       filter_keeps_one(all, only, guess => reads_name(draft, line, guess))
     }
   } else if own.size == 1 {
@@ -40,7 +35,6 @@ proof fn name_is_read_alone(draft: Draft, line: Line, all: [Guess]) {
       }
     }
 
-    prove own[0].scrap.start <= from and to - 1 < own[0].scrap.end
     prove all.has(own[0]) and own[0].scrap.letters.size > letters.size
   }
 }
@@ -48,11 +42,6 @@ proof fn name_is_read_alone(draft: Draft, line: Line, all: [Guess]) {
 proof fn filter_keeps_one<T: Exact>(items: [T], only: Int, passes: fn(T) -> Bool) {
   require 0 <= only < items.size, every at, item in items { passes(item) == (at == only) }
   claim identical(items.filter(passes), [items[only]])
-
-  filter_none(items[..only], passes)
-  filter_none(items[only + 1..], passes)
-  filter_join(items[..only], [items[only]], passes)
-  filter_join(items[..only + 1], items[only + 1..], passes)
 }
 
 proof fn kept_is_trimmed(text: [u8], kept: [Bool], start: Int, end: Int) {
@@ -80,7 +69,6 @@ proof fn number_is_before_guess(draft: Draft, line: Line, guess: Guess, all: [Gu
     nothing_moves(draft, source, line.name_end)
   }
 
-  storekeeper.scraps_are_in_note(draft.sent(), all)
   kept_character_is_in_note(draft, line.start)
   nothing_moves(draft, line.start, line.name_start)
 }
@@ -94,7 +82,6 @@ proof fn wrong_number_is_an_earlier_lines(draft: Draft, line: Line, guess: Guess
 
   number = guess.number else return
   note = draft.sent()
-  storekeeper.scraps_are_in_note(note, all)
   if all.find(guess) is some(at) { prove has_last_number(note, all[..at], all[at]) }
   prove number.at < guess.scrap.start
     and note[number.at] == '0' + number.value
@@ -102,17 +89,11 @@ proof fn wrong_number_is_an_earlier_lines(draft: Draft, line: Line, guess: Guess
   source = draft.source_of(number.at, draft.kept.size)
   kept_character_is_in_note(draft, source)
   nothing_moves(draft, source, line.name_end)
+
+  // The line has no other digit, and its own number would have brought the right quantity.
   nothing_moves(draft, source, line.start)
   prove source < line.start
-  if draft.kept[line.start] {
-    number_is_before_guess(draft, line, guess, all)
-    prove storekeeper.is_number_at(note, draft.place_in_note(line.start))
-  }
-
-  prove not draft.kept[line.start]
-  if draft.order.lines.first_where(earlier => earlier.start == source) is some(earlier) {
-    prove used_number_of(draft, earlier, guess)
-  }
+  if draft.kept[line.start] { number_is_before_guess(draft, line, guess, all) }
 }
 
 proof fn whole_line_brings_its_parcel(draft: Draft, line: Line, all: [Guess]) {

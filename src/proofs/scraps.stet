@@ -15,10 +15,6 @@ proof fn word_is_letters(letters: [u8]) {
   require could_be_word(letters)
   claim every letter in letters { letter is 'a'..='z' }
 
-  prove every word in vocabulary {
-    every letter in word.bytes { letter is 'a'..='z' }
-  }
-
   if vocabulary.first_where(word => is_trimmed_from(letters, word)) is some(word) {
     trimming_adds_nothing(letters, word)
   }
@@ -39,8 +35,6 @@ const no_name_is_left_without_both_ends: Bool = Item.all.all(item => {
 const no_small_word_fits_an_item: Bool = Item.all.all(item => {
   not fits("of", item.name) and Packing.all.all(packing => not fits(packing.name, item.name))
 })
-
-proof fn word_is_trimmed_from_itself(word: [u8]) { claim is_trimmed_from(word, word) }
 
 pub proof fn part_is_trimmed_too(letters: [u8], word: [u8], start: Int, end: Int) {
   require is_trimmed_from(letters, word), 0 <= start <= end <= letters.size
@@ -72,9 +66,6 @@ pub proof fn small_word_fits_no_item(word: [u8]) {
   claim every at in 0..word.size { not has_name_at(word, at) }
 
   prove no_small_word_fits_an_item
-
-  word_is_trimmed_from_itself(word)
-  prove any known in vocabulary { known.bytes == word }
 }
 
 // A name in full has a scrap, and no other scrap is wholly inside it.
@@ -93,14 +84,6 @@ pub proof fn name_is_one_scrap(note: [u8], scraps: [Scrap], start: Int, item: It
 
   name_is_letters(item)
   prove has_name_at(note, start) and is_covered(note, start, scraps)
-  prove every scrap in scraps {
-    if scrap.start == start { scrap.in_full == item and scrap.end == end }
-  } by {
-    if scrap.in_full is some(other) {
-      names_are_not_nested(note, item, start, other, start)
-      names_are_not_nested(note, other, start, item, start)
-    }
-  }
 
   prove every scrap in scraps {
     if start < scrap.start { end < scrap.end }
@@ -116,11 +99,6 @@ proof fn names_are_not_nested(note: [u8], outer: Item, outer_at: Int, inner: Ite
   }
 
   prove no_name_is_part_of_another
-
-  if outer_at <= inner_at and inner_at + inner.name.size <= outer_at + outer.name.size {
-    prove appears_at(outer.name, inner.name, inner_at - outer_at)
-    prove outer.name.contains(inner.name)
-  }
 }
 
 // A word that has a space on each side, and no name inside it, is read as it stands.
@@ -134,16 +112,11 @@ pub proof fn word_is_one_scrap(note: [u8], scraps: [Scrap], start: Int, end: Int
     }
   }
 
-  prove every scrap in scraps { not scrap.crosses(start) and not scrap.crosses(end) }
-
   uncrossed_word_is_one_scrap(note, scraps, start, end)
   prove every scrap in scraps {
     if start <= scrap.start < end { scrap.in_full is none }
   } by {
-    if scrap.in_full is some(item) {
-      prove appears_at(note[start..end], item.name, 0)
-      prove has_name_at(note[start..end], 0)
-    }
+    if scrap.in_full is some(item) { prove appears_at(note[start..end], item.name, 0) }
   }
 }
 
@@ -175,15 +148,12 @@ pub proof fn uncrossed_word_is_one_scrap(note: [u8], scraps: [Scrap], start: Int
   }
 
   part_could_be_word(word, 0, 1)
-  prove could_be_word(note[start..start + 1]) and is_covered(note, start, scraps)
-  prove any scrap in scraps { scrap.start == start }
   prove every scrap in scraps {
     if scrap.start == start { scrap.end == end }
   } by {
     if scrap.end < end {
       part_could_be_word(word, 0, scrap.end + 1 - start)
       prove could_be_word(note[start..scrap.end + 1]) and is_covered(note, scrap.end, scraps)
-      prove has_name_at(note, scrap.end)
     }
   }
 }
