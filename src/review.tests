@@ -46,6 +46,15 @@ test "a line whose other letters bring just what it asked for isn't called a mis
   expect causes([(3, :soup)], "3....s........") == [:left_out]
 }
 
+test "a line's other letters also count if those of its name brought nothing" {
+  // The b of "bags" brings the bread, so he passes over "brd".
+  found = review_of([(7, :bread)], "7 b...... br..d")
+  expect found.outcomes[0].cause is none and found.extras.is_empty()
+
+  // Here "sp" brings soap, and that still needs its reason.
+  expect causes([(6, :soup)], "6 ...s... s..p") is [some(:already_packed(_))]
+}
+
 // Checks the outcome's cause against the draft and the parcels.
 fn expect_true_cause(draft: Draft, line: Line, outcome: Outcome, all: [Guess]) {
   (dish, sources) = (line.party.dish, draft.sources())
