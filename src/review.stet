@@ -39,6 +39,13 @@ pub fn review(draft: Draft, guesses: [Guess]) -> Review {
   // Each cause is true, and a line that brought what it asked for has none.
   claim every at, line in draft.order.lines { result.outcomes[at].is_true(draft, line, guesses) }
 
+  // A line is never said to have brought nothing if any of its letters brought what it asked for.
+  claim every at, line in draft.order.lines {
+    if came_by_own_letters(draft, line, guesses) {
+      any guess in result.outcomes[at].guesses { guess.parcel is not none }
+    }
+  }
+
   // A line that's kept whole brings what it asks for, however the others are trimmed.
   claim every at, line in draft.order.lines {
     if is_kept_whole(draft, line) { result.outcomes[at].cause is none }

@@ -15,6 +15,14 @@ spec fn own_guesses(draft: Draft, line: Line, all: [Guess]) -> [Guess] {
   all.filter(guess => reads_name(draft, line, guess))
 }
 
+// Whether any letter of the line, in its name or not, helped to bring just what it asked for.
+spec fn came_by_own_letters(draft: Draft, line: Line, all: [Guess]) -> Bool {
+  ordered = Parcel { item: line.party.dish, quantity: line.party.size }
+  any guess in all {
+    guess.parcel == ordered and reads_between(draft, line.start, line.end, guess)
+  }
+}
+
 spec fn kept_of_name(draft: Draft, line: Line) -> [u8] {
   kept_of(draft.order.text.bytes, draft.kept, line.name_start, line.name_end)
 }
