@@ -32,9 +32,9 @@
 - He passes over letters that fit no item he can still guess at, such as "tns".
 - Names in full may share letters, so "peasoup" brings both. Letters that happen to spell a name
   count as that name in full.
-- A line is ticked if the letters kept of its name brought exactly what it asked for. If none were
-  kept, its other letters count, so "6s" may be ticked though the s came from "tins". The same goods
-  don't earn a tick if they came by misreading another line.
+- A line is ticked if the letters kept of its name brought exactly what it asked for. If they brought
+  nothing, its other letters count, so "6s" may be ticked though the s came from "tins". The same
+  goods don't earn a tick if they came only by misreading another line.
 - An item's usual quantity is the one that he has packed most often, with the catalog's figure
   counting once. The latest wins a tie.
 - An abbreviation stands for the item that he last took it for.

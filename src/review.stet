@@ -96,12 +96,9 @@ fn outcome(draft: Draft, line: Line, all: [Guess]) -> Outcome {
   letters = draft.kept_between(line.name_start, line.name_end)
   guesses = guesses_between(draft, line.name_start, line.name_end, all)
   proof stretch_is_in_note(draft, line.name_start, line.name_end)
-  prove if letters.is_empty() {
-    every guess in all { not reads_name(draft, line, guess) }
-  }
 
-  // With its name gone, a line may still get through by its other letters, such as the s of "tins".
-  candidates = if letters.is_empty() {
+  // If its name brought nothing, a line may get through by other letters, such as the s of "tins".
+  candidates = if guesses.all(guess => guess.parcel is none) {
     guesses_between(draft, line.start, line.end, all)
   } else {
     guesses

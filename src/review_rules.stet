@@ -39,15 +39,12 @@ spec fn Outcome.is_true(self, draft: Draft, line: Line, all: [Guess]) -> Bool {
   if @party != line.party or @letters.bytes != kept_of_name(draft, line) { return false }
 
   ordered = Parcel { item: line.party.dish, quantity: line.party.size }
-  came_anyway = @letters.is_empty() and any guess in all {
-    guess.parcel == ordered and reads_between(draft, line.start, line.end, guess)
-  }
-
-  if came_anyway {
+  own = own_guesses(draft, line, all)
+  name_brought_nothing = every guess in own { guess.parcel is none }
+  if name_brought_nothing and came_by_own_letters(draft, line, all) {
     return @cause is none and @guesses is [guess] and all.has(guess) and guess.parcel == ordered
   }
 
-  own = own_guesses(draft, line, all)
   if every guess in own { guess.parcel?.item != line.party.dish } {
     return @guesses == own and @cause is some(cause) and cause.explains_item(draft, line, own, all)
   }
