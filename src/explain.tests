@@ -40,6 +40,16 @@ test "each other cause has its own words" {
     == ["Its number was dropped, so he used one from an earlier line."]
 }
 
+test "a name that was dropped isn't said to be missing from a note that spells it" {
+  expect why([(3, :pears), (4, :peas)], "3.........pea.s...................")
+    == ["You dropped every letter of peas."]
+}
+
+test "a shortening of a known abbreviation isn't itself called known" {
+  expect why([(6, :stew)], "..........s...", earlier_note: "sp")[1]
+    == "soap     9 = 7 for spelling + 2 for shortening a known abbreviation"
+}
+
 test "supper is told party by party" {
   party = Party { guests: :nuns, size: 4, dish: :soup }
   foods: List<Food?> = [:soup, :rice, :rice, none]
