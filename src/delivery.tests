@@ -61,7 +61,7 @@ fn entries(page: Str) -> List<Text> {
 
 // Some words from each kind of reason.
 const reasons: List<Text> = [
-  "Not a letter of",
+  "You dropped every letter of",
   "ran together with",
   "in full, so he had no doubt",
   "on points",

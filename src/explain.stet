@@ -3,14 +3,14 @@ import ./catalog { Item }
 import ./hut { Plate }
 import ./orders { Party }
 import ./review { Cause, Outcome }
-import ./storekeeper { Guess, Score }
+import ./storekeeper { Guess, Score, habit_points }
 
 // Returns the paragraphs that say why a line was misread, or none if it wasn't.
 pub fn misreading(outcome: Outcome) -> List<Text> {
   cause = outcome.cause else return []
   (dish, letters) = (outcome.party.dish.name, outcome.letters)
   match cause {
-    :left_out => ["Not a letter of {dish} was in your note."]
+    :left_out => ["You dropped every letter of {dish}."]
     :ran_together => [
       "Your \"{letters}\" ran together with the letters beside it.",
       "He saw {outcome.guesses.map(guess => reading(guess)).join(", then ")}.",
@@ -51,7 +51,12 @@ fn points(score: Score) -> Text {
   var text =
     "{score.item.name.pad_end(7)} {"{score.total()}".pad_start(2)} = {score.spelling} for spelling"
   if score.quantity > 0 { text.add(" + {score.quantity} for the quantity") }
-  if score.habit > 0 { text.add(" + {score.habit} for a known abbreviation") }
+  if score.habit == habit_points(:exact) {
+    text.add(" + {score.habit} for a known abbreviation")
+  } else if score.habit > 0 {
+    text.add(" + {score.habit} for shortening a known abbreviation")
+  }
+
   text
 }
 

@@ -23,7 +23,7 @@ test "a lost contest shows both items' points" {
 
 test "each other cause has its own words" {
   expect why([(2, :soup)], "2.........soup").is_empty()
-  expect why([(2, :soup)], "2.............") == ["Not a letter of soup was in your note."]
+  expect why([(2, :soup)], "2.............") == ["You dropped every letter of soup."]
   expect why([(3, :pears)], "3.........pea.s")
     == ["Your letters spell peas in full, so he had no doubt."]
   expect why([(5, :beans), (6, :soup)], "5.........b..n................s..p") == [

@@ -16,7 +16,7 @@ table quantity_points(nearness: Nearness) -> Int {
   :far   => 0
 }
 
-table habit_points(nearness: Nearness) -> Int {
+pub table habit_points(nearness: Nearness) -> Int {
   :exact => 4
   :near  => 2
   :far   => 0

@@ -33,10 +33,6 @@ fn seen(guess: Guess) -> Text {
 fn Facts.truths_about_letters(self) -> List<Text> {
   (dish, letters, words) = (@line.party.dish, @letters(), @words_from_name())
   var truths: List<Text> = ["He saw {words.map(word => seen(word)).join(", then ")}."]
-  if not @draft.note().bytes.any(letter => dish.name.has(letter)) {
-    truths.push("Not a letter of {dish.name} was in your note.")
-  }
-
   if letters.is_empty() { truths.push("You dropped every letter of {dish.name}.") }
   if Item.from_name(letters) is not none {
     truths.push("Your letters spell {letters} in full, so he had no doubt.")
