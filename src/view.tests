@@ -40,6 +40,11 @@ test "the catalog marks what the current name could mean" {
   expect screen.contains("▸beads") and screen.contains("▸beans") and screen.count("▸") == 2
 }
 
+test "letters that spell a name in full can't mean a longer one" {
+  screen = screen_after("{down}{down}{down}{right}{right}{right}x")
+  expect screen.contains("▸peas") and not screen.contains("▸pears")
+}
+
 test "a note that's too long isn't sent" {
   screen = screen_after("\r")
   expect screen.contains("Not sent! Drop 42 more first.") and screen.contains("Day 1 of 10")
