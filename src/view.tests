@@ -45,6 +45,27 @@ test "letters that spell a name in full can't mean a longer one" {
   expect screen.contains("▸peas") and not screen.contains("▸pears")
 }
 
+test "however a name is trimmed, the marks are on just the items that he'd consider" {
+  name = each(Item.all.filter(item => item.is_food())).name
+  choice = each(0..1 << name.size)
+  var letters = ""
+  for at, letter in name.bytes {
+    if (choice >> at) & 1 == 1 { letters.push(letter) }
+  }
+
+  var session = ui.Session.new((80, 24))
+  screen = session.render((edit provider) => with ui.View = edit provider {
+    catalog_panel(Storekeeper.new(), letters)
+  })
+
+  guesses = Storekeeper.new().read(letters)
+  for item in Item.all {
+    expect screen.text().contains("▸{item.name}") == guesses.any(guess => {
+      guess.parcel?.item == item or guess.scores.any(score => score.item == item)
+    })
+  }
+}
+
 test "a note that's too long isn't sent" {
   screen = screen_after("\r")
   expect screen.contains("Not sent! Drop 42 more first.") and screen.contains("Day 1 of 10")
