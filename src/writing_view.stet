@@ -130,8 +130,14 @@ fn catalog_panel(storekeeper: Storekeeper, letters: Str) {
   }))
 }
 
+// He takes a name in full as it stands, so "peas" can't mean pears.
+fn could_mean(letters: Str, item: Item) -> Bool {
+  if Item.from_name(letters) is some(named) { return named == item }
+  not letters.is_empty() and scraps.fits(letters, item.name)
+}
+
 fn catalog_entry(storekeeper: Storekeeper, item: Item, letters: Str) {
-  could_be_meant = not letters.is_empty() and scraps.fits(letters, item.name)
+  could_be_meant = could_mean(letters, item)
   marker = if could_be_meant { "▸" } else { " " }
   ui.styled_text(
     runs: [
