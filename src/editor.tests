@@ -39,6 +39,10 @@ test "a word goes with the space after it" {
     == "6 soup and 2 bags of rice"
 }
 
+test "a dropped word is put back, even if the space after it was kept" {
+  expect note_after([:drop_repeated_words, :left, :left, :toggle_word]) == "6 of soup 2 rice"
+}
+
 test "a line's number can be dropped from anywhere in the line" {
   expect note_after([:drop_repeated_words, :down, :toggle_number]) == "6 soup  rice"
 }
