@@ -56,3 +56,40 @@ test "enough undos bring back the full order" (commands: List<Command>) {
   expect after(commands).cursor < full_order.size
   expect note_after(commands + List.filled(commands.size, Command.undo)) == full_order
 }
+
+// The words are numbered from 0, and a space belongs to the word before it.
+fn word_number(at: Size) -> Size { full_order[..at].count(" ") }
+
+fn is_word_dropped(kept: [Bool], word: Size) -> Bool {
+  for at, is_kept in kept {
+    if is_kept and word_number(at) == word and full_order[at] != ' ' { return false }
+  }
+
+  true
+}
+
+// Whether README.md's table of keys says that this character is kept after the command.
+fn should_keep(before: Editor, command: Command, at: Size) -> Bool {
+  (kept, cursor) = (before.draft.kept, before.cursor)
+  match command {
+    :toggle_character if at == cursor => not kept[at]
+    :drop_previous if at < cursor => kept[at] and kept[at + 1..cursor].has(true)
+    :toggle_word if word_number(at) == word_number(cursor) => is_word_dropped(kept, word_number(at))
+    :toggle_number if at == before.line().start => not kept[at]
+    :drop_repeated_words => kept[at] and "6........ soup.... 2........ rice"[at] != '.'
+    :drop_spaces => kept[at] and full_order[at] != ' '
+    else => kept[at]
+  }
+}
+
+test "each key drops or puts back just what it should, in any draft" (commands: List<Command>) {
+  var editor = after([])
+  for command in commands {
+    before = copy editor
+    editor.apply(command)
+    if command is not :undo {
+      expect editor.draft.kept
+        == List.filled_by(full_order.size, at => should_keep(before, command, at))
+    }
+  }
+}
