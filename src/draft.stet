@@ -64,9 +64,12 @@ pub fn Draft.drop(edit self, start: Size, end: Size) {
   for at in start..end { @kept[at] = false }
 }
 
-// Drops these characters, or puts them back if they're all dropped.
-pub fn Draft.toggle(edit self, start: Size, end: Size) {
-  restores = not @kept[start..end].has(true)
+// Drops this character, or puts it back.
+pub fn Draft.toggle(edit self, at: Size) { @kept[at] = not @kept[at] }
+
+// Drops a word and its space, or puts them back if no more than the space is left.
+pub fn Draft.toggle_word(edit self, start: Size, end: Size) {
+  restores = @kept_between(start, end).is_blank()
   for at in start..end { @kept[at] = restores }
 }
 

@@ -22,9 +22,9 @@ test "repeated words and spaces can be dropped all at once" {
 
 test "toggling drops what's left of a word, and then puts it all back" {
   var draft = helpers.draft_of([(6, :soup)], "6 t.ns of soup")
-  draft.toggle(2, 7)
+  draft.toggle_word(2, 7)
   expect draft.note() == "6 of soup"
-  draft.toggle(2, 7)
+  draft.toggle_word(2, 7)
   expect draft.note() == "6 tins of soup"
 }
 
@@ -32,7 +32,7 @@ test "nothing is added or moved" (ranges: List<(u8, u8)>) {
   var draft = soup_and_rice()
   for (a, b) in ranges {
     (first, second) = (Int(a) % 34, Int(b) % 34)
-    draft.toggle(min(first, second), max(first, second))
+    draft.toggle_word(min(first, second), max(first, second))
     expect fits(draft.note(), draft.order.text)
     expect draft.note().bytes == draft.sources().map(at => draft.order.text[at])
   }

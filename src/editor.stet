@@ -59,7 +59,7 @@ pub fn Editor.apply(edit self, command: Command) {
     :end => @move_to(line.end - 1)
     :next_word => @move_to(@word().1)
     :toggle_character => {
-      @draft.toggle(@cursor, @cursor + 1)
+      @draft.toggle(@cursor)
       @move_to(@cursor + 1)
     }
     :drop_previous => if @draft.kept[..@cursor].find_last_where(is_kept => is_kept) is some(at) {
@@ -68,10 +68,10 @@ pub fn Editor.apply(edit self, command: Command) {
     }
     :toggle_word => {
       (start, end) = @word()
-      @draft.toggle(start, end)
+      @draft.toggle_word(start, end)
       @move_to(end)
     }
-    :toggle_number => @draft.toggle(line.start, line.start + 1)
+    :toggle_number => @draft.toggle(line.start)
     :drop_repeated_words => @draft.drop_repeated_words()
     :drop_spaces => @draft.drop_spaces()
     :undo => {

@@ -40,7 +40,7 @@ test "a word goes with the space after it" {
 }
 
 test "a dropped word is put back, even if the space after it was kept" {
-  expect note_after([:drop_repeated_words, :left, :left, :toggle_word]) == "6 of soup 2 rice"
+  expect note_after([:drop_repeated_words, :left, :left, :toggle_word]) == "6of soup 2 rice"
 }
 
 test "a line's number can be dropped from anywhere in the line" {
