@@ -54,6 +54,7 @@ quantity. He learns from every note, so teach him while you can spare the letter
 - Each day's review compares that day's draft with his reading of it.
 - A line has a cause if and only if it didn't bring exactly what it asked for. NOTES.md says which
   letters count as the line's. A whole line never has one.
+- A line is never said to have brought nothing if any of its letters brought what it asked for.
 - Each cause is true of the draft and of his reading. src/review_rules.stet says what that means.
 - Each parcel is reported, under a line or as an extra, and each one that's reported really came.
 
@@ -70,10 +71,14 @@ work as they say, that each call comes to an end, and that memory doesn't run ou
 ## What's only tested
 - The words for each cause, and that the delivery page shows them. Seasons of random notes are
   played at 80 by 24, and each page is scrolled to its end and compared with the order and the
-  parcels. Those notes bring up every kind of reason.
-- The other screens, which characters each key drops, and undo. Drawing isn't proved free of
-  panics, but is tried with random keys on screens of random sizes.
-- The score, which guests make do and with what, and how the regulars vary from day to day.
+  parcels. Those notes bring up every kind of reason. On more random seasons, each sentence of a
+  reason is checked against the note.
+- Which characters each key drops, after random keys, and the catalog's marks, for every way to
+  trim a name.
+- The other screens, and undo. Drawing isn't proved free of panics, but is tried with random keys on
+  screens of random sizes.
+- That everyone who can have their own dish is served first, and what the others make do with.
+- The score, and how the regulars vary from day to day.
 - That the catalog, whose order settles ties, is alphabetical.
 - The balance. On 20 seasons, a careful automatic player scores at least 90%, and one that just cuts
   the ends off words scores under 85%.
