@@ -1,19 +1,9 @@
 # Notes
 
 ## Open questions about the spec
-- The spec lets the player drop "letters, spaces and repeated words". May a number, or a word that
-  isn't repeated, go too? Here any character may, since that's what makes usual quantities useful.
-- Does "an item written in full" include its quantity? Here a whole name always brings that item,
-  and a whole line, such as "6 tins of soup", "6 soup" or "6soup", also brings that many. Stray
-  letters may take the number, as in "2 t soup", and a name with no number brings the usual
-  quantity.
-- Does the storekeeper ever learn that he was wrong? Here he doesn't, since he decides only from the
-  text, his catalog and earlier orders. He remembers an abbreviation as he read it, right or wrong.
 - How much does "every misreading is explained" ask for? Here a line gets one reason. If "3 pears"
   becomes 4 peas, it says why peas and not why 4. If letters run together, it says what he made of
   them and doesn't show the points. It could give each step, on a longer page.
-- Should a line be ticked if its goods came only by misreading another line? Here it isn't, so two
-  lines that he mistakes for each other both get a cross, though the delivery is right.
 - Should quitting ask first on day 1? Here it doesn't until a note has been sent, so a stray q loses
   the first draft and a random season.
 - Must the writing page show all that he knows? At 80 columns, a long list of abbreviations or of
@@ -34,20 +24,26 @@
   larger or smaller than usual about one day in four. A party has 2 to 9 guests.
 - The order asks for every booked portion, even if the pantry has some. A line may be left out, and
   an empty note may be sent.
+- Any character may be dropped, including a number or a word that isn't repeated.
 - There's no preview of how he'll read a note. The catalog only marks the items that the current
   name's letters could mean.
 - A word is dropped or put back with the space after it. It's put back if none of its letters are
   left.
 - A quantity is one digit. A number goes to the next item that he packs, and of several numbers the
   last counts.
+- A name in full settles the item, and only a whole line, such as "6 tins of soup", "6 soup" or
+  "6soup", settles the quantity. Stray letters may take the number, as in "2 t soup".
 - He passes over letters that fit no item he can still guess at, such as "tns".
 - Names in full may share letters, so "peasoup" brings both. Letters that happen to spell a name
   count as that name in full.
 - A line is ticked if the letters kept of its name brought exactly what it asked for. If they
   brought nothing, its other letters count, so "6s" may be ticked though the s came from "tins".
+- Goods that came only by misreading another line earn no tick, since he has learned something
+  wrong. So two lines that he mistakes for each other both get a cross.
 - An item's usual quantity is the one that he has packed most often, with the catalog's figure
   counting once. The latest wins a tie.
-- An abbreviation stands for the item that he last took it for.
+- He remembers an abbreviation as he read it, right or wrong. It stands for the item that he last
+  took it for.
 - The pantry starts with 4 beans, and food keeps. Everyone who can have their own dish is served
   first, and then the others get the oldest food, in the order's order.
 - A season always runs for all ten days. Its percentage rounds down.
