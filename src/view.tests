@@ -124,6 +124,16 @@ test "quitting in the middle of a season has to be confirmed" {
   expect session.has_quit()
 }
 
+test "on day 1, quitting has to be confirmed while a character is dropped" {
+  var app = first_day(), session = ui.Session.new((80, 24))
+  expect press(edit session, edit app, "rq").contains("Abandon this season?")
+  expect press(edit session, edit app, "n") == screen_after("r")
+  expect press(edit session, edit app, "?q").contains("Abandon this season?")
+  expect press(edit session, edit app, "n\ru") == screen_after("") and not session.has_quit()
+  _ = press(edit session, edit app, "q")
+  expect session.has_quit()
+}
+
 test "the help fits in 80 by 24, and the draft is kept while it's read" {
   screen = screen_after("r?")
   expect screen.contains("You keep a mountain hut") and screen.count("╯") == 2
