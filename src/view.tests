@@ -156,6 +156,31 @@ test "any keys work, on any day and any screen" (days: u8, choices: List<u8>, si
   }
 }
 
+// Presses any key that the screen listens for, other than q.
+fn wander(edit session: ui.Session, edit app: App, choice: u8) {
+  events = session.active_events().filter(event => event is not :key(:char('q'), _))
+  session.send_event(events[choice % events.size])
+  _ = press(edit session, edit app, "")
+}
+
+test "after any keys, q asks first just when there's something to lose" (choices: List<u8>) {
+  set_time_limit(120s)
+  var app = first_day(), session = ui.Session.new((80, 24))
+  for _ in 0..each(0, 1, allowances.size) { send_carelessly(edit app) }
+
+  _ = press(edit session, edit app, "")
+  for choice in choices { wander(edit session, edit app, choice) }
+
+  before = press(edit session, edit app, "")
+  is_at_stake = app.editor is some(editor)
+    and (app.season.days.size > 0 or editor.draft.note() != app.season.order().text)
+  screen = press(edit session, edit app, "q")
+  expect session.has_quit() == not is_at_stake
+  if is_at_stake {
+    expect screen.contains("Abandon this season?") and press(edit session, edit app, "n") == before
+  }
+}
+
 fn send_carelessly(edit app: App) {
   app.apply(:home)
   for is_kept in Player.careless.trim(app.season).kept {
