@@ -4,8 +4,6 @@
 - How much does "every misreading is explained" ask for? Here a line gets one reason. If "3 pears"
   becomes 4 peas, it says why peas and not why 4. If letters run together, it says what he made of
   them and doesn't show the points. It could give each step, on a longer page.
-- Should quitting ask first on day 1? Here it doesn't until a note has been sent, so a stray q loses
-  the first draft and a random season.
 - Must the writing page show all that he knows? At 80 columns, a long list of abbreviations or of
   stores ends in an ellipsis. The hidden abbreviations are the longest, and still earn their points.
 
@@ -47,4 +45,5 @@
 - The pantry starts with 4 beans, and food keeps. Everyone who can have their own dish is served
   first, and then the others get the oldest food, in the order's order.
 - A season always runs for all ten days. Its percentage rounds down.
-- Quitting asks first from when the first note is sent until the last one is. Ctrl-C doesn't.
+- Quitting asks first, on any page, from when the first note is sent until the last one is. Before
+  that, it asks whenever the draft has a character dropped. Ctrl-C never asks.

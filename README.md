@@ -75,6 +75,7 @@ work as they say, that each call comes to an end, and that memory doesn't run ou
   reason is checked against the note.
 - Which characters each key drops, after random keys, and the catalog's marks, for every way to
   trim a name.
+- When quitting asks first, after random keys.
 - The other screens, and undo. Drawing isn't proved free of panics, but is tried with random keys on
   screens of random sizes.
 - That everyone who can have their own dish is served first, and what the others make do with.

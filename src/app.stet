@@ -62,6 +62,12 @@ pub fn App.send(edit self) {
   @page = :delivery
 }
 
+// Whether quitting now would lose a season in progress, or the trimming of its first draft.
+pub fn App.has_work_to_lose(self) -> Bool {
+  editor = @editor else return false
+  not @season.days.is_empty() or editor.draft.kept.has(false)
+}
+
 pub fn App.show_last_delivery(edit self) {
   if not @season.days.is_empty() { @page = :delivery }
 }

@@ -57,7 +57,7 @@ pub fn show(edit app: App) {
 // A season isn't saved, so this asks before abandoning one.
 fn quit_keys(edit app: App) {
   if ui.is_pressed(:char('q')) {
-    if app.season.days.is_empty() or app.season.is_over() { return ui.quit() }
+    if not app.has_work_to_lose() { return ui.quit() }
     app.is_confirming_quit = true
   }
 
