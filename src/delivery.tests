@@ -1,54 +1,12 @@
 // Follows random notes as far as the screen, and reads the delivery page as a player would.
 import random
-import extra/term_ui as ui
-import ./app { App }
 import ./draft { Draft }
 import ./explain
+import ./game { Game, single_spaced }
 import ./helpers
 import ./review
 import ./season { Season }
 import ./storekeeper { Guess, Parcel, Storekeeper }
-import ./view
-
-const down = "\x1b[B"
-
-// A game on the smallest terminal that it's meant for.
-type Game { app: App, session: ui.Session = ui.Session.new((80, 24)) }
-
-// Returns the rows between the header and the key hints, without their borders or the scroll bar.
-fn Game.press(edit self, keys: Str) -> List<Text> {
-  @session.send_keys(keys)
-  edit app = @app
-  screen = @session.render((edit provider) => with ui.View = edit provider { view.show(edit app) })
-  screen.text().lines()[1..23].map(row => {
-    var plain = ""
-    for character in row.chars {
-      if character is not '─'..='▟' { plain.push_char(character) }
-    }
-
-    single_spaced(plain)
-  })
-}
-
-fn single_spaced(text: Str) -> Text { text.words().list().join(" ") }
-
-// Sends this draft, scrolls to the end of the delivery page and goes on. Returns the page's text.
-fn Game.play_day(edit self, draft: Draft) -> Text {
-  @app.apply(:home)
-  for is_kept in draft.kept {
-    @app.apply(if is_kept { :right } else { :toggle_character })
-  }
-
-  var page = @press("\r")
-  loop {
-    rows = @press(down)
-    if rows == page.last_items(rows.size) { break }
-    page.push(rows[rows.size - 1])
-  }
-
-  _ = @press("\r")
-  single_spaced(page.join(" "))
-}
 
 fn label(parcel: Parcel) -> Text { "{parcel.quantity} {parcel.item.name}" }
 
@@ -135,9 +93,8 @@ fn expect_supper(page: Str, draft: Draft, season: Season) {
 
 // Plays a season of random notes, checks each day's page, and returns the pages.
 fn checked_pages(seed: Int) -> List<Text> {
-  var game = Game { app: App(seed) }, rng = random.new(seed)
+  var game = Game(seed), rng = random.new(seed)
   var stranger = Storekeeper.new(), pages = List<Text>()
-  _ = game.press("\r")
   while not game.app.season.is_over() {
     draft = helpers.random_draft(edit rng, game.app.season.order(), game.app.season.allowance())
     page = game.play_day(draft)

@@ -1,0 +1,61 @@
+// Plays the game through its screen, for the tests that read a page as a player would.
+import extra/term_ui as ui
+import ./app { App }
+import ./draft { Draft }
+import ./view
+
+const down = "\x1b[B"
+
+// A game on the smallest terminal that it's meant for.
+pub data Game { app: App, session: ui.Session = ui.Session.new((80, 24)) }
+
+// Starts at the writing page of the season's first day.
+pub fn Game.new(seed: Int) -> Game {
+  var game = Game { app: App(seed) }
+  _ = game.press("\r")
+  game
+}
+
+// Returns the rows between the header and the key hints, without their borders or the scroll bar.
+pub fn Game.press(edit self, keys: Str) -> List<Text> {
+  @session.send_keys(keys)
+  edit app = @app
+  screen = @session.render((edit provider) => with ui.View = edit provider { view.show(edit app) })
+  screen.text().lines()[1..23].map(row => {
+    var plain = ""
+    for character in row.chars {
+      if character is not '─'..='▟' { plain.push_char(character) }
+    }
+
+    single_spaced(plain)
+  })
+}
+
+pub fn single_spaced(text: Str) -> Text { text.words().list().join(" ") }
+
+// Opens a page with this key, scrolls to its end and leaves it. Returns the page's text.
+pub fn Game.read_page(edit self, key: Str) -> Text {
+  var page = @press(key)
+  loop {
+    rows = @press(down)
+    if rows == page.last_items(rows.size) { break }
+    page.push(rows[rows.size - 1])
+  }
+
+  _ = @press("\r")
+  single_spaced(page.join(" "))
+}
+
+// Trims today's order, which has to be whole, to this draft.
+pub fn Game.trim(edit self, draft: Draft) {
+  @app.apply(:home)
+  for is_kept in draft.kept {
+    @app.apply(if is_kept { :right } else { :toggle_character })
+  }
+}
+
+// Sends this draft and goes on. Returns the text of the delivery page.
+pub fn Game.play_day(edit self, draft: Draft) -> Text {
+  @trim(draft)
+  @read_page("\r")
+}
