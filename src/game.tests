@@ -36,6 +36,7 @@ pub fn single_spaced(text: Str) -> Text { text.words().list().join(" ") }
 // Opens a page with this key, scrolls to its end and leaves it. Returns the page's text.
 pub fn Game.read_page(edit self, key: Str) -> Text {
   var page = @press(key)
+  expect @app.page is not :writing
   loop {
     rows = @press(down)
     if rows == page.last_items(rows.size) { break }

@@ -1,6 +1,10 @@
 // Reads his abbreviations and the pantry from the screen, and compares them with the season's.
+import random
+import ./catalog { Item }
 import ./draft { Draft }
 import ./game { Game }
+import ./helpers
+import ./season { Season }
 
 const escape = "\x1b"
 
@@ -44,4 +48,99 @@ test "k shows all that he knows, and the draft, its cursor and its undo are kept
   expect page.has("carrots 3 carrot carrts carots") and page.has("In the pantry: nothing")
   expect game.press(each("\r", escape)) == trimmed and game.app.editor == editor
   expect game.press("u") == whole
+}
+
+// Returns the words after an item's name in the catalog, as far as the next name. No abbreviation
+// is a name in full.
+fn catalog_entry(page: Str, item: Item) -> List<Text> {
+  (_, some(catalog)) = page.cut_text("abbreviations he knows") else panic("there's no catalog")
+  words = catalog.cut_text("←").0.words().map(word => Text(word.trim_prefix("▸")))
+  rest = words[(words.find(item.name) else panic("{item.name} isn't in the catalog")) + 1..]
+  copy rest[..rest.find_where(word => Item.from_name(word) is not none) else rest.size]
+}
+
+fn pantry_entries(season: Season) -> List<Text> {
+  pantry = season.hut.pantry
+  entries = Item.all
+    .filter(item => pantry.any(food => food == item))
+    .map(item => "{pantry.count(food => food == item)} {item.name}")
+  if entries.is_empty() { ["nothing"] } else { entries }
+}
+
+// A list that fits in `room` is shown whole. Any other has as many whole entries as there's room
+// for, and then how many are left out.
+fn expect_list(shown: Str, entries: [Text], separator: Str, room: Int) {
+  if entries.join(separator).size <= room {
+    expect shown == entries.join(separator)
+    return
+  }
+
+  (listed, some(count)) = shown.cut_text(" +") else panic("{shown} has no count")
+  left_out = count.to_int() else panic("{count} isn't a count")
+  expect left_out > 0 and listed == entries[..entries.size - left_out].join(separator)
+  expect shown.size <= room < shown.size + separator.size + entries[entries.size - left_out].size
+}
+
+// The columns that the writing page has for each list.
+const room_for_pantry = 61
+const room_for_abbreviations: List<Int> = [13, 14, 14]
+
+fn expect_only_whole_entries(rows: [Text], season: Season) {
+  for at, item in Item.all {
+    words = catalog_entry(rows.join(" "), item)
+    known = season.storekeeper.abbreviations_for(item)
+    expect words[0] == "{season.storekeeper.usual(item)}"
+    expect_list(words[1..].join(" "), known, " ", room_for_abbreviations[at / 8])
+  }
+
+  pantry = rows[5].strip_prefix("In the pantry: ") else panic("the pantry isn't shown")
+  expect_list(pantry, pantry_entries(season), ", ", room_for_pantry)
+}
+
+fn expect_everything(page: Str, season: Season) {
+  for item in Item.all {
+    expect catalog_entry(page, item)
+      == ["{season.storekeeper.usual(item)}"] + season.storekeeper.abbreviations_for(item)
+  }
+
+  expect page.contains("In the pantry: {pantry_entries(season).join(", ")} His catalog")
+}
+
+// Of some random drafts, returns the one that leaves the most kinds of food. Most leave none.
+fn hoarding_draft(edit rng: random.Rng, season: Season) -> Draft {
+  drafts = List.filled_by(30, _ => {
+    helpers.random_draft(edit rng, season.order(), season.allowance())
+  })
+
+  drafts.max_by(draft => {
+    var later = copy season
+    expect later.send(draft)
+    pantry_entries(later).size
+  }) else panic("there are drafts")
+}
+
+// Plays a season, checks both pages each day, and returns the rows of the writing pages.
+fn checked_rows(seed: Int) -> List<Text> {
+  var game = Game(seed), rng = random.new(seed), all = List<Text>()
+  while not game.app.season.is_over() {
+    rows = game.press("")
+    expect_only_whole_entries(rows, game.app.season)
+    expect_everything(game.read_page("k"), game.app.season)
+    all.extend(rows)
+    _ = game.play_day(hoarding_draft(edit rng, game.app.season))
+  }
+
+  all
+}
+
+test "whatever is sent, no entry is cut short, and all of them can be read" (seed: Int) {
+  set_time_limit(120s)
+  expect not checked_rows(seed).any(row => row.contains("…") and not row.contains("┃"))
+}
+
+test "the random notes make both kinds of list too long for the writing page" {
+  set_time_limit(120s)
+  counted = List.filled_by(4, seed => checked_rows(seed).filter(row => row.contains(" +"))).join([])
+  expect counted.any(row => row.starts_with("In the pantry"))
+  expect counted.any(row => not row.starts_with("In the pantry"))
 }
