@@ -4,8 +4,6 @@
 - How much does "every misreading is explained" ask for? Here a line gets one reason. If "3 pears"
   becomes 4 peas, it says why peas and not why 4. If letters run together, it says what he made of
   them and doesn't show the points. It could give each step, on a longer page.
-- Must the writing page show all that he knows? At 80 columns, a long list of abbreviations or of
-  stores ends in an ellipsis. The hidden abbreviations are the longest, and still earn their points.
 
 ## Rules that must always hold
 1. No note that I send is longer than the day's allowance, and one of exactly that length goes.
@@ -16,6 +14,8 @@
 5. Whenever the delivery isn't what I ordered, I'm told why, and the reason is true.
 6. My note is the full order with characters dropped. Nothing is added or moved.
 7. Guests eat only food that the hut really has, and nobody goes hungry while there's some left.
+8. At 80 by 24 I can read every abbreviation that he knows and all that's in the pantry, and I'm
+   never shown part of an abbreviation as if it were one.
 
 ## Other rules that a player would notice
 - Four of a season's seven regular parties come each day. Each keeps to one dish, and is one guest
@@ -25,6 +25,9 @@
 - Any character may be dropped, including a number or a word that isn't repeated.
 - There's no preview of how he'll read a note. The catalog only marks the items that the current
   name's letters could mean.
+- On the writing page, a list that doesn't fit shows as many whole entries as it can, and then how
+  many are left out, as in "carrot +2". The shortest abbreviations come first. An entry of the
+  pantry is one kind of food.
 - A word is dropped or put back with the space after it. It's put back if none of its letters are
   left.
 - A quantity is one digit. A number goes to the next item that he packs, and of several numbers the

@@ -21,6 +21,7 @@ It needs a terminal of at least 80 by 24. A season isn't saved.
 | r, s | Drop all the repeated words (tins, bags, jars, of, and), or all the spaces |
 | u | Undo |
 | Enter | Send the note, or go on |
+| k | Show every usual quantity and abbreviation, and the whole pantry. Enter or Escape goes back |
 | d, ?, q | Show the last delivery, show the rules, or quit |
 
 ## How the storekeeper reads
@@ -75,6 +76,8 @@ work as they say, that each call comes to an end, and that memory doesn't run ou
   reason is checked against the note.
 - Which characters each key drops, after random keys, and the catalog's marks, for every way to
   trim a name.
+- That the writing page shows only whole abbreviations and stores, with a count of the rest, and that
+  k shows them all. Both pages are read at 80 by 24 on each day of random seasons.
 - When quitting asks first, after random keys.
 - The other screens, and undo. Drawing isn't proved free of panics, but is tried with random keys on
   screens of random sizes.

@@ -2,7 +2,7 @@
 import ./editor { Command, Editor }
 import ./season { Season }
 
-pub type Page = help | writing | delivery | ending
+pub type Page = help | writing | knowledge | delivery | ending
 
 // `editor` has today's draft, and is none once the season is over.
 pub type App {
@@ -20,7 +20,7 @@ pub type App {
   // Each page has something to show.
   claim match @page {
     :help => true
-    :writing => not @season.is_over()
+    :writing | :knowledge => not @season.is_over()
     :delivery => not @season.days.is_empty()
     :ending => @season.is_over()
   }
@@ -70,6 +70,10 @@ pub fn App.has_work_to_lose(self) -> Bool {
 
 pub fn App.show_last_delivery(edit self) {
   if not @season.days.is_empty() { @page = :delivery }
+}
+
+pub fn App.show_knowledge(edit self) {
+  if not @season.is_over() { @page = :knowledge }
 }
 
 pub fn App.show_help(edit self) { @page = :help }

@@ -81,12 +81,13 @@ pub fn supper(party: Party, plates: [Plate]) -> Text {
 }
 
 // Counts some stores, as in "4 beans, 1 rice".
-pub fn stores(items: [Item]) -> Text {
-  if items.is_empty() { return "nothing" }
+pub fn stores(items: [Item]) -> Text { store_entries(items).join(", ") }
+
+pub fn store_entries(items: [Item]) -> List<Text> {
+  if items.is_empty() { return ["nothing"] }
   Item.all
     .filter(item => items.has(item))
     .map(item => "{items.count(other => other == item)} {item.name}")
-    .join(", ")
 }
 
 // What happens at the hut when this arrives.

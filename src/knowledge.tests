@@ -35,7 +35,7 @@ fn after_three_names_for_carrots() -> Game {
 
 test "a list of abbreviations that doesn't fit has whole ones, and a count of the rest" {
   var game = after_three_names_for_carrots()
-  expect game.press("").has("carrots 3 carrot +2 paste 2 stew 4")
+  expect game.press("").has("▸carrots 3 carrot +2 paste 2 stew 4")
 }
 
 test "k shows all that he knows, and the draft, its cursor and its undo are kept" {
@@ -135,7 +135,9 @@ fn checked_rows(seed: Int) -> List<Text> {
 
 test "whatever is sent, no entry is cut short, and all of them can be read" (seed: Int) {
   set_time_limit(120s)
-  expect not checked_rows(seed).any(row => row.contains("…") and not row.contains("┃"))
+
+  // Only the part of the note that's over the allowance may run off the screen.
+  expect checked_rows(seed).all(row => not row.contains("…") or row.contains("·"))
 }
 
 test "the random notes make both kinds of list too long for the writing page" {

@@ -1,5 +1,5 @@
 // What the screen shows, and what each key does. It's laid out for 80 columns by 24 rows.
-part help_view, writing_view, delivery_view, ending_view
+part help_view, writing_view, knowledge_view, delivery_view, ending_view
 
 import extra/term_ui as ui
 import extra/tui { Key, Run, Style }
@@ -34,6 +34,12 @@ pub fn show(edit app: App) {
       header(app.season, "Day {app.season.days.size + 1} of {allowances.size}")
       writing_page(app, editor)
       writing_keys(edit app)
+    }
+    :knowledge => {
+      header(app.season, "All that he knows")
+      knowledge_page(app.season)
+      key_hints([("Enter", "back to the draft"), ("↑↓", "scroll"), ("q", "quit")])
+      if ui.is_pressed(:enter) or ui.is_pressed(:escape) { app.go_on() }
     }
     :delivery => {
       header(app.season, "Day {app.season.days.size} of {allowances.size}")

@@ -27,6 +27,26 @@ test "the whole writing page fits in 80 by 24" {
   for part in ["Day 1 of 10", "4·tins·of·beans·and·", "76 of 34", "straw   7", "spaces", "quit"] {
     expect screen.contains(part)
   }
+
+  expect screen.contains("k all he knows")
+}
+
+test "an entry is never cut short, however little room there is" {
+  known: List<Text> = ["c", "crt", "carrot"]
+  expect whole_entries(known, " ", 12) == "c crt carrot"
+  expect whole_entries(known, " ", each(8..12)) == "c crt +1"
+  expect whole_entries(known, " ", each(4..8)) == "c +2"
+  expect whole_entries(known, " ", 3) == "+3" and whole_entries([], " ", 0) == ""
+}
+
+test "the page of all that he knows wraps a long list" {
+  var app = first_day(), session = ui.Session.new((24, 60))
+  for _ in 1..allowances.size { send_carelessly(edit app) }
+
+  words = press(edit session, edit app, "k").replace("│", " ").words().map(word => Text(word))
+  lists = Item.all.map(item => app.season.storekeeper.abbreviations_for(item))
+  expect lists.any(known => known.join(" ").size > 10)
+  expect lists.all(known => known.all(abbreviation => words.has(abbreviation)))
 }
 
 test "keys trim the note" {

@@ -2,6 +2,7 @@
 part of view
 
 const catalog_columns = 3
+const catalog_title = "His catalog, with usual quantities and the abbreviations he knows"
 
 const editing_keys: List<(Key, Command)> = [
   (:left, :left),
@@ -29,12 +30,16 @@ fn writing_keys(edit app: App) {
 
   if ui.is_pressed(:enter) { app.send() }
   if ui.is_pressed(:char('d')) { app.show_last_delivery() }
+  if ui.is_pressed(:char('k')) { app.show_knowledge() }
 }
 
 fn writing_page(app: App, editor: Editor) {
   ui.panel("The order", padding: (1, 0), () => {
     for line in editor.draft.order.lines { order_line(editor, line) }
-    ui.label("In the pantry: {explain.stores(app.season.hut.pantry)}", style: muted)
+    ui.row(() => {
+      ui.label("In the pantry: ", style: muted)
+      short_list(explain.store_entries(app.season.hut.pantry), ", ", muted)
+    })
   })
 
   device(app, editor.draft.note())
@@ -53,6 +58,7 @@ fn writing_page(app: App, editor: Editor) {
     ("Enter", "send"),
     ("u", "undo"),
     ("d", "last delivery"),
+    ("k", "all he knows"),
     ("?", "how he reads"),
     ("q", "quit"),
   ])
@@ -120,8 +126,7 @@ fn battery(season: Season) -> Text {
 // The items that `letters` could mean stand out.
 fn catalog_panel(storekeeper: Storekeeper, letters: Str) {
   rows = Item.all.size.ceil_div(catalog_columns)
-  title = "His catalog, with usual quantities and the abbreviations he knows"
-  ui.panel(title, height: :fill, padding: (1, 0), () => ui.row(gap: 1, () => {
+  ui.panel(catalog_title, height: :fill, padding: (1, 0), () => ui.row(gap: 1, () => {
     for items in Item.all.chunks(rows) {
       ui.column(width: :fill, () => {
         for item in items { catalog_entry(storekeeper, item, letters) }
@@ -139,14 +144,30 @@ fn could_mean(letters: Str, item: Item) -> Bool {
 fn catalog_entry(storekeeper: Storekeeper, item: Item, letters: Str) {
   could_be_meant = could_mean(letters, item)
   marker = if could_be_meant { "▸" } else { " " }
-  ui.styled_text(
-    runs: [
-      Run {
-        text: "{marker}{item.name.pad_end(8)}{storekeeper.usual(item)} ",
-        style: if could_be_meant { Style { color: :yellow, bold: true } } else { plain },
-      },
-      Run { text: storekeeper.abbreviations_for(item).join(" "), style: accent },
-    ],
-    wraps: false,
-  )
+  ui.row(() => {
+    ui.label(
+      "{marker}{item.name.pad_end(8)}{storekeeper.usual(item)} ",
+      style: if could_be_meant { Style { color: :yellow, bold: true } } else { plain },
+    )
+    short_list(storekeeper.abbreviations_for(item), " ", accent)
+  })
+}
+
+// Fills the rest of a row with a list. Cutting it short could show what looks like another entry.
+fn short_list(entries: [Text], separator: Str, style: Style) {
+  ui.with_size(height: :fixed(1), (columns, _) => {
+    ui.label(whole_entries(entries, separator, columns), style)
+  })
+}
+
+// Returns as many entries as fit, and then how many are left out, as in "carrot +2".
+fn whole_entries(entries: [Text], separator: Str, columns: Size) -> Text {
+  all = entries.join(separator)
+  if all.size <= columns { return all }
+  for shown in reverse 1..entries.size {
+    text = "{entries[..shown].join(separator)} +{entries.size - shown}"
+    if text.size <= columns { return text }
+  }
+
+  "+{entries.size}"
 }
