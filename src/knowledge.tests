@@ -146,3 +146,16 @@ test "the random notes make both kinds of list too long for the writing page" {
   expect counted.any(row => row.starts_with("In the pantry"))
   expect counted.any(row => not row.starts_with("In the pantry"))
 }
+
+test "the question about quitting covers no part of an abbreviation" (seed: Int) {
+  var game = Game(seed), rng = random.new(seed)
+  for _ in 0..5 { _ = game.play_day(hoarding_draft(edit rng, game.app.season)) }
+
+  before = game.press(each("", "k"))
+  for at, row in game.press("q") {
+    shown = row.replace("Abandon this season?", "").replace("y quit n keep playing", "")
+    if before[at].words().any(word => Item.from_name(word) is not none) {
+      expect shown.words().all(word => before[at].words().has(word))
+    }
+  }
+}

@@ -68,7 +68,10 @@ fn quit_keys(edit app: App) {
   }
 
   if not app.is_confirming_quit { return }
-  ui.dialog("quit", "Abandon this season?", () => {
+
+  // A narrower box would cover the ends of abbreviations, and leave what looks like shorter ones.
+  width: ui.Length = if app.page is :knowledge { :fill } else { :fixed(50) }
+  ui.dialog("quit", "Abandon this season?", width, () => {
     if ui.is_pressed(:char('y'), help: "quit") { ui.quit() }
     if ui.is_pressed(:char('n'), help: "keep playing") or ui.is_pressed(:escape) {
       app.is_confirming_quit = false
