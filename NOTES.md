@@ -37,6 +37,8 @@
 - He passes over letters that fit no item he can still guess at, such as "tns".
 - Names in full may share letters, so "peasoup" brings both. Letters that happen to spell a name
   count as that name in full.
+- The delivery page may scroll, but at 80 by 24 it opens with the note, the parcels and that day's
+  points in view.
 - A line is ticked if the letters kept of its name brought exactly what it asked for. If they
   brought nothing, its other letters count, so "6s" may be ticked though the s came from "tins".
 - Goods that came only by misreading another line earn no tick, since he has learned something

@@ -5,7 +5,7 @@ import ./explain
 import ./game { Game, single_spaced }
 import ./helpers
 import ./review
-import ./season { Season }
+import ./season { Day, Season }
 import ./storekeeper { Guess, Parcel, Storekeeper }
 
 fn label(parcel: Parcel) -> Text { "{parcel.quantity} {parcel.item.name}" }
@@ -56,13 +56,20 @@ fn expect_differences_explained(page: Str, draft: Draft, packed: [Parcel]) {
   }
 }
 
-// The page has the whole of this note's review, with each reason under its own line.
-fn expect_whole_review(page: Str, draft: Draft, guesses: [Guess]) {
+// What was sent, what was packed and the day's points.
+fn summary(draft: Draft, guesses: [Guess], day: Day) -> Text {
   packed = storekeeper.parcels(guesses).map(parcel => label(parcel))
-  heading = "The mule is back You sent {draft.note().replace(" ", "·")} "
-    + "He packed {if packed.is_empty() { "nothing" } else { packed.join(", ") }}"
+  single_spaced(
+    "The mule is back You sent {draft.note().replace(" ", "·")} "
+      + "He packed {if packed.is_empty() { "nothing" } else { packed.join(", ") }} "
+      + "You got {day.points()} of {day.most_points()} points"
+  )
+}
+
+// The page has the whole of this note's review, with each reason under its own line.
+fn expect_whole_review(page: Str, draft: Draft, guesses: [Guess], day: Day) {
   shown = entries(page)
-  expect page.starts_with("{single_spaced(heading)} {shown[0]}")
+  expect page.starts_with("{summary(draft, guesses, day)} {shown[0]}")
 
   found = review.review(draft, guesses)
   expect shown.size == found.outcomes.size + found.extras.size
@@ -97,11 +104,14 @@ fn checked_pages(seed: Int) -> List<Text> {
   var stranger = Storekeeper.new(), pages = List<Text>()
   while not game.app.season.is_over() {
     draft = helpers.random_draft(edit rng, game.app.season.order(), game.app.season.allowance())
-    page = game.play_day(draft)
+    game.trim(draft)
+    (opening, page) = (game.press("\r"), game.read_page(""))
+    day = game.app.season.days[pages.size]
     guesses = stranger.read(draft.note())
     stranger.remember(guesses)
     expect_differences_explained(page, draft, storekeeper.parcels(guesses))
-    expect_whole_review(page, draft, guesses)
+    expect opening.join(" ").starts_with(summary(draft, guesses, day))
+    expect_whole_review(page, draft, guesses, day)
     expect_supper(page, draft, game.app.season)
     pages.push(page)
   }

@@ -12,6 +12,12 @@ fn delivery_page(season: Season, day: Day) {
         Run { text: "He packed ", style: muted },
         Run { text: explain.contents(day.guesses), style: strong },
       ])
+
+      // The reasons can push the supper panel, which has these points too, off the screen.
+      ui.styled_text([
+        Run { text: "You got   ", style: muted },
+        Run { text: "{day.points()} of {day.most_points()} points", style: strong },
+      ])
       for outcome in day.review.outcomes { outcome_rows(outcome) }
       for extra in day.review.extras { ui.text("✗ {explain.extra(extra)}", style: bad) }
     })

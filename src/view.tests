@@ -216,6 +216,16 @@ test "a parcel that nobody ordered is explained" {
   expect screen_after("r{home}{right}{right}xs\r").contains(`a word of their own: "t" (4 beets)`)
 }
 
+test "a delivery opens with that day's points, even if it was scrolled before" {
+  var app = first_day(), session = ui.Session.new((80, 12))
+  send_carelessly(edit app)
+  send_carelessly(edit app)
+  (opening, day) = (press(edit session, edit app, "d"), app.season.days[1])
+  expect opening.contains("You got   {day.points()} of {day.most_points()} points")
+  expect press(edit session, edit app, down.repeat(3)) != opening
+  expect press(edit session, edit app, "\rd") == opening
+}
+
 test "a delivery that's too long for the screen scrolls" {
   var app = first_day(), session = ui.Session.new((80, 12))
   expect not press(edit session, edit app, "r\r").contains("Left in the pantry")
