@@ -131,3 +131,71 @@ test "the random notes bring every kind of reason to the page" {
 
   expect pages.contains(extra_reason) and pages.contains("✓")
 }
+
+// Returns a draft of the first order of season 0, given as its lines with a dot for each character
+// that's dropped.
+fn first_draft(lines: [Str]) -> Draft {
+  helpers.draft_of([(4, :beans), (7, :carrots), (3, :stew), (4, :pears)], lines.join(""))
+}
+
+fn first_entries(lines: [Str]) -> List<Text> {
+  var game = Game(0)
+  entries(game.play_day(first_draft(lines)))
+}
+
+const beans = "4.........beans....."
+const carrots = "7.........carrots....."
+const stew = "3.........stew....."
+const pears = "4.........pears"
+
+test "a wrong item that had no number is said to come in its usual quantity" {
+  expect first_entries([beans, "..........car...s.....", stew, pears])[1]
+    == `✗ 7 carrots became 2 cards For "cars", cards beat carrots on points. `
+      + "cards 9 = 9 for spelling carrots 7 = 7 for spelling "
+      + `He had no number for "cars", and 2 is the usual quantity of cards.`
+}
+
+test "a wrong item that took another line's number says whose it was" {
+  expect first_entries([beans, "7.....................", "..........st.......", pears])[2]
+    == `✗ 3 stew became 7 straw For "st", straw beat stew on points. `
+      + "straw 10 = 7 for spelling + 3 for the quantity stew 8 = 8 for spelling "
+      + `He used the carrots' number, 7, for "st".`
+}
+
+test "letters that ran together show how he chose" {
+  shown = first_entries([beans, carrots, "3.........s........", "..........p...."])
+  why = `ran together with the letters beside it. He saw "sp" (3 soap). `
+    + `For "sp", soap beat soup on points. `
+    + "soap 11 = 8 for spelling + 3 for the quantity soup 8 = 8 for spelling"
+  expect shown[2] == "✗ 3 stew became 3 soap Your \"s\" {why}"
+  expect shown[3]
+    == "✗ 4 pears became 3 soap Your \"p\" {why} He used the stew's number, 3, for \"sp\"."
+}
+
+test "leftover letters show how he chose, and whose number they took" {
+  shown = first_entries([beans, carrots, "3.t.......stew.....", pears])
+  expect shown[2]
+    == `✗ 3 stew became 4 stew The 3 went to "t" (3 beets), so he packed the usual quantity of stew.`
+  expect shown[4]
+    == `✗ Some leftover letters made a word of their own: "t" (3 beets). `
+      + `For "t" it was a tie, and beets comes before boots in his catalog. Ties go by the alphabet. `
+      + "beets 5 = 4 for spelling + 1 for the quantity boots 5 = 4 for spelling + 1 for the quantity "
+      + `He used the stew's number, 3, for "t".`
+}
+
+test "a long page opens with the note, the parcels and the points, and scrolls to the rest" {
+  var game = Game(0)
+  game.trim(first_draft([
+    "..........be..s.....",
+    "..........car...s.....",
+    "..........s........",
+    "..........p....",
+  ]))
+
+  expect game.press("\r")[1..4]
+    == ["You sent bescarssp", "He packed 3 beads, 2 cards, 3 soap", "You got 12 of 54 points"]
+  page = game.read_page("")
+  expect page.contains(`He had no number for "bes", and 3 is the usual quantity of beads.`)
+  expect page.contains(`He had no number for "cars", and 2 is the usual quantity of cards.`)
+  expect page.contains(`He had no number for "sp", and 3 is the usual quantity of soap.`)
+}
