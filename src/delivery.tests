@@ -7,6 +7,7 @@ import ./helpers
 import ./review
 import ./season { Day, Season }
 import ./storekeeper { Guess, Parcel, Storekeeper }
+import ./wording { Facts }
 
 fn label(parcel: Parcel) -> Text { "{parcel.quantity} {parcel.item.name}" }
 
@@ -28,6 +29,15 @@ const reasons: List<Text> = [
   "It had no number",
   "went to",
   "one from an earlier line",
+]
+
+// Some words from each thing that may be added about a parcel.
+const parcel_reasons: List<Text> = [
+  "is a name in full",
+  "the only item that he weighed",
+  "Ties go by the alphabet",
+  "He had no number for",
+  "He used the",
 ]
 
 const extra_reason = "leftover letters made a word"
@@ -84,6 +94,26 @@ fn expect_whole_review(page: Str, draft: Draft, guesses: [Guess], day: Day) {
   expect shown[found.outcomes.size..] == found.extras.map(extra => "✗ {explain.extra(extra)}")
 }
 
+// Each parcel under a cross is explained in both parts. `reader` hasn't yet read the note.
+fn expect_parcels_explained(page: Str, reader: Storekeeper, draft: Draft, day: Day) {
+  (shown, outcomes) = (entries(page), day.review.outcomes)
+  for at, line in draft.order.lines {
+    facts = Facts { reader, draft, line, guesses: day.guesses }
+    for sentence in outcomes[at].guesses.flat_map(word => facts.owed(word)) {
+      expect shown[at].contains(sentence)
+    }
+  }
+
+  extras = day.guesses.filter(word => {
+    word.parcel is not none and not outcomes.any(outcome => outcome.guesses.has(word))
+  })
+
+  for at, word in extras {
+    expect shown[outcomes.size + at].cut_text("). ").1
+      == wording.owed_for_extra(reader, draft, word).join(" ")
+  }
+}
+
 // Each party has a mark for each of its guests, and then the words for what they ate.
 fn expect_supper(page: Str, draft: Draft, season: Season) {
   for line in draft.order.lines {
@@ -108,6 +138,7 @@ fn checked_pages(seed: Int) -> List<Text> {
     (opening, page) = (game.press("\r"), game.read_page(""))
     day = game.app.season.days[pages.size]
     guesses = stranger.read(draft.note())
+    expect_parcels_explained(page, stranger, draft, day)
     stranger.remember(guesses)
     expect_differences_explained(page, draft, storekeeper.parcels(guesses))
     expect opening.join(" ").starts_with(summary(draft, guesses, day))
@@ -130,6 +161,7 @@ test "the random notes bring every kind of reason to the page" {
   for reason in reasons { expect pages.contains(reason) }
 
   expect pages.contains(extra_reason) and pages.contains("✓")
+  for reason in parcel_reasons { expect pages.contains(reason) }
 }
 
 // Returns a draft of the first order of season 0, given as its lines with a dot for each character

@@ -7,10 +7,10 @@ import ./helpers
 import ./orders { Line }
 import ./scraps { fits }
 import ./season { Season, allowances }
-import ./storekeeper { Guess, Parcel, Storekeeper }
+import ./storekeeper { Guess, Parcel, Score, Storekeeper }
 
 // One line of a note that has been sent. `reader` is the storekeeper as he was before he read it.
-type Facts { reader: Storekeeper, draft: Draft, line: Line, guesses: List<Guess> }
+pub data Facts { reader: Storekeeper, draft: Draft, line: Line, guesses: List<Guess> }
 
 fn Facts.letters(self) -> Text { @draft.kept_between(@line.name_start, @line.name_end) }
 
@@ -22,6 +22,12 @@ fn Facts.words_from_name(self) -> List<Guess> {
   sources = @draft.sources()
   @guesses.filter(guess => {
     sources[guess.scrap.start..guess.scrap.end].any(at => @line.name_start <= at < @line.name_end)
+  })
+}
+
+fn Facts.ran_together(self) -> Bool {
+  @words_from_name().any(word => {
+    not (@is_in_name(word.scrap.start) and @is_in_name(word.scrap.end - 1))
   })
 }
 
@@ -38,7 +44,7 @@ fn Facts.truths_about_letters(self) -> List<Text> {
     truths.push("Your letters spell {letters} in full, so he had no doubt.")
   }
 
-  if words.any(word => not (@is_in_name(word.scrap.start) and @is_in_name(word.scrap.end - 1))) {
+  if @ran_together() {
     truths.push("Your \"{letters}\" ran together with the letters beside it.")
   }
 
@@ -76,19 +82,23 @@ fn Facts.truths_about_number(self, word: Guess) -> List<Text> {
 }
 
 fn Facts.truths_about_points(self, word: Guess) -> List<Text> {
-  (letters, dish) = (word.scrap.letters, @line.party.dish.name)
+  meant = word.scores.first_where(score => score.item == @line.party.dish) else return []
+  comparison(@reader, word, meant)
+}
+
+// How the item that came fared against another that he weighed.
+fn comparison(reader: Storekeeper, word: Guess, rival: Score) -> List<Text> {
   best = word.scores.first_where(score => score.item == word.parcel?.item) else return []
-  meant = word.scores.first_where(score => score.item.name == dish) else return []
-  won = best.item.name
+  (letters, won, lost) = (word.scrap.letters, best.item.name, rival.item.name)
   var truths = List<Text>()
-  if best.total() > meant.total() {
-    truths.push("For \"{letters}\", {won} beat {dish} on points.")
-  } else if best.total() == meant.total() and won < dish {
-    truths.push("For \"{letters}\" it was a tie, and {won} comes before {dish} in his catalog.")
+  if best.total() > rival.total() {
+    truths.push("For \"{letters}\", {won} beat {lost} on points.")
+  } else if best.total() == rival.total() and won < lost {
+    truths.push("For \"{letters}\" it was a tie, and {won} comes before {lost} in his catalog.")
   }
 
-  for score in [best, meant] {
-    known = @reader.abbreviations_for(score.item)
+  for score in [best, rival] {
+    known = reader.abbreviations_for(score.item)
     var sum = "{score.item.name} {score.total()} = {score.spelling} for spelling"
     if score.quantity != 0 { sum.add(" + {score.quantity} for the quantity") }
     if known.has(letters) {
@@ -103,10 +113,97 @@ fn Facts.truths_about_points(self, word: Guess) -> List<Text> {
   truths
 }
 
+// How he chose this parcel's item, whatever was meant. This doesn't trust the order of the scores.
+fn how_he_chose(reader: Storekeeper, word: Guess, parcel: Parcel) -> List<Text> {
+  letters = word.scrap.letters
+  if letters == parcel.item.name {
+    return ["\"{letters}\" is a name in full, so he had no doubt."]
+  }
+
+  others = word.scores.filter(score => score.item != parcel.item)
+  next = others.min_by(score => (-score.total(), score.item.name))
+    else return ["For \"{letters}\", {parcel.item.name} was the only item that he weighed."]
+  var sentences = comparison(reader, word, next)
+  if word.scores.all(score => score.total() <= next.total()) {
+    sentences.insert(1, "Ties go by the alphabet.")
+  }
+
+  sentences
+}
+
+// Where this parcel's quantity came from, whatever was meant.
+fn how_he_counted(reader: Storekeeper, draft: Draft, word: Guess, parcel: Parcel) -> Text {
+  (letters, quantity) = (word.scrap.letters, parcel.quantity)
+  number = word.number else {
+    expect quantity == reader.usual(parcel.item)
+    return "He had no number for \"{letters}\", and {quantity} is the usual quantity of "
+      + "{parcel.item.name}."
+  }
+
+  owner = draft.order.lines.first_where(line => line.start == draft.sources()[number.at])
+    else panic("each number begins a line")
+  expect quantity == owner.party.size
+  "He used the {owner.party.dish.name}'s number, {quantity}, for \"{letters}\".".replace(
+    "s's",
+    "s'",
+  )
+}
+
+fn Facts.owed_for_item(self, word: Guess, parcel: Parcel) -> List<Text> {
+  if parcel.item == @line.party.dish { return [] }
+  if not @ran_together() {
+    if @letters() == parcel.item.name {
+      return ["Your letters spell {@letters()} in full, so he had no doubt."]
+    }
+
+    if word.scores.any(score => score.item == @line.party.dish) {
+      return @truths_about_points(word)
+    }
+  }
+
+  how_he_chose(@reader, word, parcel)
+}
+
+fn Facts.owed_for_quantity(self, word: Guess, parcel: Parcel) -> List<Text> {
+  if parcel.quantity == @line.party.size { return [] }
+  counted = how_he_counted(@reader, @draft, word, parcel)
+  if @draft.kept[@line.start] {
+    taker = @guesses.first_where(other => {
+      other.parcel is not none and other.number.map(n => @draft.sources()[n.at]) == @line.start
+    }) else panic("the line's number went nowhere")
+
+    expect word.number is none
+    return [
+      "The {@line.party.size} went to {seen(taker)}, so he packed the usual quantity of "
+        + "{parcel.item.name}.",
+    ]
+  }
+
+  if word.number is none and parcel.item == @line.party.dish {
+    return ["It had no number, so he packed the usual quantity."]
+  }
+
+  [counted]
+}
+
+// What has to be said of a word that's shown under this line's cross: why that item, and why that
+// many, wherever either is wrong.
+pub fn Facts.owed(self, word: Guess) -> List<Text> {
+  parcel = word.parcel else return []
+  @owed_for_item(word, parcel) + @owed_for_quantity(word, parcel)
+}
+
+// What has to be said of a parcel that has no line.
+pub fn owed_for_extra(reader: Storekeeper, draft: Draft, word: Guess) -> List<Text> {
+  parcel = word.parcel else panic("an extra is a parcel")
+  how_he_chose(reader, word, parcel) + [how_he_counted(reader, draft, word, parcel)]
+}
+
 // Every sentence that could truly be said of this line.
 fn Facts.truths(self) -> List<Text> {
-  @truths_about_letters()
-    + @words_from_name().flat_map(word => @truths_about_number(word) + @truths_about_points(word))
+  @truths_about_letters() + @words_from_name().flat_map(word => {
+    @truths_about_number(word) + @truths_about_points(word) + @owed(word)
+  })
 }
 
 test "whatever is sent, each sentence of a reason is true" (seed: Int) {
