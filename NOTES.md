@@ -1,9 +1,7 @@
 # Notes
 
 ## Open questions about the spec
-- How much does "every misreading is explained" ask for? Here a line gets one reason. If "3 pears"
-  becomes 4 peas, it says why peas and not why 4. If letters run together, it says what he made of
-  them and doesn't show the points. It could give each step, on a longer page.
+None.
 
 ## Rules that must always hold
 1. No note that I send is longer than the day's allowance, and one of exactly that length goes.
@@ -11,7 +9,9 @@
 3. An item that I write in full is always understood, whatever is around it.
 4. The storekeeper never peeks at what I meant, and never rolls dice. The same note, after the same
    earlier notes, brings the same delivery.
-5. Whenever the delivery isn't what I ordered, I'm told why, and the reason is true.
+5. Whenever the delivery isn't what I ordered, I'm told why, and the reason is true. For every
+   parcel that isn't what I ordered, I'm told why it's that item and why that many, wherever either
+   is wrong.
 6. My note is the full order with characters dropped. Nothing is added or moved.
 7. Guests eat only food that the hut really has, and nobody goes hungry while there's some left.
 8. At 80 by 24 I can read every abbreviation that he knows and all that's in the pantry, and I'm
@@ -37,6 +37,12 @@
 - He passes over letters that fit no item he can still guess at, such as "tns".
 - Names in full may share letters, so "peasoup" brings both. Letters that happen to spell a name
   count as that name in full.
+- A wrong item is explained by its points against my dish's, if he read my letters alone and weighed
+  my dish. Otherwise it's compared with the next best item that he weighed, and a tie names the
+  alphabet. If it was a name in full, or the only item that he weighed, the page says that instead.
+- A wrong quantity is explained as the item's usual one, or as the number of a line that's named. If
+  my own number went to another parcel, the page says which.
+- Leftover letters get both explanations. A parcel that's under two crosses is explained under each.
 - The delivery page may scroll, but at 80 by 24 it opens with the note, the parcels and that day's
   points in view.
 - A line is ticked if the letters kept of its name brought exactly what it asked for. If they

@@ -46,7 +46,7 @@ quantity. He learns from every note, so teach him while you can spare the letter
 - A whole line, such as `6 tins of soup`, `6 soup` or `6soup`, brings exactly that many, whatever is
   around it. Its letters bring nothing else, unless they begin a second name, as in `4 peasoup`.
 - He splits every note, gives points, breaks ties and uses numbers by the rules above. Each parcel
-  comes from a word of its own.
+  comes from a word of its own, and the items that he weighed for it are ranked from best to worst.
 - He remembers each parcel, and each abbreviation as he last read it. A usual quantity is the
   commonest, and then the latest.
 - What he reads and remembers depends only on the note and on what he remembered before.
@@ -57,6 +57,8 @@ quantity. He learns from every note, so teach him while you can spare the letter
   letters count as the line's. A whole line never has one.
 - A line is never said to have brought nothing if any of its letters brought what it asked for.
 - Each cause is true of the draft and of his reading. src/review_rules.stet says what that means.
+- Each parcel whose quantity isn't its line's, and each extra, has a true cause for that quantity:
+  he had no number, the line's number went to another parcel, or he used a named line's number.
 - Each parcel is reported, under a line or as an extra, and each one that's reported really came.
 
 **The hut**
@@ -72,8 +74,11 @@ work as they say, that each call comes to an end, and that memory doesn't run ou
 ## What's only tested
 - The words for each cause, and that the delivery page shows them. Seasons of random notes are
   played at 80 by 24, and each page is scrolled to its end and compared with the order and the
-  parcels. Those notes bring up every kind of reason. On more random seasons, each sentence of a
+  parcels. Those notes bring up every kind of cause. On more random seasons, each sentence of a
   reason is checked against the note.
+- That the page says how he chose each wrong item, and has the words for each wrong quantity. On
+  those random seasons, what's owed for each parcel is worked out from the note and his reading.
+- That the delivery page opens with the note, the parcels and the day's points in view.
 - Which characters each key drops, after random keys, and the catalog's marks, for every way to
   trim a name.
 - That the writing page shows only whole abbreviations and stores, with a count of the rest, and that

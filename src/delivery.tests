@@ -31,9 +31,9 @@ const reasons: List<Text> = [
   "one from an earlier line",
 ]
 
-// Some words from each thing that may be added about a parcel.
+// Some words from each thing that may be added about a parcel. Random letters seldom spell a name,
+// so that has a test of its own.
 const parcel_reasons: List<Text> = [
-  "is a name in full",
   "the only item that he weighed",
   "Ties go by the alphabet",
   "He had no number for",
@@ -52,7 +52,8 @@ fn expect_differences_explained(page: Str, draft: Draft, packed: [Parcel]) {
     } else {
       expect shown[at].starts_with("✗ {label(ordered)} became ")
       expect not shown[at].contains("became {label(ordered)}")
-      expect reasons.count(reason => shown[at].contains(reason)) == 1
+      first_sentence = shown[at].cut('.').0
+      expect reasons.count(reason => first_sentence.contains(reason)) == 1
     }
   }
 
@@ -91,7 +92,9 @@ fn expect_whole_review(page: Str, draft: Draft, guesses: [Guess], day: Day) {
     }
   }
 
-  expect shown[found.outcomes.size..] == found.extras.map(extra => "✗ {explain.extra(extra)}")
+  expect shown[found.outcomes.size..] == found.extras.map(extra => {
+    single_spaced("✗ {explain.extra(extra)} {explain.extra_reasons(extra).join(" ")}")
+  })
 }
 
 // Each parcel under a cross is explained in both parts. `reader` hasn't yet read the note.
@@ -213,6 +216,16 @@ test "leftover letters show how he chose, and whose number they took" {
       + `For "t" it was a tie, and beets comes before boots in his catalog. Ties go by the alphabet. `
       + "beets 5 = 4 for spelling + 1 for the quantity boots 5 = 4 for spelling + 1 for the quantity "
       + `He used the stew's number, 3, for "t".`
+}
+
+test "letters that ran together, or were left over, may be a name in full" {
+  expect first_entries([beans, "7......o...ar...s.....", stew, pears])[1]
+    == `✗ 7 carrots became 7 oars Your "ars" ran together with the letters beside it. `
+      + `He saw "oars" (7 oars). "oars" is a name in full, so he had no doubt.`
+  expect first_entries([beans, carrots, ".......o...........", "...ars....pears"])[4]
+    == `✗ Some leftover letters made a word of their own: "oars" (2 oars). `
+      + `"oars" is a name in full, so he had no doubt. `
+      + `He had no number for "oars", and 2 is the usual quantity of oars.`
 }
 
 test "a long page opens with the note, the parcels and the points, and scrolls to the rest" {

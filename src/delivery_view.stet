@@ -19,7 +19,10 @@ fn delivery_page(season: Season, day: Day) {
         Run { text: "{day.points()} of {day.most_points()} points", style: strong },
       ])
       for outcome in day.review.outcomes { outcome_rows(outcome) }
-      for extra in day.review.extras { ui.text("✗ {explain.extra(extra)}", style: bad) }
+      for extra in day.review.extras {
+        ui.text("✗ {explain.extra(extra)}", style: bad)
+        reason_rows(explain.extra_reasons(extra))
+      }
     })
 
     supper_panel(season, day)
@@ -31,8 +34,12 @@ fn outcome_rows(outcome: Outcome) {
   if outcome.cause is none { return ui.label("✓ {ordered}", style: good) }
 
   ui.label("✗ {ordered} became {explain.contents(outcome.guesses)}", style: bad)
+  reason_rows(explain.misreading(outcome))
+}
+
+fn reason_rows(paragraphs: [Text]) {
   ui.column(padding: (4, 0), () => {
-    for paragraph in explain.misreading(outcome) { ui.text(paragraph) }
+    for paragraph in paragraphs { ui.text(paragraph) }
   })
 }
 

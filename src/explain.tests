@@ -29,15 +29,26 @@ test "each other cause has its own words" {
   expect why([(5, :beans), (6, :soup)], "5.........b..n................s..p") == [
     `Your "sp" ran together with the letters beside it.`,
     `He saw "bns" (5 beans), then "p" (4 peas).`,
+    `For "bns", beans was the only item that he weighed.`,
+    `For "p" it was a tie, and peas comes before pegs in his catalog.`,
+    "Ties go by the alphabet.",
+    "peas     7 = 7 for spelling",
+    "pegs     7 = 7 for spelling",
+    `He used the beans' number, 5, for "bns".`,
+    `He had no number for "p", and 4 is the usual quantity of peas.`,
   ]
-  expect why([(6, :stew), (6, :soup)], "6.........s........6.........s..p")
-    == [`He took "s" for soup, and he never guesses at an item twice.`]
+  expect why([(6, :stew), (6, :soup)], "6.........s........6.........s..p") == [
+    `He took "s" for soup, and he never guesses at an item twice.`,
+    `For "sp", soap was the only item that he weighed.`,
+  ]
   expect why([(2, :soup)], "..........soup")
     == ["It had no number, so he packed the usual quantity."]
   expect why([(2, :soup)], "2 t.......soup")
     == [`The 2 went to "t" (2 boots), so he packed the usual quantity of soup.`]
-  expect why([(3, :rice), (2, :soup)], "3............................soup")
-    == ["Its number was dropped, so he used one from an earlier line."]
+  expect why([(3, :rice), (2, :soup)], "3............................soup") == [
+    "Its number was dropped, so he used one from an earlier line.",
+    `He used the rice's number, 3, for "soup".`,
+  ]
 }
 
 test "a name that was dropped isn't said to be missing from a note that spells it" {

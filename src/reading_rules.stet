@@ -14,11 +14,18 @@ pub spec fn has_best_item(note: [u8], earlier: [Guess], guess: Guess) -> Bool {
   opaque
   if guess.scrap.in_full is some(item) { return guess.parcel?.item == item }
   guess.parcel?.item == guess.scores.first()?.item
-    and (every at in 1..guess.scores.size { guess.scores[0].beats(guess.scores[at]) })
+    and is_ranked(guess.scores)
     and every item: Item {
       guess.scores.any(score => score.item == item)
         == (is_trimmed_from(guess.scrap.letters, item.name) and not is_packed(note, earlier, item))
     }
+}
+
+// Each score beats all those after it, so the second is the next best.
+pub spec fn is_ranked(scores: [Score]) -> Bool {
+  every j in 0..scores.size {
+    every i in 0..j { scores[i].beats(scores[j]) }
+  }
 }
 
 // A name in full counts as packed from the start, wherever it is in the note.

@@ -15,16 +15,27 @@ pub type Cause =
   | spelled_another
   | outscored(winner: Score, meant: Score)
   | already_packed(by: Guess)
-  | number_dropped
-  | number_taken(by: Guess)
-  | number_of_another_line
+  | wrong_quantity
+
+// Where a parcel's quantity came from. With no number, it's the item's usual one.
+pub type QuantityCause = no_number | number_taken(by: Guess) | number_of(owner: Party)
+
+// A parcel whose quantity isn't its line's, or that has no line.
+pub data Miscount { guess: Guess, cause: QuantityCause }
 
 // How one line of the order fared. `letters` is what the note had of its name, `guesses` is what he
-// made of those, and `cause` is none if he understood.
-pub data Outcome { party: Party, letters: Text, guesses: List<Guess>, cause: Cause? }
+// made of those, and `cause` is none if he understood. `miscounts` has each of those guesses that
+// brought another quantity, of whatever item.
+pub data Outcome {
+  party: Party,
+  letters: Text,
+  guesses: List<Guess>,
+  cause: Cause?,
+  miscounts: List<Miscount> = [],
+}
 
-// `extras` are the guesses that brought a parcel and that no outcome accounts for.
-pub data Review { outcomes: List<Outcome>, extras: List<Guess> }
+// `extras` are the parcels that no outcome accounts for.
+pub data Review { outcomes: List<Outcome>, extras: List<Miscount> }
 
 pub fn review(draft: Draft, guesses: [Guess]) -> Review {
   proved require is_reading(draft.sent(), guesses)
@@ -38,6 +49,11 @@ pub fn review(draft: Draft, guesses: [Guess]) -> Review {
 
   // Each cause is true, and a line that brought what it asked for has none.
   claim every at, line in draft.order.lines { result.outcomes[at].is_true(draft, line, guesses) }
+
+  // Each parcel under a line has that line's quantity, or else a true cause for the one it has.
+  claim every at, line in draft.order.lines {
+    result.outcomes[at].explains_quantities(draft, line, guesses)
+  }
 
   // A line is never said to have brought nothing if any of its letters brought what it asked for.
   claim every at, line in draft.order.lines {
@@ -54,22 +70,24 @@ pub fn review(draft: Draft, guesses: [Guess]) -> Review {
   // Each parcel is reported, under a line or as an extra.
   claim every guess in guesses {
     guess.parcel is none
-      or result.extras.has(guess)
+      or result.extras.any(extra => extra.guess == guess)
       or result.outcomes.any(outcome => outcome.guesses.has(guess))
   }
 
-  // An extra is a real parcel that isn't under any line.
+  // An extra is a real parcel that isn't under any line, and the cause of its quantity is true.
   claim every extra in result.extras {
-    guesses.has(extra)
-      and extra.parcel is not none
-      and not result.outcomes.any(outcome => outcome.guesses.has(extra))
+    guesses.has(extra.guess)
+      and extra.guess.parcel is not none
+      and not result.outcomes.any(outcome => outcome.guesses.has(extra.guess))
+      and extra.cause.is_source(draft, extra.guess)
   }
 
   outcomes = draft.order.lines.map(line => outcome(draft, line, guesses))
-  extras = guesses.filter(guess => {
+  leftovers = guesses.filter(guess => {
     guess.parcel is not none and not outcomes.any(outcome => outcome.guesses.has(guess))
   })
 
+  extras = leftovers.map(guess => Miscount { guess, cause: quantity_source(draft, guess, guesses) })
   Review { outcomes, extras }
 }
 
@@ -88,6 +106,7 @@ fn outcome(draft: Draft, line: Line, all: [Guess]) -> Outcome {
   claim never panics
   claim is_accounted_for(line, result, all)
   claim result.is_true(draft, line, all)
+  claim result.explains_quantities(draft, line, all)
   claim if is_kept_whole(draft, line) { result.cause is none } by {
     whole_line_brings_its_parcel(draft, line, all)
   }
@@ -110,15 +129,12 @@ fn outcome(draft: Draft, line: Line, all: [Guess]) -> Outcome {
   }
 
   if guesses.first_where(guess => guess.parcel?.item == party.dish) is some(guess) {
-    return Outcome {
-      party,
-      letters,
-      guesses: [guess],
-      cause: wrong_quantity(draft, line, guess, all),
-    }
+    miscounts = miscounts_among(draft, line, [guess], all)
+    return Outcome { party, letters, guesses: [guess], cause: :wrong_quantity, miscounts }
   }
 
-  Outcome { party, letters, guesses, cause: wrong_item(draft, line, guesses, all) }
+  miscounts = miscounts_among(draft, line, guesses, all)
+  Outcome { party, letters, guesses, cause: wrong_item(draft, line, guesses, all), miscounts }
 }
 
 // Returns the guesses that were made from any letter in this stretch of the order.
@@ -174,7 +190,18 @@ fn wrong_item(draft: Draft, line: Line, guesses: [Guess], all: [Guess]) -> Cause
   :already_packed(other)
 }
 
-fn wrong_quantity(draft: Draft, line: Line, guess: Guess, all: [Guess]) -> Cause {
+fn miscounts_among(draft: Draft, line: Line, guesses: [Guess], all: [Guess]) -> List<Miscount> {
+  proved require is_reading(draft.sent(), all) and line.is_written_in(draft.order.text)
+  proved require every guess in guesses { all.has(guess) and reads_name(draft, line, guess) }
+  claim never panics
+  claim are_miscounts_of(draft, line, guesses, result, all)
+
+  guesses
+    .filter(guess => guess.parcel is some(parcel) and parcel.quantity != line.party.size)
+    .map(guess => Miscount { guess, cause: wrong_quantity(draft, line, guess, all) })
+}
+
+fn wrong_quantity(draft: Draft, line: Line, guess: Guess, all: [Guess]) -> QuantityCause {
   proved require is_reading(draft.sent(), all) and line.is_written_in(draft.order.text)
   proved require all.has(guess) and reads_name(draft, line, guess)
   proved require guess.parcel is some(parcel) and parcel.quantity != line.party.size
@@ -182,8 +209,7 @@ fn wrong_quantity(draft: Draft, line: Line, guess: Guess, all: [Guess]) -> Cause
   claim result.explains_quantity(draft, line, guess, all)
 
   proof wrong_number_is_an_earlier_lines(draft, line, guess, all)
-  if guess.number is not none { return :number_of_another_line }
-  if not draft.kept[line.start] { return :number_dropped }
+  if not draft.kept[line.start] { return quantity_source(draft, guess, all) }
 
   number_at = draft.kept[..line.start].count(is_kept => is_kept)
   proof kept_size_is_count(draft.order.text, draft.kept, 0, line.start)
@@ -192,4 +218,18 @@ fn wrong_quantity(draft: Draft, line: Line, guess: Guess, all: [Guess]) -> Cause
   other = all.first_where(other => other.parcel is not none and other.number?.at == number_at)
     else panic("a number carries over until a parcel uses it")
   :number_taken(other)
+}
+
+fn quantity_source(draft: Draft, guess: Guess, all: [Guess]) -> QuantityCause {
+  proved require is_reading(draft.sent(), all) and all.has(guess) and guess.parcel is not none
+  claim never panics
+  claim result.is_source(draft, guess)
+
+  number = guess.number else return :no_number
+  proof number_is_a_lines(draft, guess, all)
+  source = draft.sources()[number.at]
+  proof kept_character_is_in_note(draft, source)
+  owner = draft.order.lines.first_where(line => line.start == source)
+    else panic("each number begins a line")
+  :number_of(owner.party)
 }

@@ -28,16 +28,33 @@ test "a wrong item is traced to its cause" {
     is [some(:outscored(_, _)), some(:already_packed(_))]
 }
 
+fn quantity_causes(bookings: [(Quantity, Food)], trimmed: Str) -> List<QuantityCause> {
+  outcomes = review_of(bookings, trimmed).outcomes
+  outcomes.flat_map(outcome => outcome.miscounts.map(miscount => miscount.cause))
+}
+
 test "a wrong quantity is traced to its cause" {
-  expect causes([(2, :soup)], "..........soup") == [:number_dropped]
-  expect causes([(2, :soup)], "2 t.......soup") is [some(:number_taken(_))]
-  expect causes([(3, :rice), (2, :soup)], "3............................soup")
-    == [:left_out, :number_of_another_line]
+  expect causes([(2, :soup)], "..........soup") == [:wrong_quantity]
+  expect quantity_causes([(2, :soup)], "..........soup") == [:no_number]
+  expect causes([(2, :soup)], "2 t.......soup") == [:wrong_quantity]
+  expect quantity_causes([(2, :soup)], "2 t.......soup") is [:number_taken(_)]
+
+  trimmed = "3............................soup"
+  expect causes([(3, :rice), (2, :soup)], trimmed) == [:left_out, :wrong_quantity]
+  expect quantity_causes([(3, :rice), (2, :soup)], trimmed)
+    is [:number_of(Party { dish: :rice, .. })]
+}
+
+test "a wrong item's quantity has a cause too, unless it's the line's" {
+  expect quantity_causes([(2, :soup)], "..........s..p") == [:no_number]
+  expect quantity_causes([(2, :soup)], "2 t...... s..p") is [:number_taken(_)]
+  expect quantity_causes([(3, :soup)], "3.........s..p").is_empty()
+  expect quantity_causes([(3, :soup)], "..........s..p").is_empty()
 }
 
 test "a parcel that comes from stray letters is an extra" {
   extras = review_of([(2, :soup)], "..t...... soup").extras
-  expect extras.map(guess => guess.scrap.letters) == ["t"]
+  expect extras.map(extra => extra.guess.scrap.letters) == ["t"] and extras[0].cause is :no_number
 }
 
 test "a line whose other letters bring just what it asked for isn't called a misreading" {
@@ -77,13 +94,27 @@ fn expect_true_cause(draft: Draft, line: Line, outcome: Outcome, all: [Guess]) {
     :already_packed(other) => {
       expect other.parcel?.item == dish and not outcome.guesses.has(other) and all.has(other)
     }
-    :number_dropped => expect not draft.kept[line.start] and outcome.guesses[0].number is none
+    :wrong_quantity =>
+      expect outcome.guesses[0].parcel?.item == dish and outcome.miscounts.size == 1
+  }
+
+  for miscount in outcome.miscounts { expect_true_miscount(draft, line, miscount) }
+}
+
+fn expect_true_miscount(draft: Draft, line: Line, miscount: Miscount) {
+  sources = draft.sources()
+  match miscount.cause {
+    :no_number => expect not draft.kept[line.start] and miscount.guess.number is none
     :number_taken(other) => {
       expect other.number is some(number) and sources[number.at] == line.start
       expect other.parcel?.quantity == line.party.size
     }
-    :number_of_another_line => {
-      expect outcome.guesses[0].number is some(number) and sources[number.at] != line.start
+    :number_of(owner) => {
+      number = miscount.guess.number else panic("he used no number")
+      expect owner != line.party
+      expect draft.order.lines.any(
+        other => other.party == owner and other.start == sources[number.at]
+      )
     }
   }
 }

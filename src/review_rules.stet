@@ -52,8 +52,27 @@ spec fn Outcome.is_true(self, draft: Draft, line: Line, all: [Guess]) -> Bool {
   [guess] = @guesses else return false
   if not (own.has(guess) and guess.parcel?.item == line.party.dish) { return false }
   cause = @cause else return guess.parcel == ordered
-  (every other in own { other.parcel != ordered })
-    and cause.explains_quantity(draft, line, guess, all)
+  cause is :wrong_quantity and every other in own { other.parcel != ordered }
+}
+
+spec fn Outcome.explains_quantities(self, draft: Draft, line: Line, all: [Guess]) -> Bool {
+  are_miscounts_of(draft, line, @guesses, @miscounts, all)
+}
+
+// Whether these are just the guesses that brought another quantity, each with a true cause.
+spec fn are_miscounts_of(
+  draft: Draft,
+  line: Line,
+  guesses: [Guess],
+  miscounts: [Miscount],
+  all: [Guess],
+) -> Bool {
+  miscounts.map(miscount => miscount.guess) == guesses.filter(
+    guess => guess.parcel is some(parcel) and parcel.quantity != line.party.size
+  )
+    and every miscount in miscounts {
+      miscount.cause.explains_quantity(draft, line, miscount.guess, all)
+    }
 }
 
 // Whether the guess was made from letters of the name and letters beside it.
@@ -87,8 +106,8 @@ spec fn Cause.explains_item(self, draft: Draft, line: Line, own: [Guess], all: [
   }
 }
 
-// Whether this is why the guess brought the line's dish in another quantity.
-spec fn Cause.explains_quantity(
+// Whether this is why the guess brought another quantity than the line's.
+spec fn QuantityCause.explains_quantity(
   self,
   draft: Draft,
   line: Line,
@@ -97,15 +116,27 @@ spec fn Cause.explains_quantity(
 ) -> Bool {
   was_sent = draft.kept.get(line.start) == true
   match self {
-    :number_dropped => not was_sent and guess.number is none
+    :no_number => not was_sent and guess.number is none
     :number_taken(other) => guess.number is none
       and all.has(other)
       and other.scrap.start < guess.scrap.start
       and used_number_of(draft, line, other)
-    :number_of_another_line => not was_sent and any earlier in draft.order.lines {
-      earlier.start < line.start and used_number_of(draft, earlier, guess)
+    :number_of(owner) => not was_sent and any earlier in draft.order.lines {
+      earlier.party == owner
+        and earlier.start < line.start
+        and used_number_of(draft, earlier, guess)
     }
-    else => false
+  }
+}
+
+// Whether this is where the guess's quantity came from, whatever was meant.
+spec fn QuantityCause.is_source(self, draft: Draft, guess: Guess) -> Bool {
+  match self {
+    :no_number => guess.number is none
+    :number_taken(_) => false
+    :number_of(owner) => any line in draft.order.lines {
+      line.party == owner and used_number_of(draft, line, guess)
+    }
   }
 }
 

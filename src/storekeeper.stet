@@ -177,7 +177,7 @@ fn Storekeeper.guess(self, scrap: Scrap, number: Number?, packed: [Item]) -> Gue
         and not packed.has(item))
   }
 
-  claim every at in 1..result.scores.size { result.scores[0].beats(result.scores[at]) }
+  claim is_ranked(result.scores)
 
   if scrap.in_full is some(item) {
     return Guess { scrap, number, scores: [], parcel: @parcel(item, number) }
@@ -208,7 +208,7 @@ fn best_first(scores: [Score]) -> List<Score> {
   }
 
   claim every score: Score { result.has(score) == scores.has(score) }
-  claim every at in 1..result.size { result[0].beats(result[at]) }
+  claim is_ranked(result)
 
   scores.sorted_by(score => -score.total())
 }

@@ -73,19 +73,35 @@ proof fn number_is_before_guess(draft: Draft, line: Line, guess: Guess, all: [Gu
   nothing_moves(draft, line.start, line.name_start)
 }
 
+// A number that he used is that of some line of the order.
+proof fn number_is_a_lines(draft: Draft, guess: Guess, all: [Guess]) {
+  require is_reading(draft.sent(), all), all.has(guess), guess.parcel is not none
+  claim if guess.number is some(number) {
+    number.at < guess.scrap.start < draft.sent().size
+      and draft.sent()[number.at] == '0' + number.value
+      and guess.parcel?.quantity == number.value
+  }
+
+  storekeeper.scraps_are_in_note(draft.sent(), all)
+  if all.find(guess) is some(at) { prove has_last_number(draft.sent(), all[..at], all[at]) }
+}
+
 proof fn wrong_number_is_an_earlier_lines(draft: Draft, line: Line, guess: Guess, all: [Guess]) {
   require is_reading(draft.sent(), all), line.is_written_in(draft.order.text)
   require all.has(guess), reads_name(draft, line, guess)
   require guess.parcel is some(parcel) and parcel.quantity != line.party.size
-  claim guess.number is none
-    or Cause.number_of_another_line.explains_quantity(draft, line, guess, all)
+  claim guess.number is none or not draft.kept[line.start]
+  claim every other in draft.order.lines {
+    if used_number_of(draft, other, guess) { other.start < line.start }
+  } by {
+    kept_character_is_in_note(draft, other.start)
+    nothing_moves(draft, other.start, line.name_end)
+  }
 
   number = guess.number else return
   note = draft.sent()
   if all.find(guess) is some(at) { prove has_last_number(note, all[..at], all[at]) }
-  prove number.at < guess.scrap.start
-    and note[number.at] == '0' + number.value
-    and guess.parcel?.quantity == number.value
+  number_is_a_lines(draft, guess, all)
   source = draft.source_of(number.at, draft.kept.size)
   kept_character_is_in_note(draft, source)
   nothing_moves(draft, source, line.name_end)
