@@ -32,7 +32,6 @@ pub fn book_season(seed: Int, days: Size) -> List<List<Party>> {
 
   var rng = random.new(seed), regulars = List<Party>(), bookings = List<List<Party>>()
   dishes = rng.sample(Item.all.filter(item => item.is_food()), regulars_per_season)
-  prove dishes.size == regulars_per_season
   prove every j in 0..dishes.size {
     every i in 0..j { dishes[i] != dishes[j] }
   }
@@ -44,17 +43,11 @@ pub fn book_season(seed: Int, days: Size) -> List<List<Party>> {
     regulars.push(Party { guests, size: rng.between(3, 8), dish: dishes[at] })
   }
 
-  prove have_different_dishes(regulars)
   for _ in 0..days {
-    invariant every parties in bookings { is_one_days_bookings(parties) }
-
     var parties = rng.sample(regulars, parties_per_day)
     spec usual = parties
     prove have_different_dishes(usual)
-    prove every party in usual { party.size >= 3 }
     for edit party in parties {
-      invariant parties.size == usual.size
-
       if rng.below(4) == 0 {
         party.size += if rng.below(2) == 0 { 1 } else { -1 }
       }

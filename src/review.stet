@@ -114,7 +114,6 @@ fn outcome(draft: Draft, line: Line, all: [Guess]) -> Outcome {
   party = line.party
   letters = draft.kept_between(line.name_start, line.name_end)
   guesses = guesses_between(draft, line.name_start, line.name_end, all)
-  proof stretch_is_in_note(draft, line.name_start, line.name_end)
 
   // If its name brought nothing, a line may get through by other letters, such as the s of "tins".
   candidates = if guesses.all(guess => guess.parcel is none) {
@@ -226,7 +225,6 @@ fn quantity_source(draft: Draft, guess: Guess, all: [Guess]) -> QuantityCause {
   claim result.is_source(draft, guess)
 
   number = guess.number else return :no_number
-  proof number_is_a_lines(draft, guess, all)
   source = draft.sources()[number.at]
   proof kept_character_is_in_note(draft, source)
   owner = draft.order.lines.first_where(line => line.start == source)

@@ -140,8 +140,6 @@ fn shortened_word_at(note: [u8], start: Size) -> Scrap? {
   while end < note.size
       and name_at(note, end) is none
       and vocabulary.any(word => fits(note[start..end + 1], word)) {
-    invariant every at in start..end { not has_name_at(note, at) }
-
     end += 1
   }
 

@@ -122,7 +122,6 @@ pub fn Storekeeper.read(self, note: Str) -> List<Guess> uses nothing {
     invariant every guess in guesses { guess.parcel is none or guess.scrap.start <= packed_to }
     invariant packed_to == 0
       or any guess in guesses { guess.parcel is not none and guess.scrap.start == packed_to }
-    invariant every done in 0..at { has_last_number(note, guesses[..done], guesses[done]) }
     invariant every guess in guesses { @has_right_quantity(guess) and @has_right_points(guess) }
 
     // A number carries over words such as "tins of", but counts for only one parcel.

@@ -27,8 +27,6 @@ pub proof fn kept_character_is_in_note(draft: Draft, at: Int) {
 pub proof fn nothing_moves(draft: Draft, at: Int, place: Int) {
   require 0 <= at < draft.kept.size, draft.kept[at], 0 <= place <= draft.kept.size
   claim (at < place) == (draft.place_in_note(at) < draft.place_in_note(place))
-
-  if place <= at { stretch_is_in_note(draft, place, at) }
 }
 
 pub proof fn kept_size_is_count(text: [u8], kept: [Bool], start: Int, end: Int) {

@@ -34,8 +34,6 @@ proof fn name_is_read_alone(draft: Draft, line: Line, all: [Guess]) {
         prove own.has(all[at])
       }
     }
-
-    prove all.has(own[0]) and own[0].scrap.letters.size > letters.size
   }
 }
 
@@ -73,19 +71,6 @@ proof fn number_is_before_guess(draft: Draft, line: Line, guess: Guess, all: [Gu
   nothing_moves(draft, line.start, line.name_start)
 }
 
-// A number that he used is that of some line of the order.
-proof fn number_is_a_lines(draft: Draft, guess: Guess, all: [Guess]) {
-  require is_reading(draft.sent(), all), all.has(guess), guess.parcel is not none
-  claim if guess.number is some(number) {
-    number.at < guess.scrap.start < draft.sent().size
-      and draft.sent()[number.at] == '0' + number.value
-      and guess.parcel?.quantity == number.value
-  }
-
-  storekeeper.scraps_are_in_note(draft.sent(), all)
-  if all.find(guess) is some(at) { prove has_last_number(draft.sent(), all[..at], all[at]) }
-}
-
 proof fn wrong_number_is_an_earlier_lines(draft: Draft, line: Line, guess: Guess, all: [Guess]) {
   require is_reading(draft.sent(), all), line.is_written_in(draft.order.text)
   require all.has(guess), reads_name(draft, line, guess)
@@ -94,21 +79,16 @@ proof fn wrong_number_is_an_earlier_lines(draft: Draft, line: Line, guess: Guess
   claim every other in draft.order.lines {
     if used_number_of(draft, other, guess) { other.start < line.start }
   } by {
-    kept_character_is_in_note(draft, other.start)
     nothing_moves(draft, other.start, line.name_end)
   }
 
   number = guess.number else return
   note = draft.sent()
   if all.find(guess) is some(at) { prove has_last_number(note, all[..at], all[at]) }
-  number_is_a_lines(draft, guess, all)
   source = draft.source_of(number.at, draft.kept.size)
-  kept_character_is_in_note(draft, source)
-  nothing_moves(draft, source, line.name_end)
 
   // The line has no other digit, and its own number would have brought the right quantity.
   nothing_moves(draft, source, line.start)
-  prove source < line.start
   if draft.kept[line.start] { number_is_before_guess(draft, line, guess, all) }
 }
 

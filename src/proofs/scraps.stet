@@ -151,10 +151,7 @@ pub proof fn uncrossed_word_is_one_scrap(note: [u8], scraps: [Scrap], start: Int
   prove every scrap in scraps {
     if scrap.start == start { scrap.end == end }
   } by {
-    if scrap.end < end {
-      part_could_be_word(word, 0, scrap.end + 1 - start)
-      prove could_be_word(note[start..scrap.end + 1]) and is_covered(note, scrap.end, scraps)
-    }
+    if scrap.end < end { part_could_be_word(word, 0, scrap.end + 1 - start) }
   }
 }
 

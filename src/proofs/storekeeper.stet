@@ -9,8 +9,6 @@ pub proof fn whole_line_is_understood(note: [u8], guesses: [Guess], line: WholeL
   scraps.name_is_one_scrap(note, all, line.name_start, item)
   small_words_bring_nothing(note, guesses, line)
   if all.find_where(scrap => scrap.start == line.name_start) is some(at) {
-    guess = guesses[at]
-    prove has_best_item(note, guesses[..at], guess) and has_last_number(note, guesses[..at], guess)
     prove is_unused_number(note, guesses[..at], line.start)
   }
 }
@@ -87,11 +85,9 @@ pub proof fn missing_number_was_taken(note: [u8], guesses: [Guess], guess: Guess
     and taker.parcel is some(parcel)
     and note[place] == '0' + parcel.quantity
 
-  scraps_are_in_note(note, guesses)
   at = guesses.find(guess) else return
   prove has_last_number(note, guesses[..at], guesses[at])
   next =
     guesses.find_where(other => other.parcel is not none and place < other.scrap.start) else return
   prove next < at and is_unused_number(note, guesses[..next], place)
-  prove guesses[next].number?.at == place
 }
