@@ -57,8 +57,8 @@ quantity. He learns from every note, so teach him while you can spare the letter
   letters count as the line's. A whole line never has one.
 - A line is never said to have brought nothing if any of its letters brought what it asked for.
 - Each cause is true of the draft and of his reading. src/review_rules.stet says what that means.
-- Each parcel whose quantity isn't its line's, and each extra, has a true cause for that quantity:
-  he had no number, the line's number went to another parcel, or he used a named line's number.
+- Each extra, and each parcel under a line that asked for another quantity, has a true cause for its
+  quantity: he had no number, the line's went to another parcel, or he used a named line's.
 - Each parcel is reported, under a line or as an extra, and each one that's reported really came.
 
 **The hut**
@@ -81,8 +81,8 @@ work as they say, that each call comes to an end, and that memory doesn't run ou
 - That the delivery page opens with the note, the parcels and the day's points in view.
 - Which characters each key drops, after random keys, and the catalog's marks, for every way to
   trim a name.
-- That the writing page shows only whole abbreviations and stores, with a count of the rest, and that
-  k shows them all. Both pages are read at 80 by 24 on each day of random seasons.
+- That the writing page shows only whole abbreviations and stores, with a count of the rest, and
+  that k shows them all. Both pages are read at 80 by 24 on each day of random seasons.
 - When quitting asks first, after random keys.
 - The other screens, and undo. Drawing isn't proved free of panics, but is tried with random keys on
   screens of random sizes.

@@ -100,9 +100,9 @@ pub fn contents(guesses: [Guess]) -> Text {
 
 fn reading(guess: Guess) -> Text { "\"{guess.scrap.letters}\" ({contents([guess])})" }
 
-fn contest(letters: Str, winner: Score, meant: Score) -> Text {
-  (won, lost) = (winner.item.name, meant.item.name)
-  if winner.total() > meant.total() { return "For \"{letters}\", {won} beat {lost} on points." }
+fn contest(letters: Str, winner: Score, loser: Score) -> Text {
+  (won, lost) = (winner.item.name, loser.item.name)
+  if winner.total() > loser.total() { return "For \"{letters}\", {won} beat {lost} on points." }
   "For \"{letters}\" it was a tie, and {won} comes before {lost} in his catalog."
 }
 
