@@ -16,6 +16,12 @@ None.
 7. Guests eat only food that the hut really has, and nobody goes hungry while there's some left.
 8. At 80 by 24 I can read every abbreviation that he knows and all that's in the pantry, and I'm
    never shown part of an abbreviation as if it were one.
+9. Practice never changes the season. The same real notes bring the same deliveries and score,
+   whatever I tried in between.
+10. A try brings just what that note would have brought that day, so the note that I really sent
+    brings what it really did.
+11. What h gives me fits the allowance and does what h says. It says that no note works only when
+    that's true.
 
 ## Other rules that a player would notice
 - Four of a season's seven regular parties come each day. Each keeps to one dish, and is one guest
@@ -23,8 +29,8 @@ None.
 - The order asks for every booked portion, even if the pantry has some. A line may be left out, and
   an empty note may be sent.
 - Any character may be dropped, including a number or a word that isn't repeated.
-- There's no preview of how he'll read a note. The catalog only marks the items that the current
-  name's letters could mean.
+- There's no preview of how he'll read today's note, so t and h do nothing on the real writing page.
+  The catalog only marks the items that the current name's letters could mean.
 - On the writing page, a list that doesn't fit shows as many whole entries as it can, and then how
   many are left out, as in "carrot +2". The shortest abbreviations come first. An entry of the
   pantry is one kind of food.
@@ -57,4 +63,20 @@ None.
   first, and then the others get the oldest food, in the order's order.
 - A season always runs for all ten days. Its percentage rounds down.
 - Quitting asks first, on any page, from when the first note is sent until the last one is. Before
-  that, it asks whenever the draft has a character dropped. Ctrl-C never asks.
+  that, it asks whenever the draft has a character dropped. Ctrl-C never asks. Practice makes no
+  difference to that.
+- Practice shows the pantry, usual quantities and abbreviations of that day's morning, also under k.
+  The header keeps the season's real points.
+- A day opens for practice with the draft that was really sent, the cursor on the first name and
+  nothing to undo. A practice draft is forgotten once I leave it by [, ] or Escape.
+- [, ], h and Escape work on the practice draft, and not on a try's delivery. In practice, d and t
+  do nothing, and the help page goes back to the practice draft.
+- A try's delivery opens with its own points and the day's real points in view.
+- h counts each character of the order that it drops or puts back, so moving a kept space or letter
+  to its twin counts twice. Of notes that are as near, it takes the shortest, and always the same one.
+- The next best, like a note that works, keeps only numbers, letters of names and single spaces. Of
+  those that score most, it's the nearest, and then the shortest. A draft that fits and scores as
+  much is left alone, whatever it keeps or brings.
+- What h said and marked stays until the draft next changes, by an edit or by u. Moving the cursor,
+  trying the note, or an h that changes nothing leaves the marks.
+- h answers within a second.
