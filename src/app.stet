@@ -1,5 +1,6 @@
 // The state of the interface. This module knows nothing about the terminal.
 import ./editor { Command, Editor }
+import ./practice { PastDay, Practice }
 import ./season { Season }
 
 pub type Page = help | writing | knowledge | delivery | ending
@@ -13,6 +14,9 @@ pub type App {
   // The player has just tried to send a note that's too long.
   pub readonly was_refused: Bool = false,
   pub is_confirming_quit: Bool = false,
+  past_days: List<PastDay> = [],
+  // While this is open it covers `page`, which is where the player comes back to.
+  pub practice: Practice? = none,
 }
   // The draft is always of today's order.
   claim (@editor is none) == @season.is_over()
@@ -55,9 +59,12 @@ pub fn App.send(edit self) {
 
   editor = @editor else return
 
+  morning = copy @season
+
   // allow(slow-guard): an order has four lines, and is compared once a day.
   @was_refused = not @season.send(editor.draft)
   if @was_refused { return }
+  @past_days.push(PastDay(morning, editor.draft, @season.last_day()))
   @editor = if @season.is_over() { none } else { Editor(@season.order()) }
   @page = :delivery
 }
@@ -70,6 +77,11 @@ pub fn App.has_work_to_lose(self) -> Bool {
 
 pub fn App.show_last_delivery(edit self) {
   if not @season.days.is_empty() { @page = :delivery }
+}
+
+// Opens the last day that was sent.
+pub fn App.start_practice(edit self) {
+  if not @past_days.is_empty() { @practice = Practice(@past_days, @past_days.size - 1) }
 }
 
 pub fn App.show_knowledge(edit self) {

@@ -35,7 +35,15 @@ pub fn Editor.new(take order: Order) -> Editor {
   require not order.lines.is_empty()
   claim result.draft.order == old order
 
-  Editor { cursor: order.lines[0].name_start, draft: Draft(order) }
+  Editor.open(Draft(order))
+}
+
+// Starts from a draft that may be trimmed already, with nothing to undo.
+pub fn Editor.open(take draft: Draft) -> Editor {
+  require not draft.order.lines.is_empty()
+  claim result.draft == old draft
+
+  Editor { cursor: draft.order.lines[0].name_start, draft }
 }
 
 pub fn Editor.line(self) -> Line { @draft.order.lines[@row()] }

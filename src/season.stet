@@ -108,12 +108,22 @@ pub fn Season.send(edit self, draft: Draft) -> Bool uses nothing {
   true
 }
 
-// Only the claim above calls this.
+// Returns the season as it would be after sending this draft, or none if the note is too long.
+pub fn Season.after_sending(self, draft: Draft) -> Season? uses nothing {
+  require not @is_over() and draft.order == @order()
+
+  var later = copy self
+  if later.send(draft) { later } else { none }
+}
+
+// Only the claim of `send` calls this.
 fn after_reading(storekeeper: Storekeeper, note: Str) -> Storekeeper {
   var later = copy storekeeper
   later.remember(storekeeper.read(note))
   later
 }
+
+pub fn Season.last_day(self) -> read Day { @days.last() else panic("a note has been sent") }
 
 pub fn Day.count(self, supper: Supper) -> Size { @plates.count(plate => plate.supper() == supper) }
 

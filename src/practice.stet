@@ -1,0 +1,54 @@
+// Trying past days again. Practice has copies of its own, and can't reach the real season.
+import ./draft { Draft }
+import ./editor { Command, Editor }
+import ./season { Day, Season }
+
+// A day that was really played. `morning` is the season as it was before he read that day's note.
+pub type PastDay { pub readonly morning: Season, pub readonly draft: Draft, pub readonly real: Day }
+
+pub fn PastDay.new(take morning: Season, take draft: Draft, take real: Day) -> PastDay {
+  PastDay { morning, draft, real }
+}
+
+// A try's delivery has the season as it would have been that evening.
+pub type PracticePage = help | writing | knowledge | delivery(evening: Season)
+
+// `at` is the position in `days` of the one that's open.
+pub type Practice {
+  pub readonly days: List<PastDay>,
+  pub readonly at: Size,
+  pub readonly editor: Editor,
+  pub readonly page: PracticePage = :writing,
+  // The player has just tried a note that's too long.
+  pub readonly was_refused: Bool = false,
+}
+
+pub fn Practice.new(take days: List<PastDay>, at: Size) -> Practice {
+  require at < days.size
+
+  Practice { editor: Editor.open(days[at].draft), days, at }
+}
+
+pub fn Practice.day(self) -> read PastDay { @days[@at] }
+
+// Does nothing if there's no such day, or it hasn't been sent.
+pub fn Practice.open_day(edit self, at: Int) {
+  if 0 <= at < @days.size { self = Practice(@days, at) }
+}
+
+pub fn Practice.apply(edit self, command: Command) {
+  @was_refused = false
+  @editor.apply(command)
+}
+
+pub fn Practice.try_note(edit self) {
+  tried = @day().morning.after_sending(@editor.draft)
+  @was_refused = tried is none
+  if tried is some(evening) { @page = :delivery(evening) }
+}
+
+pub fn Practice.show_knowledge(edit self) { @page = :knowledge }
+
+pub fn Practice.show_help(edit self) { @page = :help }
+
+pub fn Practice.show_draft(edit self) { @page = :writing }

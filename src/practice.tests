@@ -1,0 +1,107 @@
+import random
+import ./app { App }
+import ./helpers
+
+// Returns the keys that turn one draft into another.
+fn commands_between(from: Draft, to: Draft) -> List<Command> {
+  List.filled(from.kept.size, Command.left) + List.filled_by(from.kept.size, at => {
+    if from.kept[at] == to.kept[at] { Command.right } else { Command.toggle_character }
+  })
+}
+
+fn Practice.trim_to(edit self, draft: Draft) {
+  for command in commands_between(@editor.draft, draft) { @apply(command) }
+}
+
+fn random_drafts(seed: Int) -> List<Draft> {
+  var season = Season(seed), rng = random.new(seed), drafts = List<Draft>()
+  while not season.is_over() {
+    draft = helpers.random_draft(edit rng, season.order(), season.allowance())
+    expect season.send(draft)
+    drafts.push(draft)
+  }
+
+  drafts
+}
+
+// Really sends these drafts, and then starts to practice.
+fn practice_after(seed: Int, drafts: [Draft]) -> Practice {
+  var app = App(seed)
+  for draft in drafts {
+    for command in commands_between(Draft(draft.order), draft) { app.apply(command) }
+    app.send()
+  }
+
+  app.start_practice()
+  app.practice else panic("a note has been sent")
+}
+
+// Plays a season of its own, which has never been practiced.
+fn season_after(seed: Int, drafts: [Draft]) -> Season {
+  var season = Season(seed)
+  for draft in drafts { expect season.send(draft) }
+  season
+}
+
+test "there's nothing to practice until a note is sent" {
+  var app = App(0)
+  app.send()
+  app.start_practice()
+  expect app.practice is none
+}
+
+test "each day opens with its real draft, which brings what it really did" (seed: Int) {
+  drafts = random_drafts(seed)
+  var practice = practice_after(seed, drafts)
+  expect practice.at == 9
+
+  real = season_after(seed, drafts)
+  for at, draft in reverse drafts {
+    practice.apply(:toggle_character)
+    practice.open_day(at)
+    practice.apply(:undo)
+    expect practice.editor.draft == draft
+
+    practice.try_note()
+    expect practice.page is :delivery(evening) and evening.last_day() == real.days[at]
+    expect practice.day().real == real.days[at]
+  }
+}
+
+test "every try brings what that note would have brought that day" (seed: Int) {
+  drafts = random_drafts(seed)
+  var practice = practice_after(seed, drafts), rng = random.new(seed +% 1)
+  at = rng.below(drafts.size)
+  practice.open_day(at)
+  for _ in 0..3 {
+    other = helpers.random_draft(edit rng, drafts[at].order, season.allowances[at])
+    practice.trim_to(other)
+    practice.try_note()
+    expect practice.page == :delivery(season_after(seed, drafts[..at] + [other]))
+    practice.show_draft()
+  }
+}
+
+test "a note of exactly that day's allowance can be tried, and a longer one can't" {
+  var practice = practice_after(0, random_drafts(0))
+  at = each(0..10)
+  practice.open_day(at)
+  var draft = Draft(practice.editor.draft.order)
+  draft.drop(season.allowances[at] + 1, draft.kept.size)
+  practice.trim_to(draft)
+  practice.try_note()
+  expect practice.was_refused and practice.page is :writing
+
+  practice.apply(:drop_previous)
+  expect not practice.was_refused
+  practice.try_note()
+  expect practice.page is :delivery(_)
+}
+
+test "a day that hasn't been sent can't be opened" {
+  var practice = practice_after(0, random_drafts(0)[..3])
+  practice.apply(:toggle_character)
+  before = copy practice
+  practice.open_day(each(-1, 3, 10))
+  expect practice == before
+}
