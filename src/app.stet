@@ -88,6 +88,10 @@ pub fn App.show_knowledge(edit self) {
   if not @season.is_over() { @page = :knowledge }
 }
 
+pub fn App.is_showing_knowledge(self) -> Bool {
+  if @practice is some(practice) { practice.page is :knowledge } else { @page is :knowledge }
+}
+
 pub fn App.show_help(edit self) { @page = :help }
 
 pub fn App.go_on(edit self) {

@@ -1,7 +1,9 @@
 // The page that shows what arrived, why, and how supper went.
 part of view
 
-fn delivery_page(season: Season, day: Day) {
+// Shows the season's last day. If that was only a try, `real` is how the day really went.
+fn delivery_page(season: Season, real: Day? = none) {
+  day = season.last_day()
   ui.scroll("delivery", () => {
     ui.panel("The mule is back", padding: (1, 0), () => {
       ui.styled_text([
@@ -17,6 +19,7 @@ fn delivery_page(season: Season, day: Day) {
       ui.styled_text([
         Run { text: "You got   ", style: muted },
         Run { text: "{day.points()} of {day.most_points()} points", style: strong },
+        Run { text: if real is some(sent) { comparison(sent) } else { "" } },
       ])
       for outcome in day.review.outcomes { outcome_rows(outcome) }
       for extra in day.review.extras {
@@ -27,6 +30,10 @@ fn delivery_page(season: Season, day: Day) {
 
     supper_panel(season, day)
   })
+}
+
+fn comparison(real: Day) -> Text {
+  " in this try, and {real.points()} of {real.most_points()} with your real note"
 }
 
 fn outcome_rows(outcome: Outcome) {

@@ -1,5 +1,6 @@
 // Plays the game through its screen, for the tests that read a page as a player would.
 import extra/term_ui as ui
+import extra/tui
 import ./app { App }
 import ./draft { Draft }
 import ./view
@@ -16,12 +17,20 @@ pub fn Game.new(seed: Int) -> Game {
   game
 }
 
-// Returns the rows between the header and the key hints, without their borders or the scroll bar.
-pub fn Game.press(edit self, keys: Str) -> List<Text> {
+fn Game.frame_after(edit self, keys: Str) -> tui.Frame {
   @session.send_keys(keys)
   edit app = @app
-  screen = @session.render((edit provider) => with ui.View = edit provider { view.show(edit app) })
-  screen.text().lines()[1..23].map(row => {
+  @session.render((edit provider) => with ui.View = edit provider { view.show(edit app) })
+}
+
+pub fn Game.screen_after(edit self, keys: Str) -> Text { @frame_after(keys).text() }
+
+// Returns each row of the screen with its styles, which show the cursor.
+pub fn Game.runs_after(edit self, keys: Str) -> List<List<tui.Run>> { @frame_after(keys).runs() }
+
+// Returns the rows between the header and the key hints, without their borders or the scroll bar.
+pub fn Game.press(edit self, keys: Str) -> List<Text> {
+  @screen_after(keys).lines()[1..23].map(row => {
     var plain = ""
     for character in row.chars {
       if character is not '─'..='▟' { plain.push_char(character) }

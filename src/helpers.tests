@@ -22,6 +22,25 @@ pub fn draft_of(bookings: [(Quantity, Food)], trimmed: Str) -> Draft {
   draft
 }
 
+// Returns a draft that keeps just these characters of each line's number and name, such as "7cars".
+pub fn draft_keeping(order: Order, lines: [Str]) -> Draft {
+  var draft = Draft(order)
+  for row, line in order.lines {
+    var matched = 0
+    for at in line.start..line.end {
+      is_number_or_name = at == line.start or line.name_start <= at < line.name_end
+      if is_number_or_name and lines[row].get(matched) == order.text[at] {
+        matched += 1
+      } else {
+        draft.drop(at, at + 1)
+      }
+    }
+  }
+
+  expect draft.note() == lines.join("")
+  draft
+}
+
 // Drops characters at random until at most `allowance` are left. Each draft has its own taste for
 // numbers, names, spaces and small words, so some are sensible and some are nonsense.
 pub fn random_draft(edit rng: random.Rng, order: Order, allowance: Size) -> Draft {

@@ -16,4 +16,6 @@ fn knowledge_page(season: Season) {
       }
     })
   })
+
+  key_hints([("Enter", "back to the draft"), ("↑↓", "scroll"), ("q", "quit")])
 }

@@ -1,5 +1,5 @@
 // What the screen shows, and what each key does. It's laid out for 80 columns by 24 rows.
-part help_view, writing_view, knowledge_view, delivery_view, ending_view
+part help_view, writing_view, knowledge_view, delivery_view, ending_view, practice_view
 
 import extra/term_ui as ui
 import extra/tui { Key, Run, Style }
@@ -9,6 +9,7 @@ import ./editor { Command, Editor }
 import ./explain
 import ./hut { Supper }
 import ./orders { Line }
+import ./practice { Practice }
 import ./review { Outcome }
 import ./scraps
 import ./season { Day, Season, allowances }
@@ -23,12 +24,23 @@ const accent = Style { color: :cyan }
 
 // This runs again after every key, so change the state only inside a handler.
 pub fn show(edit app: App) {
+  if edit app.practice is some(practice) {
+    wants_to_leave = show_practice(edit practice, app.season)
+    if wants_to_leave { app.practice = none }
+  } else {
+    show_season(edit app)
+  }
+
+  quit_keys(edit app)
+}
+
+fn show_season(edit app: App) {
   match app.page {
     :help => {
       header(app.season, "How to play")
       help_page()
       key_hints([("Enter", "play"), ("↑↓", "scroll"), ("q", "quit")])
-      if ui.is_pressed(:enter) or ui.is_pressed(:escape) { app.go_on() }
+      if is_dismissed() { app.go_on() }
     }
     :writing => if app.editor is some(editor) {
       header(app.season, "Day {app.season.days.size + 1} of {allowances.size}")
@@ -38,27 +50,29 @@ pub fn show(edit app: App) {
     :knowledge => {
       header(app.season, "All that he knows")
       knowledge_page(app.season)
-      key_hints([("Enter", "back to the draft"), ("↑↓", "scroll"), ("q", "quit")])
-      if ui.is_pressed(:enter) or ui.is_pressed(:escape) { app.go_on() }
+      if is_dismissed() { app.go_on() }
     }
     :delivery => {
       header(app.season, "Day {app.season.days.size} of {allowances.size}")
-      delivery_page(app.season, app.season.days.last() else panic("a note has been sent"))
-      key_hints([("Enter", "go on"), ("↑↓", "scroll"), ("q", "quit")])
+      delivery_page(app.season)
+      key_hints([("Enter", "go on"), ("t", "practice"), ("↑↓", "scroll"), ("q", "quit")])
       if ui.is_pressed(:enter) { app.go_on() }
+      if ui.is_pressed(:char('t')) { app.start_practice() }
     }
     :ending => {
       header(app.season, "The season is over")
       ending_page(app)
-      key_hints([("n", "next season"), ("d", "last delivery"), ("q", "quit")])
+      key_hints([("n", "next season"), ("d", "last delivery"), ("t", "practice"), ("q", "quit")])
       if ui.is_pressed(:char('n')) { app.start_next_season() }
       if ui.is_pressed(:char('d')) { app.show_last_delivery() }
+      if ui.is_pressed(:char('t')) { app.start_practice() }
     }
   }
 
   if ui.is_pressed(:char('?')) { app.show_help() }
-  quit_keys(edit app)
 }
+
+fn is_dismissed() -> Bool { ui.is_pressed(:enter) or ui.is_pressed(:escape) }
 
 // A season isn't saved, so this asks before abandoning one.
 fn quit_keys(edit app: App) {
@@ -70,7 +84,7 @@ fn quit_keys(edit app: App) {
   if not app.is_confirming_quit { return }
 
   // A narrower box would cover the ends of abbreviations, and leave what looks like shorter ones.
-  width: ui.Length = if app.page is :knowledge { :fill } else { :fixed(50) }
+  width: ui.Length = if app.is_showing_knowledge() { :fill } else { :fixed(50) }
   ui.dialog("quit", "Abandon this season?", width, () => {
     if ui.is_pressed(:char('y'), help: "quit") { ui.quit() }
     if ui.is_pressed(:char('n'), help: "keep playing") or ui.is_pressed(:escape) {
@@ -81,10 +95,10 @@ fn quit_keys(edit app: App) {
   })
 }
 
-fn header(season: Season, stage: Str) {
+fn header(season: Season, stage: Str, stage_style: Style = accent) {
   ui.row(gap: 3, padding: (1, 0), () => {
     ui.label("▲ Short Note Down the Mountain", style: strong)
-    ui.label(stage, style: accent)
+    ui.label(stage, style: stage_style)
     ui.spacer()
     if not season.days.is_empty() {
       ui.label("Points: {season.points()} of {season.most_points()}")

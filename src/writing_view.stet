@@ -34,26 +34,10 @@ fn writing_keys(edit app: App) {
 }
 
 fn writing_page(app: App, editor: Editor) {
-  ui.panel("The order", padding: (1, 0), () => {
-    for line in editor.draft.order.lines { order_line(editor, line) }
-    ui.row(() => {
-      ui.label("In the pantry: ", style: muted)
-      short_list(explain.store_entries(app.season.hut.pantry), ", ", muted)
-    })
+  draft_page(app.season, editor, () => {
+    fit_row(app.season, editor, app.was_refused, "It fits. Enter sends it.")
   })
 
-  device(app, editor.draft.note())
-
-  line = editor.line()
-  catalog_panel(app.season.storekeeper, editor.draft.kept_between(line.name_start, line.name_end))
-  key_hints([
-    ("←↑↓→", "move"),
-    ("Space", "drop or keep"),
-    ("w", "word"),
-    ("n", "number"),
-    ("r", "repeated words"),
-    ("s", "spaces"),
-  ])
   key_hints([
     ("Enter", "send"),
     ("u", "undo"),
@@ -61,6 +45,31 @@ fn writing_page(app: App, editor: Editor) {
     ("k", "all he knows"),
     ("?", "how he reads"),
     ("q", "quit"),
+  ])
+}
+
+// Draws what the real page and the practice page share, which is all but the last row of keys.
+// `status` draws the row under the note.
+fn draft_page(season: Season, editor: Editor, status: fn()) {
+  ui.panel("The order", padding: (1, 0), () => {
+    for line in editor.draft.order.lines { order_line(editor, line) }
+    ui.row(() => {
+      ui.label("In the pantry: ", style: muted)
+      short_list(explain.store_entries(season.hut.pantry), ", ", muted)
+    })
+  })
+
+  device(editor.draft.note(), season.allowance(), status)
+
+  line = editor.line()
+  catalog_panel(season.storekeeper, editor.draft.kept_between(line.name_start, line.name_end))
+  key_hints([
+    ("←↑↓→", "move"),
+    ("Space", "drop or keep"),
+    ("w", "word"),
+    ("n", "number"),
+    ("r", "repeated words"),
+    ("s", "spaces"),
   ])
 }
 
@@ -86,8 +95,7 @@ fn order_line(editor: Editor, line: Line) {
   })
 }
 
-fn device(app: App, note: Str) {
-  allowance = app.season.allowance()
+fn device(note: Str, allowance: Size, status: fn()) {
   excess = note.size - allowance
   title = "Your note: {note.size} of {allowance} characters"
   ui.panel(title, padding: (1, 0), border_style: if excess > 0 { bad } else { good }, () => {
@@ -101,18 +109,24 @@ fn device(app: App, note: Str) {
       ],
       wraps: false,
     )
-    ui.row(() => {
-      if app.was_refused {
-        ui.label("Not sent! Drop {excess} more first.", style: Style { ..bad, reverse: true })
-      } else if excess > 0 {
-        ui.label("Drop {excess} more.", style: bad)
-      } else {
-        ui.label("It fits. Enter sends it.", style: good)
-      }
+    status()
+  })
+}
 
-      ui.spacer()
-      ui.label(battery(app.season), style: muted)
-    })
+// Says whether the note fits today's allowance.
+fn fit_row(season: Season, editor: Editor, was_refused: Bool, if_it_fits: Str) {
+  excess = editor.draft.note().size - season.allowance()
+  ui.row(() => {
+    if was_refused {
+      ui.label("Not sent! Drop {excess} more first.", style: Style { ..bad, reverse: true })
+    } else if excess > 0 {
+      ui.label("Drop {excess} more.", style: bad)
+    } else {
+      ui.label(if_it_fits, style: good)
+    }
+
+    ui.spacer()
+    ui.label(battery(season), style: muted)
   })
 }
 
