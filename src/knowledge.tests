@@ -147,11 +147,28 @@ test "the random notes make both kinds of list too long for the writing page" {
   expect counted.any(row => not row.starts_with("In the pantry"))
 }
 
+test "practice shows each morning's lists, and no later ones" (seed: Int) {
+  set_time_limit(120s)
+  var game = Game(seed), rng = random.new(seed), mornings = List<Season>()
+  while not game.app.season.is_over() {
+    mornings.push(game.app.season)
+    _ = game.play_day(hoarding_draft(edit rng, game.app.season))
+  }
+
+  _ = game.press("t")
+  for morning in reverse mornings {
+    // A try mustn't leave anything behind.
+    expect_only_whole_entries(game.press("\r\r"), morning)
+    expect_everything(game.read_page("k"), morning)
+    _ = game.press("[")
+  }
+}
+
 test "the question about quitting covers no part of an abbreviation" (seed: Int) {
   var game = Game(seed), rng = random.new(seed)
   for _ in 0..5 { _ = game.play_day(hoarding_draft(edit rng, game.app.season)) }
 
-  before = game.press(each("", "k"))
+  before = game.press(each("", "k", "dt", "dtk"))
   for at, row in game.press("q") {
     shown = row.replace("Abandon this season?", "").replace("y quit n keep playing", "")
     if before[at].words().any(word => Item.from_name(word) is not none) {

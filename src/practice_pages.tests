@@ -1,5 +1,6 @@
 // Practices through the screen. The examples are in season 0, whose first order is 4 beans,
 // 7 carrots, 3 stew and 4 pears.
+import random
 import ./catalog { Item }
 import ./game { Game }
 import ./helpers
@@ -148,4 +149,38 @@ test "a season that's over can be practiced, and the next one has no past days" 
 
   _ = game.press("n")
   expect game.screen_after("r\rt[").contains("Practice: day 1 ")
+}
+
+// Presses keys that practice listens for, other than q, and then leaves it.
+fn fool_around(edit game: Game, edit rng: random.Rng) {
+  _ = game.press("t")
+  for _ in 0..15 {
+    if game.app.practice is none { _ = game.press("t") }
+    events = game.session.active_events().filter(event => event is not :key(:char('q'), _))
+    game.session.send_event(events[rng.below(events.size)])
+    _ = game.press("")
+  }
+
+  if game.app.practice is not none { _ = game.press("?\r{escape}") }
+}
+
+test "whatever is tried in between, the real pages and today's draft are the same" (seed: Int) {
+  set_time_limit(120s)
+  var game = Game(seed), unpracticed = Game(seed), rng = random.new(seed)
+  while not game.app.season.is_over() {
+    draft = helpers.random_draft(edit rng, game.app.season.order(), game.app.season.allowance())
+    game.trim(draft)
+    unpracticed.trim(draft)
+    if not game.app.season.days.is_empty() {
+      _ = game.press("d")
+      fool_around(edit game, edit rng)
+      _ = game.press("\r")
+    }
+
+    expect game.app == unpracticed.app
+    expect game.read_page("\r") == unpracticed.read_page("\r")
+  }
+
+  fool_around(edit game, edit rng)
+  expect game.screen_after("") == unpracticed.screen_after("")
 }
