@@ -3,7 +3,7 @@ import random
 import ./catalog { Item, Packing, Quantity }
 
 const regulars_per_season = 7
-const parties_per_day = 4
+pub const parties_per_day = 4
 
 pub type Food = Item where it.is_food()
 

@@ -147,3 +147,15 @@ fn shortened_word_at(note: [u8], start: Size) -> Scrap? {
   proof word_is_letters(note[start..end])
   Scrap { start, end, letters: note[start..end].utf8_lossy() }
 }
+
+// Splits letters that more may follow. Returns the scraps that are settled whatever follows, and
+// where the first of the others starts. Splitting can begin afresh from there.
+pub fn split_unfinished(letters: Str) -> (List<Scrap>, Size) {
+  // A name in full may yet turn out to begin here, and cut short the scrap that it's in.
+  var name_start = 0
+  while not Item.all.any(item => item.name.starts_with(letters[name_start..])) { name_start += 1 }
+
+  all = split(letters)
+  unsettled = all.find_last_where(scrap => scrap.start <= name_start) else return ([], 0)
+  (copy all[..unsettled], all[unsettled].start)
+}

@@ -30,3 +30,14 @@ test "a scrap holds the letters at its place, in any text" (note: Text) {
     expect note.bytes[scrap.start..scrap.end] == scrap.letters.bytes
   }
 }
+
+fn settled_of(letters: Str) -> (Text, Text) {
+  (settled, rest) = split_unfinished(letters)
+  (settled.map(scrap => scrap.letters).join("/"), letters[rest..])
+}
+
+test "a scrap is settled once the next has begun, unless a name in full may begin in it" {
+  expect settled_of("") == ("", "") and settled_of("bns") == ("", "bns")
+  expect settled_of("bnsp") == ("bns", "p") and settled_of("bnsou") == ("", "bnsou")
+  expect settled_of("bnsoup") == ("bn", "soup") and settled_of("peasoup") == ("peas", "soup")
+}
