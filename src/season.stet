@@ -125,6 +125,18 @@ fn after_reading(storekeeper: Storekeeper, note: Str) -> Storekeeper {
 
 pub fn Season.last_day(self) -> read Day { @days.last() else panic("a note has been sent") }
 
+// Whether every line is ticked, and nothing else came.
+pub fn Day.is_just_as_ordered(self) -> Bool {
+  @review.outcomes.all(outcome => outcome.cause is none) and @review.extras.is_empty()
+}
+
+// Whether each parcel was of a dish in the order, in any quantity.
+pub fn Day.has_only_dishes(self) -> Bool {
+  storekeeper.parcels(@guesses).all(parcel => {
+    @review.outcomes.any(outcome => outcome.party.dish == parcel.item)
+  })
+}
+
 pub fn Day.count(self, supper: Supper) -> Size { @plates.count(plate => plate.supper() == supper) }
 
 pub fn Day.points(self) -> Int { @plates.sum(plate => plate.supper().points) }

@@ -1,0 +1,46 @@
+// What h has to say about a draft. The search proposes a note, which is then really tried.
+import ./draft { Draft }
+import ./search
+import ./season { Day, Season }
+
+// The last two are for a day on which no note works.
+pub type Hint =
+  | already_works
+  | works(nearest: Draft)
+  | next_best(best: Draft, points: Int)
+  | already_as_good(points: Int)
+
+pub fn for_draft(morning: Season, draft: Draft) -> Hint uses nothing {
+  require not morning.is_over() and draft.order == morning.order()
+
+  own = morning.after_sending(draft)
+  if own is some(evening) and evening.last_day().is_just_as_ordered() { return :already_works }
+
+  (reader, allowance) = (morning.storekeeper, morning.allowance())
+  if search.nearest_that_works(reader, draft, allowance) is some(nearest) {
+    if not tried(morning, nearest).is_just_as_ordered() { panic("the search's note doesn't work") }
+    return :works(nearest)
+  }
+
+  best = search.best_scoring(reader, morning.hut, draft, allowance)
+  day = tried(morning, best)
+  if not day.has_only_dishes() { panic("the search's note brings something else") }
+  if own is some(evening) and evening.last_day().points() >= day.points() {
+    return :already_as_good(evening.last_day().points())
+  }
+
+  :next_best(best, day.points())
+}
+
+fn tried(morning: Season, draft: Draft) -> Day {
+  evening = morning.after_sending(draft) else panic("the search keeps to the allowance")
+  evening.last_day()
+}
+
+// The draft that it offers in place of the player's, if there is one.
+pub fn Hint.draft(self) -> Draft? {
+  match self {
+    :works(draft) | :next_best(draft, _) => draft
+    :already_works | :already_as_good(_) => none
+  }
+}
