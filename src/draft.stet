@@ -60,6 +60,18 @@ pub fn Draft.kept_between(self, start: Size, end: Size) -> Text {
   text
 }
 
+// Returns the position of each character that only one of two drafts of an order keeps.
+pub fn Draft.differences(self, other: Draft) -> List<Size> {
+  require other.kept.size == @kept.size
+
+  var places = List<Size>()
+  for at, is_kept in @kept {
+    if is_kept != other.kept[at] { places.push(at) }
+  }
+
+  places
+}
+
 pub fn Draft.drop(edit self, start: Size, end: Size) {
   for at in start..end { @kept[at] = false }
 }

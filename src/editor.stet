@@ -91,6 +91,14 @@ pub fn Editor.apply(edit self, command: Command) {
   if @draft != before.draft { @past.push(before) }
 }
 
+// Makes any number of changes as one edit.
+pub fn Editor.change_to(edit self, take draft: Draft) {
+  require draft.order == @draft.order
+  claim @draft == old draft
+
+  @past.push(Version { draft: replace(edit @draft, draft), cursor: @cursor })
+}
+
 // The cursor stays where it is if there's no such place.
 fn Editor.move_to(edit self, at: Int) {
   if 0 <= at < @draft.kept.size { @cursor = at }

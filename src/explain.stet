@@ -1,5 +1,6 @@
-// Puts a day's review and supper into words.
+// Puts a day's review and supper, and a hint, into words.
 import ./catalog { Item }
+import ./hint { Hint }
 import ./hut { Plate }
 import ./orders { Party }
 import ./review { Cause, Miscount, Outcome }
@@ -147,6 +148,19 @@ pub fn store_entries(items: [Item]) -> List<Text> {
   Item.all
     .filter(item => items.has(item))
     .map(item => "{items.count(other => other == item)} {item.name}")
+}
+
+// Each of these has to fit in one row of the writing page.
+pub fn hint(answer: Hint, changes: Size, most_points: Int) -> Text {
+  changed = "Changed {changes.with_noun("character", "characters")}"
+  match answer {
+    :already_works => "This note already works."
+    :works(_) => "{changed}, for the nearest note that works. u undoes that."
+    :next_best(_, points) =>
+      "No note works. {changed}, for the next best: {points} of {most_points} points."
+    :already_as_good(points) =>
+      "No note works. Yours already scores as much as the next best: {points} of {most_points}."
+  }
 }
 
 // What happens at the hut when this arrives.

@@ -1,6 +1,7 @@
 // Trying past days again. Practice has copies of its own, and can't reach the real season.
 import ./draft { Draft }
 import ./editor { Command, Editor }
+import ./hint { Hint }
 import ./season { Day, Season }
 
 // A day that was really played. `morning` is the season as it was before he read that day's note.
@@ -21,6 +22,9 @@ pub type Practice {
   pub readonly page: PracticePage = :writing,
   // The player has just tried a note that's too long.
   pub readonly was_refused: Bool = false,
+  // What h last said, and which characters it changed. Both last until the next edit.
+  pub readonly hint: Hint? = none,
+  pub readonly marked: List<Size> = [],
 }
 
 pub fn Practice.new(take days: List<PastDay>, at: Size) -> Practice {
@@ -38,7 +42,20 @@ pub fn Practice.open_day(edit self, at: Int) {
 
 pub fn Practice.apply(edit self, command: Command) {
   @was_refused = false
+  before = copy @editor.draft
   @editor.apply(command)
+  if @editor.draft != before { (@hint, @marked) = (none, []) }
+}
+
+pub fn Practice.ask_for_hint(edit self) {
+  @was_refused = false
+  answer = hint.for_draft(@day().morning, @editor.draft)
+  if answer.draft() is some(better) {
+    @marked = @editor.draft.differences(better)
+    @editor.change_to(better)
+  }
+
+  @hint = answer
 }
 
 pub fn Practice.try_note(edit self) {

@@ -2,8 +2,12 @@
 // 7 carrots, 3 stew and 4 pears.
 import random
 import ./catalog { Item }
+import ./draft { Draft }
+import ./explain
 import ./game { Game }
 import ./helpers
+import ./hint { Hint }
+import ./season { Season }
 
 const escape = "\x1b"
 const right = "\x1b[C"
@@ -149,6 +153,119 @@ test "a season that's over can be practiced, and the next one has no past days" 
 
   _ = game.press("n")
   expect game.screen_after("r\rt[").contains("Practice: day 1 ")
+}
+
+fn practice_note(game: Game) -> Text {
+  practice = game.app.practice else panic("it's in practice")
+  practice.editor.draft.note()
+}
+
+// The characters that are underlined on the screen.
+fn marks(edit game: Game) -> Text {
+  game.runs_after("")
+    .flat_map(row => row.filter(run => run.style.underline))
+    .map(run => run.text)
+    .join("")
+}
+
+test "h changes the draft to the nearest note that works, and one u undoes that" {
+  var game = sitting(1)
+  opened = game.runs_after("t")
+  expect game.screen_after("h").contains("Changed 2 characters, for the nearest note that works.")
+  note = practice_note(game)
+  expect ["7caros", "7carrs", "7carts"].any(line => note == "4beans{line}3stew4pears")
+  expect marks(edit game) == "7{note[10..11]}"
+
+  delivery = game.screen_after("\r")
+  expect delivery.count("✓") == 4 and not delivery.contains("✗")
+  expect delivery.contains("54 of 54 points in this try, and 37 of 54 with your real note")
+  expect game.screen_after("\rh").contains("This note already works.")
+  expect practice_note(game) == note and game.runs_after("u") == opened
+
+  _ = game.press("h")
+  expect practice_note(game) == note
+}
+
+test "h drops the repeated words, and all but one of the spaces beside them" {
+  var game = sitting(1)
+  _ = game.press("t\x1b[H{right}{"x".repeat(9)}\x1b[Bn")
+  expect practice_note(game) == "4 tins of beans7cars3stew4pears"
+  expect game.screen_after("h").contains("Changed 9 characters")
+  expect ["caros", "carrs", "carts"].any(name => practice_note(game) == "4 beans7{name}3stew4pears")
+  expect marks(edit game).size == 9
+
+  expect game.screen_after(escape).contains("You got   37 of 54 points  ")
+  expect shows_all(game.screen_after("\r"), ["Day 2 of", "Points: 37 of 54", "pantry: nothing"])
+  expect abbreviations(game.press("")) == ["cars"]
+}
+
+test "the marks last until the next edit" {
+  var game = sitting(1)
+  _ = game.press("th")
+  marked = marks(edit game)
+  _ = game.press(each("\x1b[B", "\r\r", "k\r", "?\r", "h", "r"))
+  expect marks(edit game) == marked and marked.size == 2
+  expect game.screen_after(each("x", "u")).contains("It fits.") and marks(edit game) == ""
+}
+
+test "of notes that are as near, h takes the shortest" {
+  var game = sitting(3)
+  expect shows_all(game.screen_after(""), ["4 beans became 3 beads", "You got   36 of 48"])
+  expect shows_all(game.screen_after("th"), ["Changed 1 character,", "6cart3st3prb_"])
+  expect game.screen_after("\r").contains("48 of 48 points in this try")
+}
+
+test "h takes the place of a refusal" {
+  var game = sitting(1)
+  expect game.screen_after("t\x1b[H{"x".repeat(20)}\x1b[B\x1b[H{"x".repeat(10)}\r")
+    .contains("Not sent!")
+  expect game.screen_after("h").contains("nearest note that works")
+  expect shows_all(game.screen_after("u"), ["Drop ", "more."])
+}
+
+test "a hint leaves today's draft, cursor and undo alone" {
+  var game = sitting(3)
+  (whole, trimmed) = (game.runs_after("\r{right}"), game.runs_after("x"))
+  _ = game.press("dth{escape}")
+  expect game.runs_after("\r") == trimmed and game.runs_after("u") == whole
+  expect shows_all(game.screen_after(""), ["Day 4 of 10", "Points: 124 of 153"])
+}
+
+test "if no note works, h says so and gives the next best" {
+  var game = after_empty_notes()
+  last_page = game.screen_after("")
+  expect game.screen_after("th")
+    .contains("No note works. Changed 5 characters, for the next best: 48 of 63 points.")
+  note = practice_note(game)
+  expect note.size == 5
+  expect shows_all(game.screen_after("\r"), ["He packed 5 rice, 7 carrots, 4 peas  ", "48 of 63"])
+  expect game.screen_after("\rh")
+    .contains("No note works. Yours already scores as much as the next best: 48 of 63.")
+  expect practice_note(game) == note and game.screen_after(escape) == last_page
+}
+
+test "the next best may score every point, with food to spare" {
+  var game = after_empty_notes()
+  expect shows_all(game.screen_after("t[[[h"), [
+    "Practice: day 7",
+    "8 of 8 characters",
+    "No note works. Changed 8 characters, for the next best: 66 of 66 points.",
+  ])
+
+  page = game.read_page("\r")
+  expect page.contains("66 of 66 points in this try")
+  expect page.ends_with("Left in the pantry: 1 pasta, 1 stew")
+}
+
+test "the longest words and every key fit in 80 by 24" {
+  var game = after_empty_notes()
+  screen = game.screen_after("t")
+  expect screen.contains(
+    "Enter try  u undo  h hint  [ ] day  k all he knows  ? help  Esc leave  q quit"
+  )
+  draft = Draft(Season(0).order())
+  hint: Hint = each(:already_works, :works(draft), :next_best(draft, 108), :already_as_good(108))
+  expect explain.hint(hint, 79, 108).size <= 76
 }
 
 // Presses keys that practice listens for, other than q, and then leaves it.

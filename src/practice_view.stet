@@ -38,6 +38,7 @@ fn practice_keys(edit practice: Practice) {
   }
 
   if ui.is_pressed(:enter) { practice.try_note() }
+  if ui.is_pressed(:char('h')) { practice.ask_for_hint() }
   if ui.is_pressed(:char('[')) { practice.open_day(practice.at - 1) }
   if ui.is_pressed(:char(']')) { practice.open_day(practice.at + 1) }
   if ui.is_pressed(:char('k')) { practice.show_knowledge() }
@@ -45,13 +46,19 @@ fn practice_keys(edit practice: Practice) {
 
 fn practice_page(practice: Practice) {
   (morning, editor) = (practice.day().morning, practice.editor)
-  draft_page(morning, editor, () => {
-    fit_row(morning, editor, practice.was_refused, "It fits. Enter tries it, for practice.")
+  draft_page(morning, editor, practice.marked, () => {
+    if practice.hint is some(hint) {
+      words = explain.hint(hint, practice.marked.size, practice.day().real.most_points())
+      ui.label(words, style: Style { color: :yellow })
+    } else {
+      fit_row(morning, editor, practice.was_refused, "It fits. Enter tries it, for practice.")
+    }
   })
 
   key_hints([
     ("Enter", "try"),
     ("u", "undo"),
+    ("h", "hint"),
     ("[ ]", "day"),
     ("k", "all he knows"),
     ("?", "help"),

@@ -7,6 +7,7 @@ import ./app { App }
 import ./catalog { Item }
 import ./editor { Command, Editor }
 import ./explain
+import ./hint { Hint }
 import ./hut { Supper }
 import ./orders { Line }
 import ./practice { Practice }

@@ -4,6 +4,9 @@ part of view
 const catalog_columns = 3
 const catalog_title = "His catalog, with usual quantities and the abbreviations he knows"
 
+// The underline shows on a dropped space, and on a terminal with no colors.
+const change_mark = Style { color: :yellow, underline: true }
+
 const editing_keys: List<(Key, Command)> = [
   (:left, :left),
   (:right, :right),
@@ -34,7 +37,7 @@ fn writing_keys(edit app: App) {
 }
 
 fn writing_page(app: App, editor: Editor) {
-  draft_page(app.season, editor, () => {
+  draft_page(app.season, editor, [], () => {
     fit_row(app.season, editor, app.was_refused, "It fits. Enter sends it.")
   })
 
@@ -49,10 +52,10 @@ fn writing_page(app: App, editor: Editor) {
 }
 
 // Draws what the real page and the practice page share, which is all but the last row of keys.
-// `status` draws the row under the note.
-fn draft_page(season: Season, editor: Editor, status: fn()) {
+// The `marked` characters stand out, and `status` draws the row under the note.
+fn draft_page(season: Season, editor: Editor, marked: [Size], status: fn()) {
   ui.panel("The order", padding: (1, 0), () => {
-    for line in editor.draft.order.lines { order_line(editor, line) }
+    for line in editor.draft.order.lines { order_line(editor, line, marked) }
     ui.row(() => {
       ui.label("In the pantry: ", style: muted)
       short_list(explain.store_entries(season.hut.pantry), ", ", muted)
@@ -73,16 +76,19 @@ fn draft_page(season: Season, editor: Editor, status: fn()) {
   ])
 }
 
-fn order_line(editor: Editor, line: Line) {
+fn order_line(editor: Editor, line: Line, marked: [Size]) {
   var runs = List<Run>()
   for at in line.start..line.end {
     character = editor.draft.order.text[at..at + 1]
-    reverse_video = at == editor.cursor
+    base = Style {
+      ..if marked.has(at) { change_mark } else { plain },
+      reverse: at == editor.cursor,
+    }
+
     if editor.draft.kept[at] {
-      style = Style { bold: true, reverse: reverse_video }
-      runs.push(Run { text: with_visible_spaces(character), style })
+      runs.push(Run { text: with_visible_spaces(character), style: Style { ..base, bold: true } })
     } else {
-      style = Style { dim: true, strike: character != " ", reverse: reverse_video }
+      style = Style { ..base, dim: true, strike: character != " " }
       runs.push(Run { text: character, style })
     }
   }
