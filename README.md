@@ -22,7 +22,26 @@ It needs a terminal of at least 80 by 24. A season isn't saved.
 | u | Undo |
 | Enter | Send the note, or go on |
 | k | Show every usual quantity and abbreviation, and the whole pantry. Enter or Escape goes back |
+| t | On a delivery or the season's last page, practice the last day that was sent |
 | d, ?, q | Show the last delivery, show the rules, or quit |
+
+## Practice
+Today's note has no preview, but any day that you've sent can be tried again, as often as you like.
+Practice starts from the draft that you really sent, with the pantry and the storekeeper as they were
+that morning. It never changes the season. The editing keys, k and ? work as usual.
+
+| Key | On the practice draft |
+|-|-|
+| Enter | Show what the note would have brought, with its points beside the real ones |
+| [, ] | Open the day before or the day after, from its real draft |
+| h | Change the draft to the nearest note that works. The changes are underlined, and u undoes them |
+| Escape | Go back to the page where you pressed t |
+
+A note works if it fits, every line is ticked and nothing else comes. The notes that h gives keep only
+numbers, letters of the names and single spaces. The nearest is the one that drops or puts back the
+fewest characters, and then the shortest. Late in a season there may be none that works. Then h says
+so, and gives the next best: the note that scores most, of those that bring only dishes in the order.
+It leaves your draft alone if that already works, or fits and scores as much as the next best.
 
 ## How the storekeeper reads
 He takes any name in full as it stands. Elsewhere he reads on while the letters could be one word,
@@ -102,6 +121,8 @@ That a draft is of today's order is proved for the game, and is also checked whe
 | scraps, storekeeper | Splitting a note into words, and deciding what they mean |
 | review, explain | Finding the cause of each misreading, and wording it |
 | hut, season | Supper, the allowances and the score |
+| practice, hint | Trying a past day again, and what h says of a draft |
+| search, forecast | Finding h's notes, by following his reading one character at a time |
 | app, view and its parts, main | The interface |
 | reading_rules, review_rules | The terms that the claims about a reading and a review use |
 | proofs/ | Lemmas, which only the prover needs |

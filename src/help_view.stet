@@ -1,9 +1,8 @@
 // The page that a game opens with, which says how to play.
 part of view
 
-const introduction: Text = "You keep a mountain hut, and your message device sends fewer "
-  + "characters each day. Drop characters from the supply order until it fits. Each guest scores "
-  + "3 for the dish they booked, 1 for other food, and 0 for soap."
+const introduction: Text = "You keep a mountain hut, and can send fewer characters each day. Trim "
+  + "the order to fit. A guest scores 3 for their dish, 1 for other food, 0 for soap."
 
 // Each of the storekeeper's rules has a heading.
 const reading_rules: List<(Text, Text)> = [
@@ -30,13 +29,18 @@ const key_guide: List<(Text, Text)> = [
   ("Space, x", "drop a character or put it back. Backspace drops the one before."),
   ("w, n", "do that to the word, or to the line's number. Tab skips a word."),
   ("r, s", "drop all repeated words (tins, bags, jars, of, and), or spaces."),
+  (
+    "t",
+    "after a delivery, practice past days. Tries don't count. [ and ] pick the day, "
+      + "h finds a note that works, and Escape leaves.",
+  ),
 ]
 
 fn help_page() {
   ui.scroll("help", () => {
     ui.column(padding: (1, 0), () => ui.text(introduction))
     definitions("How the storekeeper reads", reading_rules)
-    definitions("How to trim", key_guide)
+    definitions("How to trim, and practice", key_guide)
   })
 }
 
