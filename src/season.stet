@@ -113,6 +113,8 @@ pub fn Season.after_sending(self, draft: Draft) -> Season? uses nothing {
   require not @is_over() and draft.order == @order()
 
   var later = copy self
+
+  // allow(slow-guard): an order has four lines, and is compared once for each key.
   if later.send(draft) { later } else { none }
 }
 
