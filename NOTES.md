@@ -73,7 +73,8 @@ None.
   do nothing, and the help page goes back to the practice draft.
 - A try's delivery opens with its own points and the day's real points in view.
 - h counts each character of the order that it drops or puts back, so moving a kept space or letter
-  to its twin counts twice. Of notes that are as near, it takes the shortest, and always the same one.
+  to its twin counts twice. Of notes that are as near, it takes the shortest, and always the same
+  one.
 - The next best, like a note that works, keeps only numbers, letters of names and single spaces. Of
   those that score most, it's the nearest, and then the shortest. A draft that fits and scores as
   much is left alone, whatever it keeps or brings.

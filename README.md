@@ -27,8 +27,8 @@ It needs a terminal of at least 80 by 24. A season isn't saved.
 
 ## Practice
 Today's note has no preview, but any day that you've sent can be tried again, as often as you like.
-Practice starts from the draft that you really sent, with the pantry and the storekeeper as they were
-that morning. It never changes the season. The editing keys, k and ? work as usual.
+Practice starts from the draft that you really sent, with the pantry and the storekeeper as they
+were that morning. It never changes the season. The editing keys, k and ? work as usual.
 
 | Key | On the practice draft |
 |-|-|
@@ -37,11 +37,12 @@ that morning. It never changes the season. The editing keys, k and ? work as usu
 | h | Change the draft to the nearest note that works. The changes are underlined, and u undoes them |
 | Escape | Go back to the page where you pressed t |
 
-A note works if it fits, every line is ticked and nothing else comes. The notes that h gives keep only
-numbers, letters of the names and single spaces. The nearest is the one that drops or puts back the
-fewest characters, and then the shortest. Late in a season there may be none that works. Then h says
-so, and gives the next best: the note that scores most, of those that bring only dishes in the order.
-It leaves your draft alone if that already works, or fits and scores as much as the next best.
+A note works if it fits, every line is ticked and nothing else comes. The notes that h gives keep
+only numbers, letters of the names and single spaces. The nearest is the one that drops or puts back
+the fewest characters, and then the shortest. Late in a season there may be none that works. Then h
+says so, and gives the next best: the note that scores most, of those that bring only dishes in the
+order. It leaves your draft alone if that already works, or fits and scores as much as the next
+best.
 
 ## How the storekeeper reads
 He takes any name in full as it stands. Elsewhere he reads on while the letters could be one word,
@@ -85,10 +86,26 @@ quantity. He learns from every note, so teach him while you can spare the letter
 - Supper has one plate for each guest of today's four parties, who all booked different dishes.
 - Nobody goes hungry while there's food, or makes do while their own dish is left.
 
-Neither editing a draft nor sending it can panic, including the reading, the review and supper.
+**Practice**
+- Neither starting practice nor any key in it changes the season, today's draft with its cursor and
+  undo, or the page to come back to.
+- Each day is kept with the draft that was sent and the season as it was that morning, and no try
+  changes those.
+- A try is refused if and only if it's too long. Otherwise it brings just what sending that note on
+  that morning would have, so the real draft brings what it really did.
+- h says that a draft already works if and only if it does, and then leaves it alone. It never puts
+  the next best in place of a draft that fits and scores as much. The points that it gives are those
+  of the draft that it leaves you with.
 
-The proofs stop at the game's state, and don't reach the screen. They assume that Stet's libraries
-work as they say, that each call comes to an end, and that memory doesn't run out.
+Each note that h gives is checked on every call, by trying it: that it fits, and that it works or,
+for the next best, brings only dishes in the order. Finding the note is only tested.
+
+Neither editing a draft nor sending or trying it can panic, including the reading, the review and
+supper.
+
+Apart from the first rule of practice, the proofs stop at the game's state, and don't reach the
+screen. They assume that Stet's libraries work as they say, that each call comes to an end, and that
+memory doesn't run out.
 
 ## What's only tested
 - The words for each cause, and that the delivery page shows them. Seasons of random notes are
@@ -102,6 +119,15 @@ work as they say, that each call comes to an end, and that memory doesn't run ou
   trim a name.
 - That the writing page shows only whole abbreviations and stores, with a count of the rest, and
   that k shows them all. Both pages are read at 80 by 24 on each day of random seasons.
+- That h finds the nearest note that works, or the next best, and says that none works only when
+  that's so. Its search is compared with sending every note that h could give: for orders of two
+  lines up to 16 characters, and for three or four lines up to 5. For two lines and up to 4
+  characters, it's also compared with notes that keep any letters. At every real allowance, its
+  answer is compared with random notes close to it. Its forecast of his reading is compared with the
+  real one.
+- That h answers within a second. The built program is timed on each day of three seasons.
+- The pages of practice, h's words and marks, and which day t, [ and ] open. Seasons are also played
+  with and without random practice, and their real pages are compared.
 - When quitting asks first, after random keys.
 - The other screens, and undo. Drawing isn't proved free of panics, but is tried with random keys on
   screens of random sizes.

@@ -21,6 +21,9 @@ pub type App {
   // The draft is always of today's order.
   claim (@editor is none) == @season.is_over()
   claim if @editor is some(editor) { editor.draft.order == @season.order() }
+  // Practice has each day that was played, with the season as it was that morning.
+  claim @past_days.size == @season.days.size
+  claim every at, day in @past_days { day.real == @season.days[at] and day.morning.days.size == at }
   // Each page has something to show.
   claim match @page {
     :help => true
@@ -57,6 +60,12 @@ pub fn App.send(edit self) {
     identical(@season, old @season) and identical(@editor, old @editor)
   }
 
+  // The day is kept for practice, with the season as it stood and the draft that was sent.
+  claim every at, day in old @past_days { identical(@past_days[at], day) }
+  claim if @past_days.get(old @past_days.size) is some(today) {
+    identical(today.morning, old @season) and (old @editor)?.draft == today.draft
+  }
+
   editor = @editor else return
 
   morning = copy @season
@@ -81,6 +90,13 @@ pub fn App.show_last_delivery(edit self) {
 
 // Opens the last day that was sent.
 pub fn App.start_practice(edit self) {
+  claim identical(self, App { ..old self, practice: @practice })
+  claim if not @season.days.is_empty() {
+    @practice is some(practice)
+      and identical(practice.days, @past_days)
+      and practice.at == @season.days.size - 1
+  }
+
   if not @past_days.is_empty() { @practice = Practice(@past_days, @past_days.size - 1) }
 }
 

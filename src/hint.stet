@@ -13,6 +13,30 @@ pub type Hint =
 pub fn for_draft(morning: Season, draft: Draft) -> Hint uses nothing {
   require not morning.is_over() and draft.order == morning.order()
 
+  // A draft is said to work, and left alone, just when it does.
+  claim (result is :already_works) == works(morning, draft)
+
+  // What's offered is a draft of the same order, within the allowance, and does what the hint says.
+  claim if result.draft() is some(offered) {
+    offered.order == draft.order and offered.note().size <= morning.allowance()
+  }
+
+  claim if result is :works(nearest) { works(morning, nearest) }
+  claim if result is :next_best(best, points) {
+    morning.after_sending(best) is some(evening)
+      and evening.last_day().has_only_dishes()
+      and evening.last_day().points() == points
+  }
+
+  // The next best never takes the place of a draft that fits and scores as much.
+  claim if result is :next_best(_, points) and morning.after_sending(draft) is some(own) {
+    own.last_day().points() < points
+  }
+
+  claim if result is :already_as_good(points) {
+    morning.after_sending(draft) is some(own) and own.last_day().points() == points
+  }
+
   own = morning.after_sending(draft)
   if own is some(evening) and evening.last_day().is_just_as_ordered() { return :already_works }
 
@@ -30,6 +54,14 @@ pub fn for_draft(morning: Season, draft: Draft) -> Hint uses nothing {
   }
 
   :next_best(best, day.points())
+}
+
+// The note fits, every line is ticked, and nothing else comes.
+spec fn works(morning: Season, draft: Draft) -> Bool {
+  if morning.is_over() or draft.order != morning.order() { return false }
+  evening = morning.after_sending(draft) else return false
+  found = evening.last_day().review
+  found.extras.is_empty() and every outcome in found.outcomes { outcome.cause is none }
 }
 
 fn tried(morning: Season, draft: Draft) -> Day {

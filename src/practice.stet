@@ -6,9 +6,21 @@ import ./season { Day, Season }
 
 // A day that was really played. `morning` is the season as it was before he read that day's note.
 pub type PastDay { pub readonly morning: Season, pub readonly draft: Draft, pub readonly real: Day }
+  claim not @morning.is_over() and @draft.order == @morning.order()
+  // That draft, on that morning, brings what it really did.
+  claim replay(@morning, @draft) == @real
 
 pub fn PastDay.new(take morning: Season, take draft: Draft, take real: Day) -> PastDay {
+  proved require not morning.is_over() and draft.order == morning.order()
+  proved require replay(morning, draft) == real
+
   PastDay { morning, draft, real }
+}
+
+// Only the claims above call this.
+fn replay(morning: Season, draft: Draft) -> Day? {
+  evening = try morning.after_sending(draft)
+  evening.last_day()
 }
 
 // A try's delivery has the season as it would have been that evening.
@@ -26,9 +38,14 @@ pub type Practice {
   pub readonly hint: Hint? = none,
   pub readonly marked: List<Size> = [],
 }
+  claim @at < @days.size and @editor.draft.order == @days[@at].draft.order
+  // Every try starts from the same morning.
+  claim every method { identical(@days, old @days) }
 
 pub fn Practice.new(take days: List<PastDay>, at: Size) -> Practice {
   require at < days.size
+  claim identical(result.days, old days) and result.at == at
+  claim result.editor.draft == result.days[at].draft
 
   Practice { editor: Editor.open(days[at].draft), days, at }
 }
@@ -41,6 +58,8 @@ pub fn Practice.open_day(edit self, at: Int) {
 }
 
 pub fn Practice.apply(edit self, command: Command) {
+  claim never panics
+
   @was_refused = false
   before = copy @editor.draft
   @editor.apply(command)
@@ -48,6 +67,11 @@ pub fn Practice.apply(edit self, command: Command) {
 }
 
 pub fn Practice.ask_for_hint(edit self) {
+  // The draft becomes the one that the hint offers, or else stays as it is. Nothing is tried.
+  claim @hint == hint.for_draft(@day().morning, old @editor.draft)
+  claim @hint is some(said) and @editor.draft == (said.draft() else old @editor.draft)
+  claim @at == old @at and identical(@page, old @page)
+
   @was_refused = false
   answer = hint.for_draft(@day().morning, @editor.draft)
   if answer.draft() is some(better) {
@@ -59,6 +83,23 @@ pub fn Practice.ask_for_hint(edit self) {
 }
 
 pub fn Practice.try_note(edit self) {
+  claim never panics
+
+  // A note that fits brings what sending it that morning would have. Any other is refused.
+  claim if @editor.draft.note().size <= @day().morning.allowance() {
+    @page is :delivery(evening)
+      and identical(@day().morning.after_sending(@editor.draft), some(evening))
+  } else {
+    @was_refused and identical(@page, old @page)
+  }
+
+  // The note that was really sent brings what it really did.
+  claim if @editor.draft == @day().draft {
+    @page is :delivery(evening) and evening.last_day() == @day().real
+  }
+
+  claim @at == old @at and identical(@editor, old @editor)
+
   tried = @day().morning.after_sending(@editor.draft)
   @was_refused = tried is none
   if tried is some(evening) { @page = :delivery(evening) }

@@ -111,6 +111,7 @@ pub fn Season.send(edit self, draft: Draft) -> Bool uses nothing {
 // Returns the season as it would be after sending this draft, or none if the note is too long.
 pub fn Season.after_sending(self, draft: Draft) -> Season? uses nothing {
   require not @is_over() and draft.order == @order()
+  claim (result is not none) == (draft.note().size <= @allowance())
 
   var later = copy self
 

@@ -25,6 +25,13 @@ const accent = Style { color: :cyan }
 
 // This runs again after every key, so change the state only inside a handler.
 pub fn show(edit app: App) {
+  // No key in practice changes the season, today's draft or the page to come back to.
+  claim if old app.practice is not none {
+    identical(app.season, old app.season)
+      and identical(app.editor, old app.editor)
+      and app.page == old app.page
+  }
+
   if edit app.practice is some(practice) {
     wants_to_leave = show_practice(edit practice, app.season)
     if wants_to_leave { app.practice = none }
