@@ -172,3 +172,12 @@ test "if any note at all works, so does one of the search's" {
       == (nearest_that_works(morning.storekeeper, Draft(order), allowance) is not none)
   }
 }
+
+test "two lines that he takes for each other don't work, though the right parcels come" {
+  set_time_limit(120s)
+  morning = Season(0)
+  order = Order(helpers.parties([(3, :pears), (4, :peas)]))
+  swapped = helpers.draft_keeping(order, ["peas", "pea"])
+  expect trial(morning, swapped) is some(note) and note.points == 21 and not note.works
+  expect_best_of(every_trial(morning, order, 9), morning, swapped, 9)
+}
