@@ -159,7 +159,7 @@ pub fn hint(answer: Hint, changes: Size, most_points: Int) -> Text {
     :next_best(_, points) =>
       "No note works. {changed}, for the next best: {points} of {most_points} points."
     :already_as_good(points) =>
-      "No note works. Yours already scores as much as the next best: {points} of {most_points}."
+      "No note works. Yours already scores {points} of {most_points}, as much as the next best."
   }
 }
 

@@ -240,7 +240,7 @@ test "if no note works, h says so and gives the next best" {
   expect note.size == 5
   expect shows_all(game.screen_after("\r"), ["He packed 5 rice, 7 carrots, 4 peas  ", "48 of 63"])
   expect game.screen_after("\rh")
-    .contains("No note works. Yours already scores as much as the next best: 48 of 63.")
+    .contains("No note works. Yours already scores 48 of 63, as much as the next best.")
   expect practice_note(game) == note and game.screen_after(escape) == last_page
 }
 
