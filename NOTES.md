@@ -1,11 +1,16 @@
 # Notes
 
 ## Open questions about the spec
-None.
+- May saving leave tomorrow with as many characters as today, or more? Half of the spare ones would
+  sometimes do that: an empty note on day 1 would give 38 after 34. But SPEC.md and rule 2 say that
+  there are fewer each day, and the request for saving doesn't mention them. So for now tomorrow
+  stops at one fewer than today, which is 33 there, and the rest is lost. That matters most from
+  day 6 on, when the plain allowances fall by only 1: a day that has just its plain allowance can
+  pass nothing on. Lifting the limit means giving up rule 2.
 
 ## Rules that must always hold
 1. No note that I send is longer than the day's allowance, and one of exactly that length goes.
-2. The allowance is smaller every day.
+2. The allowance is smaller every day, however much I save.
 3. An item that I write in full is always understood, whatever is around it.
 4. The storekeeper never peeks at what I meant, and never rolls dice. The same note, after the same
    earlier notes, brings the same delivery.
@@ -22,12 +27,19 @@ None.
     brings what it really did.
 11. What h gives me fits the allowance and does what h says. It says that no note works only when
     that's true.
+12. When my draft fits, the figure that I'm shown for tomorrow is the allowance that I get by
+    sending it.
+13. No day has less than its plain allowance, and a shorter note never leaves me fewer characters
+    tomorrow than a longer one would.
 
 ## Other rules that a player would notice
 - Four of a season's seven regular parties come each day. Each keeps to one dish, and is one guest
   larger or smaller than usual about one day in four. A party has 2 to 9 guests.
 - The order asks for every booked portion, even if the pantry has some. A line may be left out, and
   an empty note may be sent.
+- Tomorrow's allowance is its plain one, plus half of today's spare characters, rounded down, as far
+  as rule 2 allows. Carried characters may be saved again, but not into the next season.
+- The figure for tomorrow follows the draft, and is the plain allowance while that's too long.
 - Any character may be dropped, including a number or a word that isn't repeated.
 - There's no preview of how he'll read today's note, so t and h do nothing on the real writing page.
   The catalog only marks the items that the current name's letters could mean.
@@ -67,6 +79,8 @@ None.
   difference to that.
 - Practice shows the pantry, usual quantities and abbreviations of that day's morning, also under k.
   The header keeps the season's real points.
+- A day in practice has the allowance that it really had, for tries and for h. Its figure for
+  tomorrow is what the practice draft would have left, and changes no other day's allowance.
 - A day opens for practice with the draft that was really sent, the cursor on the first name and
   nothing to undo. A practice draft is forgotten once I leave it by [, ] or Escape.
 - [, ], h and Escape work on the practice draft, and not on a try's delivery. In practice, d and t
