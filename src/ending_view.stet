@@ -25,7 +25,7 @@ fn ending_page(app: App) {
 fn summary_row(day: Str, note: Str, points: Str, hungry: Str, style: Style) {
   ui.row(gap: 2, () => {
     ui.label(day, style, align: :right, width: :fixed(3))
-    ui.label(note, style, width: :fixed(allowances[0]))
+    ui.label(note, style, width: :fixed(plain_allowances[0]))
     ui.label(points, style, align: :right, width: :fixed(7))
     ui.label(hungry, style, align: :right, width: :fixed(6))
   })

@@ -74,7 +74,7 @@ test "every try brings what that note would have brought that day" (seed: Int) {
   at = rng.below(drafts.size)
   practice.open_day(at)
   for _ in 0..3 {
-    other = helpers.random_draft(edit rng, drafts[at].order, season.allowances[at])
+    other = helpers.random_draft(edit rng, drafts[at].order, season.plain_allowances[at])
     practice.trim_to(other)
     practice.try_note()
     expect practice.page == :delivery(season_after(seed, drafts[..at] + [other]))
@@ -87,7 +87,7 @@ test "a note of exactly that day's allowance can be tried, and a longer one can'
   at = each(0..10)
   practice.open_day(at)
   var draft = Draft(practice.editor.draft.order)
-  draft.drop(season.allowances[at] + 1, draft.kept.size)
+  draft.drop(season.plain_allowances[at] + 1, draft.kept.size)
   practice.trim_to(draft)
   practice.try_note()
   expect practice.was_refused and practice.page is :writing

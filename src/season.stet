@@ -7,7 +7,7 @@ import ./storekeeper { Guess, Storekeeper }
 import ./catalog { Item }
 
 // How many characters the device can send on each day. Spaces count.
-pub const allowances: List<Size> = [34, 21, 16, 13, 11, 9, 8, 7, 6, 5]
+pub const plain_allowances: List<Size> = [34, 21, 16, 13, 11, 9, 8, 7, 6, 5]
 
 // A day that has been played.
 pub data Day { note: Text, guesses: List<Guess>, review: Review, plates: List<Plate> }
@@ -19,29 +19,31 @@ pub type Season {
   pub readonly days: List<Day> = [],
 }
   // No note that was sent is longer than its day's allowance.
-  claim @days.size <= allowances.size
-  claim every at, day in @days { day.note.size <= allowances[at] }
-  claim @bookings.size == allowances.size
+  claim @days.size <= plain_allowances.size
+  claim every at, day in @days { day.note.size <= plain_allowances[at] }
+  claim @bookings.size == plain_allowances.size
   claim every parties in @bookings { orders.is_one_days_bookings(parties) }
 
 pub proof fn battery_fades() {
-  claim every day in 1..allowances.size { 0 < allowances[day] < allowances[day - 1] }
+  claim every day in 1..plain_allowances.size {
+    0 < plain_allowances[day] < plain_allowances[day - 1]
+  }
 }
 
 pub fn Season.new(seed: Int) -> Season {
   Season {
-    bookings: orders.book_season(seed, allowances.size),
+    bookings: orders.book_season(seed, plain_allowances.size),
     storekeeper: Storekeeper.new(),
     hut: Hut.new(),
   }
 }
 
-pub fn Season.is_over(self) -> Bool { @days.size == allowances.size }
+pub fn Season.is_over(self) -> Bool { @days.size == plain_allowances.size }
 
 pub fn Season.allowance(self) -> Size {
   require not @is_over()
 
-  allowances[@days.size]
+  plain_allowances[@days.size]
 }
 
 pub fn Season.order(self) -> Order {
@@ -55,7 +57,7 @@ pub fn Season.order(self) -> Order {
 pub fn Season.send(edit self, draft: Draft) -> Bool uses nothing {
   require not @is_over() and draft.order == @order()
   claim never panics
-  claim result == (draft.note().size <= allowances[old @days.size])
+  claim result == (draft.note().size <= plain_allowances[old @days.size])
   claim if not result { identical(self, old self) }
 
   // What he reads, and what he remembers of it, depend on nothing of the draft but its note.

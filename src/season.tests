@@ -9,7 +9,7 @@ fn cut_to(season: Season, size: Size) -> Draft {
 
 test "each day, a note of exactly the allowance goes, and a longer one doesn't" (seed: Int) {
   var season = Season(seed)
-  for day, allowance in allowances {
+  for day, allowance in plain_allowances {
     expect not season.send(Draft(season.order()))
     expect not season.send(cut_to(season, allowance + 1)) and season.days.size == day
     expect season.send(cut_to(season, allowance)) and season.days[day].note.size == allowance
@@ -33,7 +33,7 @@ test "after an empty note, there are only last season's beans" {
 
 test "the same notes bring the same parcels, whatever was meant" (seed: Int) {
   var season = Season(seed), stranger = Storekeeper.new()
-  for day, allowance in allowances {
+  for day, allowance in plain_allowances {
     var draft = Draft(season.order())
     draft.drop_repeated_words()
     for at in 0..draft.kept.size by 3 { draft.drop(at, at + 1) }
@@ -55,7 +55,7 @@ test "a guest scores 3 for their dish, 1 for other food and 0 for none" {
 
 test "the percentage is of every guest's points, and rounds down" (seed: Int) {
   var season = Season(seed), rng = random.new(seed), points = 0, guests = 0
-  for day, allowance in allowances {
+  for day, allowance in plain_allowances {
     order = season.order()
     guests += order.lines.sum(line => Int(line.party.size))
     expect season.send(helpers.random_draft(edit rng, order, allowance))

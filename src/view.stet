@@ -13,7 +13,7 @@ import ./orders { Line }
 import ./practice { Practice }
 import ./review { Outcome }
 import ./scraps
-import ./season { Day, Season, allowances }
+import ./season { Day, Season, plain_allowances }
 import ./storekeeper { Storekeeper }
 
 const plain = Style {}
@@ -51,7 +51,7 @@ fn show_season(edit app: App) {
       if is_dismissed() { app.go_on() }
     }
     :writing => if app.editor is some(editor) {
-      header(app.season, "Day {app.season.days.size + 1} of {allowances.size}")
+      header(app.season, "Day {app.season.days.size + 1} of {plain_allowances.size}")
       writing_page(app, editor)
       writing_keys(edit app)
     }
@@ -61,7 +61,7 @@ fn show_season(edit app: App) {
       if is_dismissed() { app.go_on() }
     }
     :delivery => {
-      header(app.season, "Day {app.season.days.size} of {allowances.size}")
+      header(app.season, "Day {app.season.days.size} of {plain_allowances.size}")
       delivery_page(app.season)
       key_hints([("Enter", "go on"), ("t", "practice"), ("↑↓", "scroll"), ("q", "quit")])
       if ui.is_pressed(:enter) { app.go_on() }

@@ -41,7 +41,7 @@ test "an entry is never cut short, however little room there is" {
 
 test "the page of all that he knows wraps a long list" {
   var app = first_day(), session = ui.Session.new((24, 60))
-  for _ in 1..allowances.size { send_carelessly(edit app) }
+  for _ in 1..plain_allowances.size { send_carelessly(edit app) }
 
   words = press(edit session, edit app, "k").replace("│", " ").words().map(word => Text(word))
   lists = Item.all.map(item => app.season.storekeeper.abbreviations_for(item))
@@ -126,7 +126,7 @@ fn keys_of(player: Player, season: Season) -> Text {
 
 test "a season is played to its end, and then the next begins" {
   var app = first_day(), session = ui.Session.new((80, 24)), screen = ""
-  for _ in allowances {
+  for _ in plain_allowances {
     screen = press(edit session, edit app, keys_of(:careful, app.season) + "\r\r")
   }
 
@@ -164,7 +164,7 @@ test "the help fits in 80 by 24, and the draft is kept while it's read" {
 test "any keys work, on any day and any screen" (days: u8, choices: List<u8>, size: (u8, u8)) {
   set_time_limit(120s)
   var app = first_day(), session = ui.Session.new((80, 24))
-  for _ in 0..Int(days) % (allowances.size + 1) { send_carelessly(edit app) }
+  for _ in 0..Int(days) % (plain_allowances.size + 1) { send_carelessly(edit app) }
 
   session.resize((Int(size.0), Int(size.1)))
   _ = press(edit session, edit app, "")
@@ -187,7 +187,7 @@ fn wander(edit session: ui.Session, edit app: App, choice: u8) {
 test "after any keys, q asks first just when there's something to lose" (choices: List<u8>) {
   set_time_limit(120s)
   var app = first_day(), session = ui.Session.new((80, 24))
-  for _ in 0..each(0, 1, allowances.size) { send_carelessly(edit app) }
+  for _ in 0..each(0, 1, plain_allowances.size) { send_carelessly(edit app) }
 
   _ = press(edit session, edit app, "")
   for choice in choices { wander(edit session, edit app, choice) }

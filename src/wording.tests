@@ -6,7 +6,7 @@ import ./explain
 import ./helpers
 import ./orders { Line }
 import ./scraps { fits }
-import ./season { Season, allowances }
+import ./season { Season, plain_allowances }
 import ./storekeeper { Guess, Parcel, Score, Storekeeper }
 
 // One line of a note that has been sent. `reader` is the storekeeper as he was before he read it.
@@ -208,7 +208,7 @@ fn Facts.truths(self) -> List<Text> {
 
 test "whatever is sent, each sentence of a reason is true" (seed: Int) {
   var season = Season(seed), rng = random.new(seed)
-  for at, allowance in allowances {
+  for at, allowance in plain_allowances {
     reader = copy season.storekeeper
     draft = helpers.random_draft(edit rng, season.order(), allowance)
     expect season.send(draft)

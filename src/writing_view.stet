@@ -138,8 +138,8 @@ fn fit_row(season: Season, editor: Editor, was_refused: Bool, if_it_fits: Str) {
 
 fn battery(season: Season) -> Text {
   day = season.days.size
-  gauge = "█".repeat(allowances.size - day) + "░".repeat(day)
-  next = allowances.get(day + 1) else return "Battery {gauge}  the last note"
+  gauge = "█".repeat(plain_allowances.size - day) + "░".repeat(day)
+  next = plain_allowances.get(day + 1) else return "Battery {gauge}  the last note"
   "Battery {gauge}  {next} tomorrow"
 }
 
