@@ -1,15 +1,17 @@
 // Two automatic players, which show that the game can be won and that it takes some thought.
 import ./draft { Draft }
 import ./review
-import ./season { Season }
+import ./season { Season, plain_allowances }
 
 pub type Player = careless | careful
 
-pub fn Player.trim(self, season: Season) -> Draft {
+// Unless it `uses_savings`, it keeps to the plain allowance, whatever was carried over.
+pub fn Player.trim(self, season: Season, uses_savings: Bool = false) -> Draft {
+  size = if uses_savings { season.allowance() } else { plain_allowances[season.days.size] }
   var draft = Draft(season.order())
   draft.drop_repeated_words()
   draft.drop_spaces()
-  while draft.note().size > season.allowance() {
+  while draft.note().size > size {
     at = match self {
       :careless => end_of_longest_line(draft)
       :careful => safest_drop(season, draft)
@@ -37,21 +39,22 @@ fn safest_drop(season: Season, draft: Draft) -> Size {
   }) else panic("the note isn't empty")
 }
 
-pub fn Player.play(self, seed: Int) -> Season {
+pub fn Player.play(self, seed: Int, uses_savings: Bool = false) -> Season {
   var played = Season(seed)
-  while not played.is_over() { expect played.send(@trim(played)) }
+  while not played.is_over() { expect played.send(@trim(played, uses_savings)) }
   played
 }
 
-fn Player.percents(self) -> List<Int> {
-  List.filled_by(20, seed => @play(seed)).map(played => played.percent())
+fn Player.percents(self, uses_savings: Bool = false) -> List<Int> {
+  List.filled_by(20, seed => @play(seed, uses_savings)).map(played => played.percent())
 }
 
 test "a careful player scores at least 90%, and sometimes 100%" {
   percents = Player.careful.percents()
   expect percents.all(percent => percent >= 90) and percents.has(100)
+  expect Player.careful.percents(uses_savings: true).all(percent => percent >= 90)
 }
 
 test "just cutting the ends off the words doesn't reach 85%" {
-  expect Player.careless.percents().all(percent => percent < 85)
+  expect Player.careless.percents(uses_savings: each(false, true)).all(percent => percent < 85)
 }

@@ -73,8 +73,9 @@ test "every try brings what that note would have brought that day" (seed: Int) {
   var practice = practice_after(seed, drafts), rng = random.new(seed +% 1)
   at = rng.below(drafts.size)
   practice.open_day(at)
+  allowance = season_after(seed, drafts[..at]).allowance()
   for _ in 0..3 {
-    other = helpers.random_draft(edit rng, drafts[at].order, season.plain_allowances[at])
+    other = helpers.random_draft(edit rng, drafts[at].order, allowance)
     practice.trim_to(other)
     practice.try_note()
     expect practice.page == :delivery(season_after(seed, drafts[..at] + [other]))
@@ -87,7 +88,7 @@ test "a note of exactly that day's allowance can be tried, and a longer one can'
   at = each(0..10)
   practice.open_day(at)
   var draft = Draft(practice.editor.draft.order)
-  draft.drop(season.plain_allowances[at] + 1, draft.kept.size)
+  draft.drop(season_after(0, random_drafts(0)[..at]).allowance() + 1, draft.kept.size)
   practice.trim_to(draft)
   practice.try_note()
   expect practice.was_refused and practice.page is :writing

@@ -96,10 +96,10 @@ test "[ and ] open the other days that were sent, each from its real draft" {
   var game = sitting(3)
   third = game.screen_after("t")
   expect third.contains("6cart3st3prbe_") and game.screen_after("]") == third
-  expect shows_all(game.screen_after("x["), ["Practice: day 2", "3pears4peas4bns6pt_", "18 of 21"])
+  expect shows_all(game.screen_after("x["), ["Practice: day 2", "3pears4peas4bns6pt_", "18 of 27"])
   expect abbreviations(game.press("")) == ["cars"]
-  expect shows_all(game.screen_after("\x1b[H{right}{right}xxxx\r"), [
-    "22 of 21", "Drop 1 more first",
+  expect shows_all(game.screen_after("\x1b[H{right}{"x".repeat(9)}\x1b[B\x1b[H{right}x\r"), [
+    "28 of 27", "Drop 1 more first",
   ])
 
   first = game.screen_after("[x")
@@ -128,24 +128,31 @@ test "in practice, q asks first just while the season is going on" {
   var game = sitting(3)
   expect game.screen_after("tq").contains("Abandon this season?") and not game.session.has_quit()
 
-  game = after_empty_notes()
+  game = after_blank_notes()
   _ = game.press("txq")
   expect game.session.has_quit()
 }
 
-// Stops on the season's last page.
-fn after_empty_notes() -> Game {
+// Stops on the season's last page, with nothing delivered and nothing taught. The first five notes
+// are padded with numbers and spaces, so that the late days have just their plain allowances.
+fn after_blank_notes() -> Game {
   var game = Game(0)
-  while not game.app.season.is_over() {
-    send(edit game, ["", "", "", ""])
-    _ = game.press("\r")
+  for size in [22, 22, 18, 13, 11, 0, 0, 0, 0, 0] {
+    var draft = Draft(game.app.season.order())
+    for at, byte in copy draft.order.text.bytes {
+      if byte.is_letter() { draft.drop(at, at + 1) }
+    }
+
+    if draft.sources().get(size) is some(at) { draft.drop(at, draft.kept.size) }
+    game.trim(draft)
+    _ = game.press("\r\r")
   }
 
   game
 }
 
 test "a season that's over can be practiced, and the next one has no past days" {
-  var game = after_empty_notes()
+  var game = after_blank_notes()
   last_page = game.screen_after("")
   expect last_page.contains("t practice")
   expect shows_all(game.screen_after("t"), ["Practice: day 10", "0 of 5 characters"])
@@ -232,7 +239,7 @@ test "a hint leaves today's draft, cursor and undo alone" {
 }
 
 test "if no note works, h says so and gives the next best" {
-  var game = after_empty_notes()
+  var game = after_blank_notes()
   last_page = game.screen_after("")
   expect game.screen_after("th")
     .contains("No note works. Changed 5 characters, for the next best: 48 of 63 points.")
@@ -245,7 +252,7 @@ test "if no note works, h says so and gives the next best" {
 }
 
 test "the next best may score every point, with food to spare" {
-  var game = after_empty_notes()
+  var game = after_blank_notes()
   expect shows_all(game.screen_after("t[[[h"), [
     "Practice: day 7",
     "8 of 8 characters",
@@ -258,7 +265,7 @@ test "the next best may score every point, with food to spare" {
 }
 
 test "the longest words and every key fit in 80 by 24" {
-  var game = after_empty_notes()
+  var game = after_blank_notes()
   screen = game.screen_after("t")
   expect screen.contains(
     "Enter try  u undo  h hint  [ ] day  k all he knows  ? help  Esc leave  q quit"

@@ -6,11 +6,17 @@ import ./review { Review }
 import ./storekeeper { Guess, Storekeeper }
 import ./catalog { Item }
 
-// How many characters the device can send on each day. Spaces count.
+// How many characters the device can send on each day, if none were carried over. Spaces count.
 pub const plain_allowances: List<Size> = [34, 21, 16, 13, 11, 9, 8, 7, 6, 5]
 
 // A day that has been played.
-pub data Day { note: Text, guesses: List<Guess>, review: Review, plates: List<Plate> }
+pub data Day {
+  allowance: Size,
+  note: Text,
+  guesses: List<Guess>,
+  review: Review,
+  plates: List<Plate>,
+}
 
 pub type Season {
   bookings: List<List<Party>>,
@@ -20,7 +26,10 @@ pub type Season {
 }
   // No note that was sent is longer than its day's allowance.
   claim @days.size <= plain_allowances.size
-  claim every at, day in @days { day.note.size <= plain_allowances[at] }
+  claim every day in @days { day.note.size <= day.allowance }
+  // No day had less than its plain allowance, and each had less than the day before.
+  claim every at, day in @days { day.allowance >= plain_allowances[at] }
+  claim every at in 1..@days.size { @days[at].allowance < @days[at - 1].allowance }
   claim @bookings.size == plain_allowances.size
   claim every parties in @bookings { orders.is_one_days_bookings(parties) }
 
@@ -43,7 +52,24 @@ pub fn Season.is_over(self) -> Bool { @days.size == plain_allowances.size }
 pub fn Season.allowance(self) -> Size {
   require not @is_over()
 
-  plain_allowances[@days.size]
+  yesterday = @days.last() else return plain_allowances[0]
+  with_savings(plain_allowances[@days.size], yesterday.allowance, yesterday.note.size)
+}
+
+// Returns the allowance that a note of this size would leave for tomorrow, or none on the last day.
+pub fn Season.allowance_tomorrow(self, note_size: Size) -> Size? {
+  require not @is_over()
+
+  with_savings(try plain_allowances.get(@days.size + 1), @allowance(), note_size)
+}
+
+// Adds half of what a note left of its `allowance` to the next day's `plain` one. A note that's too
+// long saves nothing. However much is saved, the battery still fades.
+fn with_savings(plain: Size, allowance: Size, note_size: Size) -> Size {
+  require plain < allowance
+
+  spare = max(allowance - note_size, 0)
+  min(plain + spare / 2, allowance - 1)
 }
 
 pub fn Season.order(self) -> Order {
@@ -57,7 +83,7 @@ pub fn Season.order(self) -> Order {
 pub fn Season.send(edit self, draft: Draft) -> Bool uses nothing {
   require not @is_over() and draft.order == @order()
   claim never panics
-  claim result == (draft.note().size <= plain_allowances[old @days.size])
+  claim result == (draft.note().size <= (old self).allowance())
   claim if not result { identical(self, old self) }
 
   // What he reads, and what he remembers of it, depend on nothing of the draft but its note.
@@ -100,13 +126,14 @@ pub fn Season.send(edit self, draft: Draft) -> Bool uses nothing {
   claim (old @days).is_prefix_of(@days) and @bookings == old @bookings
 
   note = draft.note()
-  if note.size > @allowance() { return false }
+  allowance = @allowance()
+  if note.size > allowance { return false }
 
   guesses = @storekeeper.read(note)
   @storekeeper.remember(guesses)
   @hut.unpack(storekeeper.parcels(guesses))
   plates = @hut.serve(@bookings[@days.size])
-  @days.push(Day { note, review: review.review(draft, guesses), guesses, plates })
+  @days.push(Day { allowance, note, review: review.review(draft, guesses), guesses, plates })
   true
 }
 

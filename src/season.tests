@@ -18,6 +18,37 @@ test "each day, a note of exactly the allowance goes, and a longer one doesn't" 
   expect season.is_over()
 }
 
+// Returns each day's allowance, up to the day after these notes.
+fn allowances_after(note_sizes: [Size]) -> List<Size> {
+  var season = Season(0)
+  for size in note_sizes { expect season.send(cut_to(season, size)) }
+  season.days.map(day => day.allowance) + [season.allowance()]
+}
+
+test "half of the spare characters carry over, rounded down, and may be used or saved again" {
+  expect allowances_after([each(33, 34)]) == [34, 21]
+  expect allowances_after([each(21, 22)]) == [34, 27]
+  expect allowances_after([21, 27]) == [34, 27, 16]
+  expect allowances_after([21, 18, 13]) == [34, 27, 20, 16]
+}
+
+test "however much is saved, tomorrow has fewer characters than today" {
+  expect allowances_after([11]) == [34, 32]
+  expect allowances_after([each(0..=10)]) == [34, 33]
+  expect allowances_after([0; 9]) == [34, 33, 32, 29, 25, 21, 18, 16, 14, 12]
+  expect allowances_after([34, 21, 16, 13, 11, 0, 0, 0, 0]) == [34, 21, 16, 13, 11, 9, 8, 7, 6, 5]
+}
+
+test "after any notes, one of exactly the allowance goes, and a longer one doesn't" (seed: Int) {
+  var season = Season(seed), rng = random.new(seed)
+  while not season.is_over() {
+    allowance = season.allowance()
+    expect season.after_sending(cut_to(season, allowance)) is not none
+    expect season.after_sending(cut_to(season, allowance + 1)) is none
+    expect season.send(cut_to(season, rng.between(0, allowance)))
+  }
+}
+
 test "dropping the repeated words is enough for a perfect first day" (seed: Int) {
   var season = Season(seed), draft = Draft(season.order())
   draft.drop_repeated_words()
@@ -33,11 +64,11 @@ test "after an empty note, there are only last season's beans" {
 
 test "the same notes bring the same parcels, whatever was meant" (seed: Int) {
   var season = Season(seed), stranger = Storekeeper.new()
-  for day, allowance in plain_allowances {
+  for day in 0..plain_allowances.size {
     var draft = Draft(season.order())
     draft.drop_repeated_words()
     for at in 0..draft.kept.size by 3 { draft.drop(at, at + 1) }
-    if draft.sources().get(allowance) is some(at) { draft.drop(at, draft.kept.size) }
+    if draft.sources().get(season.allowance()) is some(at) { draft.drop(at, draft.kept.size) }
     expect season.send(draft)
 
     guesses = stranger.read(draft.note())
@@ -55,10 +86,10 @@ test "a guest scores 3 for their dish, 1 for other food and 0 for none" {
 
 test "the percentage is of every guest's points, and rounds down" (seed: Int) {
   var season = Season(seed), rng = random.new(seed), points = 0, guests = 0
-  for day, allowance in plain_allowances {
+  for day in 0..plain_allowances.size {
     order = season.order()
     guests += order.lines.sum(line => Int(line.party.size))
-    expect season.send(helpers.random_draft(edit rng, order, allowance))
+    expect season.send(helpers.random_draft(edit rng, order, season.allowance()))
     for plate in season.days[day].plates {
       if plate.food is some(food) {
         points += if food == plate.party.dish { 3 } else { 1 }

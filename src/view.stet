@@ -5,6 +5,7 @@ import extra/term_ui as ui
 import extra/tui { Key, Run, Style }
 import ./app { App }
 import ./catalog { Item }
+import ./draft { Draft }
 import ./editor { Command, Editor }
 import ./explain
 import ./hint { Hint }

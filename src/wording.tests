@@ -208,9 +208,9 @@ fn Facts.truths(self) -> List<Text> {
 
 test "whatever is sent, each sentence of a reason is true" (seed: Int) {
   var season = Season(seed), rng = random.new(seed)
-  for at, allowance in plain_allowances {
+  for at in 0..plain_allowances.size {
     reader = copy season.storekeeper
-    draft = helpers.random_draft(edit rng, season.order(), allowance)
+    draft = helpers.random_draft(edit rng, season.order(), season.allowance())
     expect season.send(draft)
 
     day = season.days[at]

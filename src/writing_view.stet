@@ -132,14 +132,14 @@ fn fit_row(season: Season, editor: Editor, was_refused: Bool, if_it_fits: Str) {
     }
 
     ui.spacer()
-    ui.label(battery(season), style: muted)
+    ui.label(battery(season, editor.draft), style: muted)
   })
 }
 
-fn battery(season: Season) -> Text {
+fn battery(season: Season, draft: Draft) -> Text {
   day = season.days.size
   gauge = "█".repeat(plain_allowances.size - day) + "░".repeat(day)
-  next = plain_allowances.get(day + 1) else return "Battery {gauge}  the last note"
+  next = season.allowance_tomorrow(draft.note().size) else return "Battery {gauge}  the last note"
   "Battery {gauge}  {next} tomorrow"
 }
 
