@@ -40,6 +40,8 @@ pub fn Game.press(edit self, keys: Str) -> List<Text> {
   })
 }
 
+pub fn shows_all(screen: Str, parts: [Str]) -> Bool { parts.all(part => screen.contains(part)) }
+
 pub fn single_spaced(text: Str) -> Text { text.words().list().join(" ") }
 
 // Opens a page with this key, scrolls to its end and leaves it. Returns the page's text.

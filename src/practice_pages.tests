@@ -4,7 +4,7 @@ import random
 import ./catalog { Item }
 import ./draft { Draft }
 import ./explain
-import ./game { Game }
+import ./game { Game, shows_all }
 import ./helpers
 import ./hint { Hint }
 import ./season { Season }
@@ -36,8 +36,6 @@ fn sitting(day: Size) -> Game {
 
   game
 }
-
-fn shows_all(screen: Str, parts: [Str]) -> Bool { parts.all(part => screen.contains(part)) }
 
 // The words in the catalog that are neither names nor quantities.
 fn abbreviations(rows: [Text]) -> List<Text> {

@@ -1,0 +1,158 @@
+// Saves characters through the screen. The examples are in season 0, whose first order is 4 beans,
+// 7 carrots, 3 stew and 4 pears.
+import random
+import ./draft { Draft }
+import ./game { Game, shows_all }
+import ./helpers
+
+const escape = "\x1b"
+const down = "\x1b[B"
+const right = "\x1b[C"
+
+// Written out, so that a slip in the season's list would show.
+const plain: List<Size> = [34, 21, 16, 13, 11, 9, 8, 7, 6, 5]
+
+const first_notes: List<List<Text>> = [
+  ["4beans", "cars", "3stew", "4pears"],
+  ["3pears", "4peas", "4bns", "6pt"],
+  ["6cart", "3st", "3pr", "be"],
+]
+
+fn open_draft(game: Game) -> Draft {
+  game.app.practice?.editor.draft else game.app.editor?.draft else panic("a draft is open")
+}
+
+// Edits the draft that's open, in practice or not, into this one. Returns the screen.
+fn change_to(edit game: Game, draft: Draft) -> Text {
+  changes = open_draft(game).differences(draft)
+  keys = List.filled_by(draft.kept.size, at => if changes.has(at) { "x" } else { right })
+  game.screen_after("\x1b[D".repeat(draft.kept.size) + keys.join(""))
+}
+
+// Keeps just these characters of each line's number and name.
+fn keep(edit game: Game, lines: [Str]) -> Text {
+  change_to(edit game, helpers.draft_keeping(open_draft(game).order, lines))
+}
+
+// Keeps just the order's first characters.
+fn cut_to(edit game: Game, size: Size) -> Text {
+  var draft = Draft(open_draft(game).order)
+  draft.drop(size, draft.kept.size)
+  change_to(edit game, draft)
+}
+
+// Sends the first notes, and stops on this day's writing page.
+fn morning_of(day: Size) -> Game {
+  var game = Game(0)
+  for lines in first_notes[..day - 1] {
+    _ = keep(edit game, lines.map(line => line[..]))
+    _ = game.press("\r\r")
+  }
+
+  game
+}
+
+test "the figure for tomorrow follows the draft, and undo" {
+  var game = Game(0)
+  expect shows_all(game.screen_after(""), ["76 of 34 characters", " 21 tomorrow"])
+  expect shows_all(keep(edit game, ["4beans", "cars", "3stew", "4pears"]), [
+    "21 of 34", " 27 tomorrow",
+  ])
+
+  expect shows_all(game.screen_after("{down}{down}n"), ["4beans7cars3", " 27 tomorrow"])
+  expect shows_all(game.screen_after("{right.repeat(3)}x"), ["4beans7carrs3", " 26 tomorrow"])
+  expect shows_all(game.screen_after("uu"), ["4beanscars3", "21 of 34", " 27 tomorrow"])
+}
+
+test "characters that were carried over can all be used, but no more" {
+  var game = morning_of(2)
+  expect shows_all(cut_to(edit game, 28), ["28 of 27", "Drop 1 more", " 16 tomorrow"])
+  expect shows_all(game.screen_after("\r"), ["Day 2 of", "Not sent! Drop 1 more"])
+  expect shows_all(cut_to(edit game, 26), ["26 of 27", " 16 tomorrow"])
+  expect shows_all(cut_to(edit game, 27), ["27 of 27", " 16 tomorrow"])
+  expect shows_all(game.screen_after("\r\r"), ["Day 3 of", "of 16 characters"])
+}
+
+test "characters that were carried over can be saved again" {
+  var game = morning_of(2)
+  expect keep(edit game, ["3pears", "4peas", "4bns", "6pt"]).contains("18 of 27")
+  expect game.screen_after("\r\r").contains("of 20 characters")
+  expect keep(edit game, ["6cart", "3st", "3pr", "be"]).contains("13 of 20")
+  expect shows_all(game.screen_after("\r\r"), ["Day 4 of", "of 16 characters", "124 of 153"])
+}
+
+test "practice has the day's real allowance, and says what its own draft would have left" {
+  var game = morning_of(4)
+  expect shows_all(game.screen_after("dt"), ["Practice: day 3", "13 of 20", " 16 tomorrow"])
+  expect shows_all(keep(edit game, ["6carrots", "3st", "3pr", "4bns"]), [
+    "18 of 20", " 14 tomorrow",
+  ])
+
+  expect game.screen_after("h").contains("already works")
+  expect game.screen_after("\r").contains("48 of 48 points in this try")
+}
+
+test "h and tries keep to the day's real allowance, and change no other day's" {
+  var game = morning_of(4)
+  _ = game.press("dt")
+  _ = keep(edit game, ["6carrots", "3stew", "3pears", "4beans"])
+  expect shows_all(game.screen_after("\r"), ["25 of 20", "Not sent!", " 13 tomorrow"])
+  expect shows_all(game.screen_after("h"), ["Changed 5 characters", "that works", "20 of 20"])
+  expect game.screen_after("\r").count("✓") == 4
+
+  expect shows_all(game.screen_after("\r["), ["Practice: day 2", "18 of 27"])
+  _ = keep(edit game, ["3pears", "4peas", "4beans", "6pasta"])
+  expect game.screen_after("\r").count("✓") == 4
+  expect game.screen_after("\r]").contains("13 of 20")
+
+  _ = game.press(escape)
+  expect shows_all(game.screen_after("\r"), ["Day 4 of", "of 16 characters"])
+}
+
+test "full notes get the plain allowances, and nothing carries into the next season" {
+  var game = Game(0)
+  for allowance in plain[..9] {
+    expect cut_to(edit game, allowance).contains("{allowance} of {allowance} characters")
+    _ = game.press("\r\r")
+  }
+
+  for size in [6, 5, 0] {
+    screen = cut_to(edit game, size)
+    expect shows_all(screen, ["{size} of 5 characters", "the last note"])
+    expect not screen.contains("tomorrow")
+  }
+
+  expect game.screen_after("\r\r").contains("The season is over")
+  expect shows_all(game.screen_after("n"), ["Day 1 of", "of 34 characters", " 21 tomorrow"])
+}
+
+test "after an empty note, the figure is still below today's allowance" {
+  var game = Game(0)
+  expect shows_all(cut_to(edit game, 0), ["0 of 34", " 33 tomorrow"])
+  expect game.screen_after("\r\r").contains("of 33 characters")
+}
+
+// Reads the number just before these words on the screen.
+fn number_before(screen: Str, words: Str) -> Int {
+  screen.cut_text(words).0.words().last()?.to_int() else panic("no number is before {words}")
+}
+
+test "whatever is sent, the figure comes true, and practice shows the same" (seed: Int) {
+  set_time_limit(120s)
+  var game = Game(seed), rng = random.new(seed), allowance = 34
+  for plain_tomorrow in plain[1..] {
+    expect number_before(game.screen_after(""), " tomorrow") == plain_tomorrow
+
+    size = rng.between(0, allowance)
+    tomorrow = number_before(cut_to(edit game, size), " tomorrow")
+    expect tomorrow == min(plain_tomorrow + (allowance - size) / 2, allowance - 1)
+    expect number_before(game.screen_after("\r\r"), " characters") == tomorrow
+
+    practice = game.screen_after("dt")
+    expect practice.contains(" {size} of {allowance} characters")
+    expect number_before(practice, " tomorrow") == tomorrow
+    _ = game.press(escape)
+    _ = game.press("\r")
+    allowance = tomorrow
+  }
+}
