@@ -94,4 +94,5 @@
   much is left alone, whatever it keeps or brings.
 - What h said and marked stays until the draft next changes, by an edit or by u. Moving the cursor,
   trying the note, or an h that changes nothing leaves the marks.
+- While h's words are shown, the battery and its figure move up to the note's row.
 - h answers within a second.

@@ -88,7 +88,7 @@ test "practice has the day's real allowance, and says what its own draft would h
     "18 of 20", " 14 tomorrow",
   ])
 
-  expect game.screen_after("h").contains("already works")
+  expect shows_all(game.screen_after("h"), ["already works", " 14 tomorrow"])
   expect game.screen_after("\r").contains("48 of 48 points in this try")
 }
 
@@ -107,6 +107,15 @@ test "h and tries keep to the day's real allowance, and change no other day's" {
 
   _ = game.press(escape)
   expect shows_all(game.screen_after("\r"), ["Day 4 of", "of 16 characters"])
+}
+
+test "the figure stays in view with h's words, and follows h's changes" {
+  var game = morning_of(2)
+  _ = game.press("dt")
+  expect cut_to(edit game, 76).contains(" 21 tomorrow")
+  expect shows_all(game.screen_after("h"), ["Changed", "32 of 34", "pears__┃", " 22 tomorrow"])
+  expect game.screen_after("").count("Battery") == 1
+  expect game.screen_after("u").count("Battery ██████████  21 tomorrow") == 1
 }
 
 test "full notes get the plain allowances, and nothing carries into the next season" {

@@ -37,7 +37,7 @@ fn writing_keys(edit app: App) {
 }
 
 fn writing_page(app: App, editor: Editor) {
-  draft_page(app.season, editor, [], () => {
+  draft_page(app.season, editor, [], "", () => {
     fit_row(app.season, editor, app.was_refused, "It fits. Enter sends it.")
   })
 
@@ -52,8 +52,8 @@ fn writing_page(app: App, editor: Editor) {
 }
 
 // Draws what the real page and the practice page share, which is all but the last row of keys.
-// The `marked` characters stand out, and `status` draws the row under the note.
-fn draft_page(season: Season, editor: Editor, marked: [Size], status: fn()) {
+// The `marked` characters stand out, `aside` ends the note's row, and `status` draws the next.
+fn draft_page(season: Season, editor: Editor, marked: [Size], aside: Str, status: fn()) {
   ui.panel("The order", padding: (1, 0), () => {
     for line in editor.draft.order.lines { order_line(editor, line, marked) }
     ui.row(() => {
@@ -62,7 +62,7 @@ fn draft_page(season: Season, editor: Editor, marked: [Size], status: fn()) {
     })
   })
 
-  device(editor.draft.note(), season.allowance(), status)
+  device(editor.draft.note(), season.allowance(), aside, status)
 
   line = editor.line()
   catalog_panel(season.storekeeper, editor.draft.kept_between(line.name_start, line.name_end))
@@ -101,20 +101,25 @@ fn order_line(editor: Editor, line: Line, marked: [Size]) {
   })
 }
 
-fn device(note: Str, allowance: Size, status: fn()) {
+fn device(note: Str, allowance: Size, aside: Str, status: fn()) {
   excess = note.size - allowance
   title = "Your note: {note.size} of {allowance} characters"
   ui.panel(title, padding: (1, 0), border_style: if excess > 0 { bad } else { good }, () => {
     sendable = note.first_bytes(allowance)
-    ui.styled_text(
-      runs: [
-        Run { text: with_visible_spaces(sendable), style: strong },
-        Run { text: "_".repeat(allowance - sendable.size), style: muted },
-        Run { text: "┃", style: muted },
-        Run { text: with_visible_spaces(note[sendable.size..]), style: bad },
-      ],
-      wraps: false,
-    )
+    ui.row(() => {
+      ui.styled_text(
+        runs: [
+          Run { text: with_visible_spaces(sendable), style: strong },
+          Run { text: "_".repeat(allowance - sendable.size), style: muted },
+          Run { text: "┃", style: muted },
+          Run { text: with_visible_spaces(note[sendable.size..]), style: bad },
+        ],
+        wraps: false,
+        width: :fill,
+      )
+      ui.label(aside, style: muted)
+    })
+
     status()
   })
 }

@@ -19,8 +19,9 @@ fn wait_for(terminal: net.Conn, edit screen: tui.Pane, text: Str) {
   }
 }
 
-// Presses h on the practice draft, and then undoes it.
-fn time_hint(terminal: net.Conn, edit screen: tui.Pane) {
+// Presses h on the practice draft, of which the screen says `status`, and then undoes it.
+fn time_hint(terminal: net.Conn, edit screen: tui.Pane, status: Str) {
+  wait_for(terminal, edit screen, status)
   start = Clock.monotonic()
   terminal.add("h".bytes)
   wait_for(terminal, edit screen, "Changed")
@@ -28,7 +29,7 @@ fn time_hint(terminal: net.Conn, edit screen: tui.Pane) {
   if elapsed > time_limit { panic("h took {elapsed} for {screen.frame(0).text()}") }
 
   terminal.add("u".bytes)
-  wait_for(terminal, edit screen, "Battery")
+  wait_for(terminal, edit screen, status)
 }
 
 fn time_season(season: Int) {
@@ -50,10 +51,9 @@ fn time_season(season: Int) {
   for day in reverse 1..=10 {
     // It starts from the empty note that was sent, and then from the whole order.
     wait_for(terminal, edit screen, "Practice: day {day} ")
-    time_hint(terminal, edit screen)
+    time_hint(terminal, edit screen, "It fits.")
     terminal.add(toggle_every_word.bytes)
-    wait_for(terminal, edit screen, "Drop ")
-    time_hint(terminal, edit screen)
+    time_hint(terminal, edit screen, "Drop ")
     terminal.add("[".bytes)
   }
 
