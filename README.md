@@ -1,9 +1,9 @@
 # Short Note Down the Mountain
 
 A terminal game. You keep a mountain hut, and your message device sends fewer characters on each of
-ten days, from 34 down to 5. Drop letters, spaces and repeated words from the supply order until it
-fits, and see what the valley storekeeper makes of it. On the first day `6sp` brings soup, but `3sp`
-brings soap, and the guests eat whatever arrives.
+ten days, from 34 down to as few as 5. Drop letters, spaces and repeated words from the supply order
+until it fits, and see what the valley storekeeper makes of it. On the first day `6sp` brings soup,
+but `3sp` brings soap, and the guests eat whatever arrives.
 
     stet build
     tmp/main              # a season chosen at random
@@ -25,10 +25,22 @@ It needs a terminal of at least 80 by 24. A season isn't saved.
 | t | On a delivery or the season's last page, practice the last day that was sent |
 | d, ?, q | Show the last delivery, show the rules, or quit |
 
+## Saving characters
+The days' plain allowances are 34, 21, 16, 13, 11, 9, 8, 7, 6 and 5. Half of the characters that a
+note leaves unused, rounded down, are added to the next day's. So a first note of 21 leaves 13
+spare, and day 2 has 21 + 6 = 27. You may use those, or save half of them again.
+
+The battery still fades, so tomorrow always has at least one fewer than today, however much you
+save. A first note of 10 characters or fewer leaves 33. Nothing carries into the next season.
+
+The figure by the battery is what you'll have tomorrow if you send the draft as it stands. While the
+draft is too long, it's tomorrow's plain allowance.
+
 ## Practice
 Today's note has no preview, but any day that you've sent can be tried again, as often as you like.
-Practice starts from the draft that you really sent, with the pantry and the storekeeper as they
-were that morning. It never changes the season. The editing keys, k and ? work as usual.
+Practice starts from the draft that you really sent, with the allowance, the pantry and the
+storekeeper as they were that morning. The figure for tomorrow is what the practice draft would have
+left you. Practice never changes the season. The editing keys, k and ? work as usual.
 
 | Key | On the practice draft |
 |-|-|

@@ -1,8 +1,9 @@
 // The page that a game opens with, which says how to play.
 part of view
 
-const introduction: Text = "You keep a mountain hut, and can send fewer characters each day. Trim "
-  + "the order to fit. A guest scores 3 for their dish, 1 for other food, 0 for soap."
+const introduction: Text = "You keep a mountain hut. Trim each order to fit. A guest scores 3 for "
+  + "their dish, 1 for other food, 0 for soap. Half of your spare characters, rounded down, carry "
+  + "over to tomorrow, but each day still has fewer than the last."
 
 // Each of the storekeeper's rules has a heading.
 const reading_rules: List<(Text, Text)> = [
@@ -18,11 +19,7 @@ const reading_rules: List<(Text, Text)> = [
   ("", "+4 for an abbreviation he knows, or +2 for a shortening of one"),
   ("", "Ties go by the alphabet. He never guesses at an item twice."),
   ("Numbers", "A number goes to the next item. With none, he packs the usual."),
-  (
-    "Memory",
-    "He learns your quantities, and your abbreviations as he read them, right or wrong. "
-      + "Teach him while you can spare the letters.",
-  ),
+  ("Memory", "He learns quantities, and abbreviations as read, right or wrong."),
 ]
 
 const key_guide: List<(Text, Text)> = [
@@ -39,7 +36,10 @@ const key_guide: List<(Text, Text)> = [
 fn help_page() {
   ui.scroll("help", () => {
     ui.column(padding: (1, 0), () => ui.text(introduction))
-    definitions("How the storekeeper reads", reading_rules)
+    definitions(
+      "How the storekeeper reads (teach him while you can spare the letters)",
+      reading_rules,
+    )
     definitions("How to trim, and practice", key_guide)
   })
 }

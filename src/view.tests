@@ -157,6 +157,7 @@ test "on day 1, quitting has to be confirmed while a character is dropped" {
 test "the help fits in 80 by 24, and the draft is kept while it's read" {
   screen = screen_after("r?")
   expect screen.contains("You keep a mountain hut") and screen.count("╯") == 2
+  expect screen.contains("Half of your spare characters") and screen.contains("than the last.")
   expect screen.contains("practice past days") and screen.contains("and Escape leaves.")
   expect screen_after("r?\r") == screen_after("r")
 }
