@@ -1,5 +1,5 @@
 // Times h in the built program, PROGRAM, on every day of some seasons in which it has the most to
-// search.
+// search, both with the most that can be carried over and with nothing.
 import exec
 import net
 import tasks
@@ -10,6 +10,14 @@ const seasons: List<Int> = [0, 1, 19]
 
 // Drops every word of a whole order, or puts every word of an empty draft back.
 const toggle_every_word: Text = "\x1b[H" + "w".repeat(19)
+
+// The size of each day's note. The first list saves all that it can, and the second saves nothing.
+const note_sizes: List<List<Size>> = [[0; 10], [34, 21, 16, 13, 11, 0, 0, 0, 0, 0]]
+
+// Trims a whole order to its first characters, sends it and goes on.
+fn send_keys(size: Size) -> Text {
+  toggle_every_word + "\x1b[D".repeat(80) + "x".repeat(size) + "\r\r"
+}
 
 // Plays the program's output on `screen`, which is a terminal emulator, until that shows `text`.
 fn wait_for(terminal: net.Conn, edit screen: tui.Pane, text: Str) {
@@ -32,7 +40,7 @@ fn time_hint(terminal: net.Conn, edit screen: tui.Pane, status: Str) {
   wait_for(terminal, edit screen, status)
 }
 
-fn time_season(season: Int) {
+fn time_season(season: Int, sizes: [Size]) {
   program = Env.get("PROGRAM") else panic("PROGRAM isn't set")
   command = exec.any_program(program, ["--season", "{season}"])
   options = exec.Start {
@@ -47,9 +55,9 @@ fn time_season(season: Int) {
   terminal = Exec.stream(child, :input) else panic("it has no terminal")
   var screen = tui.Pane.new(80, 24, 0)
   wait_for(terminal, edit screen, "How to play")
-  terminal.add(("\r" + "{toggle_every_word}\r\r".repeat(10) + "t").bytes)
+  terminal.add(("\r" + sizes.map(size => send_keys(size)).join("") + "t").bytes)
   for day in reverse 1..=10 {
-    // It starts from the empty note that was sent, and then from the whole order.
+    // It starts from the note that was sent, and then from the rest of the order.
     wait_for(terminal, edit screen, "Practice: day {day} ")
     time_hint(terminal, edit screen, "It fits.")
     terminal.add(toggle_every_word.bytes)
@@ -64,5 +72,7 @@ fn time_season(season: Int) {
 }
 
 fn main() {
-  for season in seasons { time_season(season) }
+  for season in seasons {
+    for sizes in note_sizes { time_season(season, sizes) }
+  }
 }
