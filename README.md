@@ -71,6 +71,12 @@ quantity. He learns from every note, so teach him while you can spare the letter
 ## What's proved
 **The note**
 - A note is sent if and only if it's within the day's allowance, and that falls every day.
+- Day 1 has 34 characters. Each later day has its plain allowance and half of yesterday's spare
+  characters, rounded down, or one fewer than yesterday if that's less. No day has less than its
+  plain allowance.
+- The figure that's worked out for tomorrow is the allowance that sending the draft brings. For a
+  draft that's too long it's the plain one, and a shorter note never gets a lower one. Showing it is
+  only tested.
 - A note is the characters of today's order that were kept, in their order.
 
 **The storekeeper**
@@ -126,6 +132,8 @@ memory doesn't run out.
   reason is checked against the note.
 - That the page says how he chose each wrong item, and has the words for each wrong quantity. On
   those random seasons, what's owed for each parcel is worked out from the note and his reading.
+- That the battery shows the figure for the open draft, on the real page and in practice. On random
+  seasons it's read from the screen, and compared with the next day's allowance.
 - That the delivery page opens with the note, the parcels and the day's points in view.
 - Which characters each key drops, after random keys, and the catalog's marks, for every way to
   trim a name.
@@ -137,7 +145,8 @@ memory doesn't run out.
   characters, it's also compared with notes that keep any letters. At every real allowance, its
   answer is compared with random notes close to it. Its forecast of his reading is compared with the
   real one.
-- That h answers within a second. The built program is timed on each day of three seasons.
+- That h answers within a second. The built program is timed on each day of three seasons,
+  with the most carried over and with nothing.
 - The pages of practice, h's words and marks, and which day t, [ and ] open. Seasons are also played
   with and without random practice, and their real pages are compared.
 - When quitting asks first, after random keys.
@@ -147,7 +156,8 @@ memory doesn't run out.
 - The score, and how the regulars vary from day to day.
 - That the catalog, whose order settles ties, is alphabetical.
 - The balance. On 20 seasons, a careful automatic player scores at least 90%, and one that just cuts
-  the ends off words scores under 85%.
+  the ends off words scores under 85%, whether or not they use what's carried over. Neither tries to
+  save.
 
 That a draft is of today's order is proved for the game, and is also checked whenever one is sent.
 
@@ -158,7 +168,7 @@ That a draft is of today's order is proved for the game, and is also checked whe
 | draft, editor | Trimming an order into a note |
 | scraps, storekeeper | Splitting a note into words, and deciding what they mean |
 | review, explain | Finding the cause of each misreading, and wording it |
-| hut, season | Supper, the allowances and the score |
+| hut, season | Supper, the allowances, saving and the score |
 | practice, hint | Trying a past day again, and what h says of a draft |
 | search, forecast | Finding h's notes, by following his reading one character at a time |
 | app, view and its parts, main | The interface |

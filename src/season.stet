@@ -39,7 +39,17 @@ pub proof fn battery_fades() {
   }
 }
 
+// A shorter note never leaves fewer characters for tomorrow, even if the longer one doesn't fit.
+pub proof fn saving_never_hurts(season: Season, shorter: Size, longer: Size) {
+  require not season.is_over() and shorter <= longer
+  claim if season.allowance_tomorrow(longer) is some(after_longer) {
+    season.allowance_tomorrow(shorter) is some(after_shorter) and after_shorter >= after_longer
+  }
+}
+
 pub fn Season.new(seed: Int) -> Season {
+  claim result.days.is_empty() and result.allowance() == plain_allowances[0]
+
   Season {
     bookings: orders.book_season(seed, plain_allowances.size),
     storekeeper: Storekeeper.new(),
@@ -51,6 +61,8 @@ pub fn Season.is_over(self) -> Bool { @days.size == plain_allowances.size }
 
 pub fn Season.allowance(self) -> Size {
   require not @is_over()
+  claim result >= plain_allowances[@days.size]
+  claim if @days.last() is some(yesterday) { result < yesterday.allowance }
 
   yesterday = @days.last() else return plain_allowances[0]
   with_savings(plain_allowances[@days.size], yesterday.allowance, yesterday.note.size)
@@ -59,6 +71,10 @@ pub fn Season.allowance(self) -> Size {
 // Returns the allowance that a note of this size would leave for tomorrow, or none on the last day.
 pub fn Season.allowance_tomorrow(self, note_size: Size) -> Size? {
   require not @is_over()
+  claim (result is none) == (@days.size == plain_allowances.size - 1)
+  claim if result is some(tomorrow) and note_size > @allowance() {
+    tomorrow == plain_allowances[@days.size + 1]
+  }
 
   with_savings(try plain_allowances.get(@days.size + 1), @allowance(), note_size)
 }
@@ -85,6 +101,20 @@ pub fn Season.send(edit self, draft: Draft) -> Bool uses nothing {
   claim never panics
   claim result == (draft.note().size <= (old self).allowance())
   claim if not result { identical(self, old self) }
+
+  // Tomorrow has the allowance that was foretold for this note.
+  claim if result {
+    @days[@days.size - 1].allowance == (old self).allowance()
+      and (@is_over() or (old self).allowance_tomorrow(draft.note().size) == @allowance())
+  }
+
+  // That's its plain one and half of what's spare, unless the battery then wouldn't fade.
+  claim if result and not @is_over() {
+    @allowance() == min(
+      plain_allowances[@days.size] + ((old self).allowance() - draft.note().size) / 2,
+      (old self).allowance() - 1,
+    )
+  }
 
   // What he reads, and what he remembers of it, depend on nothing of the draft but its note.
   claim if result {
