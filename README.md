@@ -71,38 +71,41 @@ quantity. He learns from every note, so teach him while you can spare the letter
 ## What's proved
 **The note**
 - A note is sent if and only if it's within the day's allowance, and that falls every day.
-- Day 1 has 34 characters. Each later day has its plain allowance and half of yesterday's spare
+- Day 1 has its plain allowance. Each later day has its plain one and half of yesterday's spare
   characters, rounded down, or one fewer than yesterday if that's less. No day has less than its
-  plain allowance.
-- The figure that's worked out for tomorrow is the allowance that sending the draft brings. For a
-  draft that's too long it's the plain one, and a shorter note never gets a lower one. Showing it is
-  only tested.
+  plain allowance. That those are 34, 21, 16 and so on is only tested.
+- The figure for tomorrow is the allowance that sending the draft brings. For a draft that's too
+  long it's the plain one, and a shorter note never gets a lower one.
 - A note is the characters of today's order that were kept, in their order.
 
 **The storekeeper**
 - If a note has an item's name in full, he reads that item from it.
 - A whole line, such as `6 tins of soup`, `6 soup` or `6soup`, brings exactly that many, whatever is
   around it. Its letters bring nothing else, unless they begin a second name, as in `4 peasoup`.
-- He splits every note, gives points, breaks ties and uses numbers by the rules above. Each parcel
-  comes from a word of its own, and the items that he weighed for it are ranked from best to worst.
-- He remembers each parcel, and each abbreviation as he last read it. A usual quantity is the
-  commonest, and then the latest.
+- He splits every note into words, gives points and uses numbers by the rules above and in NOTES.md.
+  Each parcel comes from a word of its own. For a shortened word he takes the item with the most
+  points of those that he hasn't packed, or in a tie the first in his catalog.
+- He remembers each parcel, and each abbreviation as he last read it. A usual quantity is the one
+  that he has packed most often, counting the catalog's figure once. The latest wins a tie.
 - What he reads and remembers depends only on the note and on what he remembered before.
 
-**The review**
-- Each day's review compares that day's draft with his reading of it.
-- A line has a cause if and only if it didn't bring exactly what it asked for. NOTES.md says which
-  letters count as the line's. A whole line never has one.
+**Ticks, crosses and reasons**
+- Each day's ticks and crosses come from comparing that day's draft with his reading of it.
+- A line gets a tick if and only if its letters brought its dish in the right quantity. NOTES.md
+  says which letters count as the line's. A whole line always gets a tick.
 - A line is never said to have brought nothing if any of its letters brought what it asked for.
-- Each cause is true of the draft and of his reading. src/review_rules.stet says what that means.
-- Each extra, and each parcel under a line that asked for another quantity, has a true cause for its
-  quantity: he had no number, the line's went to another parcel, or he used a named line's.
-- Each parcel is reported, under a line or as an extra, and each one that's reported really came.
+- Every cross has a reason, which is true of the draft and of his reading. src/review_rules.stet
+  says what that means.
+- A parcel in the wrong quantity, or one made of leftover letters, also has a true reason for its
+  quantity: he had no number, the line's number went to another parcel, or he used a certain line's.
+- Every parcel is reported, under a line or as leftover letters, and each one that's reported really
+  came.
 
 **The hut**
 - It gets exactly the parcels that he packed, and loses only what's eaten.
 - Supper has one plate for each guest of today's four parties, who all booked different dishes.
-- Nobody goes hungry while there's food, or makes do while their own dish is left.
+- Nobody goes hungry if any food is left after supper, or makes do if their own dish is. That nobody
+  else is given their dish first is only tested.
 
 **Practice**
 - Neither starting practice nor any key in it changes the season, today's draft with its cursor and
@@ -111,24 +114,29 @@ quantity. He learns from every note, so teach him while you can spare the letter
   changes those.
 - A try is refused if and only if it's too long. Otherwise it brings just what sending that note on
   that morning would have, so the real draft brings what it really did.
-- h says that a draft already works if and only if it does, and then leaves it alone. It never puts
-  the next best in place of a draft that fits and scores as much. The points that it gives are those
-  of the draft that it leaves you with.
+- h says that a draft already works if and only if it does, and then leaves it alone.
+- h never puts the next best in place of a draft that fits and scores as much. The points that it
+  states are those of the draft that it leaves you with.
 
 Each note that h gives is checked on every call, by trying it: that it fits, and that it works or,
-for the next best, brings only dishes in the order. Finding the note is only tested.
+for the next best, brings only dishes in the order. Its search is only tested. So it isn't proved
+that its note is the nearest or scores most, or that it's right when it says that no note works.
 
-Neither editing a draft nor sending or trying it can panic, including the reading, the review and
-supper.
+**Panics**
+- The editing keys can't panic, nor can sending or trying a draft, including the reading, the
+  reasons and supper. That doesn't cover h, putting the reasons into words, or drawing the screen.
 
-Apart from the first rule of practice, the proofs stop at the game's state, and don't reach the
-screen. They assume that Stet's libraries work as they say, that each call comes to an end, and that
+**Where the proofs stop**
+
+The proofs are about what the game works out. That the screen shows it, and that each key does the
+right job, is only tested, apart from the first rule of practice. So is adding up the score. The
+proofs assume that Stet's libraries work as they say, that each call comes to an end, and that
 memory doesn't run out.
 
 ## What's only tested
-- The words for each cause, and that the delivery page shows them. Seasons of random notes are
+- The words for each reason, and that the delivery page shows them. Seasons of random notes are
   played at 80 by 24, and each page is scrolled to its end and compared with the order and the
-  parcels. Those notes bring up every kind of cause. On more random seasons, each sentence of a
+  parcels. Those notes bring up every kind of reason. On more random seasons, each sentence of a
   reason is checked against the note.
 - That the page says how he chose each wrong item, and has the words for each wrong quantity. On
   those random seasons, what's owed for each parcel is worked out from the note and his reading.
@@ -158,8 +166,6 @@ memory doesn't run out.
 - The balance. On 20 seasons, a careful automatic player scores at least 90%, and one that just cuts
   the ends off words scores under 85%, whether or not they use what's carried over. Neither tries to
   save.
-
-That a draft is of today's order is proved for the game, and is also checked whenever one is sent.
 
 ## The code
 | In src/ | What it has |
