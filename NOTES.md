@@ -1,16 +1,12 @@
 # Notes
 
 ## Open questions about the spec
-- May saving leave tomorrow with as many characters as today, or more? Half of the spare ones would
-  sometimes do that: an empty note on day 1 would give 38 after 34. But SPEC.md and rule 2 say that
-  there are fewer each day, and the request for saving doesn't mention them. So for now tomorrow
-  stops at one fewer than today, which is 33 there, and the rest is lost. That matters most from
-  day 6 on, when the plain allowances fall by only 1: a day that has just its plain allowance can
-  pass nothing on. Lifting the limit means giving up rule 2.
+None.
 
 ## Rules that must always hold
 1. No note that I send is longer than the day's allowance, and one of exactly that length goes.
-2. The allowance is smaller every day, however much I save.
+2. Tomorrow always has at least one fewer character than today, even where half of the spare ones
+   would give more.
 3. An item that I write in full is always understood, whatever is around it.
 4. The storekeeper never peeks at what I meant, and never rolls dice. The same note, after the same
    earlier notes, brings the same delivery.

@@ -141,6 +141,17 @@ test "after an empty note, the figure is still below today's allowance" {
   expect game.screen_after("\r\r").contains("of 33 characters")
 }
 
+test "a late day with just its plain allowance can pass nothing on" {
+  var game = Game(0)
+  for size in plain[..5] {
+    _ = cut_to(edit game, size)
+    _ = game.press("\r\r")
+  }
+
+  expect shows_all(cut_to(edit game, 0), ["Day 6 of", " 0 of 9 characters", " 8 tomorrow"])
+  expect shows_all(game.screen_after("\r\r"), ["Day 7 of", " of 8 characters"])
+}
+
 // Reads the number just before these words on the screen.
 fn number_before(screen: Str, words: Str) -> Int {
   screen.cut_text(words).0.words().last()?.to_int() else panic("no number is before {words}")
