@@ -6,6 +6,7 @@ import ./draft { Draft }
 import ./view
 
 const down = "\x1b[B"
+const right = "\x1b[C"
 
 // A game on the smallest terminal that it's meant for.
 pub data Game { app: App, session: ui.Session = ui.Session.new((80, 24)) }
@@ -70,4 +71,32 @@ pub fn Game.trim(edit self, draft: Draft) {
 pub fn Game.play_day(edit self, draft: Draft) -> Text {
   @trim(draft)
   @read_page("\r")
+}
+
+pub fn Game.open_draft(self) -> Draft {
+  @app.practice?.editor.draft else @app.editor?.draft else panic("a draft is open")
+}
+
+// Edits the draft that's open, in practice or not, into this one. Returns the screen.
+pub fn Game.change_to(edit self, draft: Draft) -> Text {
+  changes = @open_draft().differences(draft)
+  keys = List.filled_by(draft.kept.size, at => if changes.has(at) { "x" } else { right })
+  @screen_after("\x1b[D".repeat(draft.kept.size) + keys.join(""))
+}
+
+// Keeps just the order's first characters.
+pub fn Game.cut_to(edit self, size: Size) -> Text {
+  var draft = Draft(@open_draft().order)
+  draft.drop(size, draft.kept.size)
+  @change_to(draft)
+}
+
+// Plays a day for each size, with that many of the order's first characters, and goes on.
+pub fn Game.send_cuts(edit self, sizes: [Size]) {
+  for size in sizes {
+    var draft = Draft(@app.season.order())
+    draft.drop(size, draft.kept.size)
+    @trim(draft)
+    _ = @press("\r\r")
+  }
 }

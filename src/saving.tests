@@ -1,7 +1,6 @@
 // Saves characters through the screen. The examples are in season 0, whose first order is 4 beans,
 // 7 carrots, 3 stew and 4 pears.
 import random
-import ./draft { Draft }
 import ./game { Game, shows_all }
 import ./helpers
 
@@ -18,27 +17,9 @@ const first_notes: List<List<Text>> = [
   ["6cart", "3st", "3pr", "be"],
 ]
 
-fn open_draft(game: Game) -> Draft {
-  game.app.practice?.editor.draft else game.app.editor?.draft else panic("a draft is open")
-}
-
-// Edits the draft that's open, in practice or not, into this one. Returns the screen.
-fn change_to(edit game: Game, draft: Draft) -> Text {
-  changes = open_draft(game).differences(draft)
-  keys = List.filled_by(draft.kept.size, at => if changes.has(at) { "x" } else { right })
-  game.screen_after("\x1b[D".repeat(draft.kept.size) + keys.join(""))
-}
-
 // Keeps just these characters of each line's number and name.
 fn keep(edit game: Game, lines: [Str]) -> Text {
-  change_to(edit game, helpers.draft_keeping(open_draft(game).order, lines))
-}
-
-// Keeps just the order's first characters.
-fn cut_to(edit game: Game, size: Size) -> Text {
-  var draft = Draft(open_draft(game).order)
-  draft.drop(size, draft.kept.size)
-  change_to(edit game, draft)
+  game.change_to(helpers.draft_keeping(game.open_draft().order, lines))
 }
 
 // Sends the first notes, and stops on this day's writing page.
@@ -66,10 +47,10 @@ test "the figure for tomorrow follows the draft, and undo" {
 
 test "characters that were carried over can all be used, but no more" {
   var game = morning_of(2)
-  expect shows_all(cut_to(edit game, 28), ["28 of 27", "Drop 1 more", " 16 tomorrow"])
+  expect shows_all(game.cut_to(28), ["28 of 27", "Drop 1 more", " 16 tomorrow"])
   expect shows_all(game.screen_after("\r"), ["Day 2 of", "Not sent! Drop 1 more"])
-  expect shows_all(cut_to(edit game, 26), ["26 of 27", " 16 tomorrow"])
-  expect shows_all(cut_to(edit game, 27), ["27 of 27", " 16 tomorrow"])
+  expect shows_all(game.cut_to(26), ["26 of 27", " 16 tomorrow"])
+  expect shows_all(game.cut_to(27), ["27 of 27", " 16 tomorrow"])
   expect shows_all(game.screen_after("\r\r"), ["Day 3 of", "of 16 characters"])
 }
 
@@ -112,7 +93,7 @@ test "h and tries keep to the day's real allowance, and change no other day's" {
 test "the figure stays in view with h's words, and follows h's changes" {
   var game = morning_of(2)
   _ = game.press("dt")
-  expect cut_to(edit game, 76).contains(" 21 tomorrow")
+  expect game.cut_to(76).contains(" 21 tomorrow")
   expect shows_all(game.screen_after("h"), ["Changed", "32 of 34", "pears__┃", " 22 tomorrow"])
   expect game.screen_after("").count("Battery") == 1
   expect game.screen_after("u").count("Battery ██████████  21 tomorrow") == 1
@@ -121,12 +102,12 @@ test "the figure stays in view with h's words, and follows h's changes" {
 test "full notes get the plain allowances, and nothing carries into the next season" {
   var game = Game(0)
   for allowance in plain[..9] {
-    expect cut_to(edit game, allowance).contains("{allowance} of {allowance} characters")
+    expect game.cut_to(allowance).contains("{allowance} of {allowance} characters")
     _ = game.press("\r\r")
   }
 
   for size in [6, 5, 0] {
-    screen = cut_to(edit game, size)
+    screen = game.cut_to(size)
     expect shows_all(screen, ["{size} of 5 characters", "the last note"])
     expect not screen.contains("tomorrow")
   }
@@ -137,18 +118,14 @@ test "full notes get the plain allowances, and nothing carries into the next sea
 
 test "after an empty note, the figure is still below today's allowance" {
   var game = Game(0)
-  expect shows_all(cut_to(edit game, 0), ["0 of 34", " 33 tomorrow"])
+  expect shows_all(game.cut_to(0), ["0 of 34", " 33 tomorrow"])
   expect game.screen_after("\r\r").contains("of 33 characters")
 }
 
 test "a late day with just its plain allowance can pass nothing on" {
   var game = Game(0)
-  for size in plain[..5] {
-    _ = cut_to(edit game, size)
-    _ = game.press("\r\r")
-  }
-
-  expect shows_all(cut_to(edit game, 0), ["Day 6 of", " 0 of 9 characters", " 8 tomorrow"])
+  game.send_cuts(plain[..5])
+  expect shows_all(game.cut_to(0), ["Day 6 of", " 0 of 9 characters", " 8 tomorrow"])
   expect shows_all(game.screen_after("\r\r"), ["Day 7 of", " of 8 characters"])
 }
 
@@ -164,7 +141,7 @@ test "whatever is sent, the figure comes true, and practice shows the same" (see
     expect number_before(game.screen_after(""), " tomorrow") == plain_tomorrow
 
     size = rng.between(0, allowance)
-    tomorrow = number_before(cut_to(edit game, size), " tomorrow")
+    tomorrow = number_before(game.cut_to(size), " tomorrow")
     expect tomorrow == min(plain_tomorrow + (allowance - size) / 2, allowance - 1)
     expect number_before(game.screen_after("\r\r"), " characters") == tomorrow
 
