@@ -100,3 +100,10 @@ pub fn Game.send_cuts(edit self, sizes: [Size]) {
     _ = @press("\r\r")
   }
 }
+
+// Stops on the last page of a season in which nothing was saved for the late days.
+pub fn finished_season(seed: Int) -> Game {
+  var game = Game(seed)
+  game.send_cuts([34, 21, 16, 13, 11, 0, 0, 0, 0, 0])
+  game
+}

@@ -4,7 +4,7 @@ import random
 import ./catalog { Item }
 import ./draft { Draft }
 import ./explain
-import ./game { Game, shows_all }
+import ./game { Game, finished_season, shows_all }
 import ./helpers
 import ./hint { Hint }
 import ./season { Season }
@@ -247,6 +247,42 @@ test "if no note works, h says so and gives the next best" {
   expect game.screen_after("\rh")
     .contains("No note works. Yours already scores 48 of 63, as much as the next best.")
   expect practice_note(game) == note and game.screen_after(escape) == last_page
+}
+
+// Edits the draft to keep just these characters of each line. A dot is one that's dropped.
+fn keep_only(edit game: Game, lines: [Str]) {
+  bookings = game.open_draft().order.lines.map(line => (line.party.size, line.party.dish))
+  _ = game.change_to(helpers.draft_of(bookings, lines.join("")))
+}
+
+test "h says whether a draft scores as much as the next best, or more" {
+  var game = finished_season(10)
+  expect game.screen_after("").contains("Points: 124 of 786")
+  expect game.screen_after("th").contains("Changed 4 characters, for the next best: 63 of 78")
+  expect game.open_draft().order.text
+    == "7 bags of carrots and 5 bags of oats and 6 tins of corn and 8 tins of soup"
+  expect game.screen_after("h")
+    .contains("No note works. Yours already scores 63 of 78, as much as the next best.")
+
+  (nothing, soup) = ("...................", "............u.")
+  keep_only(edit game, [".......o..c....t...n..", nothing, nothing, soup])
+  expect game.screen_after("h")
+    .contains("No note works. Yours scores 78 of 78, more than the next best's 63.")
+  expect practice_note(game) == "octnu" and marks(edit game) == ""
+  expect game.screen_after("\r").contains("78 of 78 points in this try")
+
+  _ = game.press("\r")
+  carrots = "...............t......"
+  keep_only(edit game, [carrots, "..........o.t......", ".............n.....", soup])
+  expect game.screen_after("h")
+    .contains("No note works. Yours scores 64 of 78, more than the next best's 63.")
+  expect practice_note(game) == "totnu"
+  expect game.screen_after("\r").contains("He packed 8 stew, 5 oats, 6 corn, 8 soup")
+
+  _ = game.press("\r")
+  keep_only(edit game, [carrots, nothing, nothing, soup])
+  expect game.screen_after("\r").contains("32 of 78 points in this try")
+  expect game.screen_after("\rh").contains("Changed 2 characters, for the next best: 63 of 78")
 }
 
 test "the next best may score every point, with food to spare" {
