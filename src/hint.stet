@@ -23,7 +23,8 @@ pub fn for_draft(morning: Season, draft: Draft) -> Hint uses nothing {
 
   claim if result is :works(nearest) { works(morning, nearest) }
   claim if result is :next_best(best, points) {
-    morning.after_sending(best) is some(evening)
+    best == next_best_note(morning, draft)
+      and morning.after_sending(best) is some(evening)
       and evening.last_day().has_only_dishes()
       and evening.last_day().points() == points
   }
@@ -33,20 +34,20 @@ pub fn for_draft(morning: Season, draft: Draft) -> Hint uses nothing {
     own.last_day().points() < points
   }
 
+  // What's said of a draft that's left alone is true of its points and of the next best's.
   claim if result is :already_as_good(points) {
-    morning.after_sending(draft) is some(own) and own.last_day().points() == points
+    scores(morning, draft, points) and scores(morning, next_best_note(morning, draft), points)
   }
 
   own = morning.after_sending(draft)
   if own is some(evening) and evening.last_day().is_just_as_ordered() { return :already_works }
 
-  (reader, allowance) = (morning.storekeeper, morning.allowance())
-  if search.nearest_that_works(reader, draft, allowance) is some(nearest) {
+  if search.nearest_that_works(morning.storekeeper, draft, morning.allowance()) is some(nearest) {
     if not tried(morning, nearest).is_just_as_ordered() { panic("the search's note doesn't work") }
     return :works(nearest)
   }
 
-  best = search.best_scoring(reader, morning.hut, draft, allowance)
+  best = next_best_note(morning, draft)
   day = tried(morning, best)
   if not day.has_only_dishes() { panic("the search's note brings something else") }
   if own is some(evening) and evening.last_day().points() >= day.points() {
@@ -62,6 +63,18 @@ spec fn works(morning: Season, draft: Draft) -> Bool {
   evening = morning.after_sending(draft) else return false
   found = evening.last_day().review
   found.extras.is_empty() and every outcome in found.outcomes { outcome.cause is none }
+}
+
+// The note fits, and earns just these points.
+spec fn scores(morning: Season, draft: Draft, points: Int) -> Bool {
+  if morning.is_over() or draft.order != morning.order() { return false }
+  morning.after_sending(draft) is some(evening) and evening.last_day().points() == points
+}
+
+fn next_best_note(morning: Season, draft: Draft) -> Draft {
+  require not morning.is_over()
+
+  search.best_scoring(morning.storekeeper, morning.hut, draft, morning.allowance())
 }
 
 fn tried(morning: Season, draft: Draft) -> Day {
