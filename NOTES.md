@@ -22,7 +22,7 @@ None.
 10. A try brings just what that note would have brought that day, so the note that I really sent
     brings what it really did.
 11. What h gives me fits the allowance and does what h says. It says that no note works only when
-    that's true.
+    that's true. Whatever it says about my draft's points and the next best's is true.
 12. When my draft fits, the figure that I'm shown for tomorrow is the allowance that I get by
     sending it.
 13. No day has less than its plain allowance, and a shorter note never leaves me fewer characters
@@ -87,7 +87,7 @@ None.
   one.
 - The next best, like a note that works, keeps only numbers, letters of names and single spaces. Of
   those that score most, it's the nearest, and then the shortest. A draft that fits and scores as
-  much is left alone, whatever it keeps or brings.
+  much or more is left alone, whatever it keeps or brings.
 - What h said and marked stays until the draft next changes, by an edit or by u. Moving the cursor,
   trying the note, or an h that changes nothing leaves the marks.
 - While h's words are shown, the battery and its figure move up to the note's row.

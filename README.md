@@ -53,8 +53,12 @@ A note works if it fits, every line is ticked and nothing else comes. The notes 
 only numbers, letters of the names and single spaces. The nearest is the one that drops or puts back
 the fewest characters, and then the shortest. Late in a season there may be none that works. Then h
 says so, and gives the next best: the note that scores most, of those that bring only dishes in the
-order. It leaves your draft alone if that already works, or fits and scores as much as the next
-best.
+order. It leaves your draft alone if that already works, or fits and scores at least as much as the
+next best.
+
+The next best is chosen from those same notes, so it isn't always the best there is. A note that
+keeps letters of other words, or brings other food, may score more. If yours does, h says so, with
+both figures.
 
 ## How the storekeeper reads
 He takes any name in full as it stands. Elsewhere he reads on while the letters could be one word,
@@ -115,8 +119,9 @@ quantity. He learns from every note, so teach him while you can spare the letter
 - A try is refused if and only if it's too long. Otherwise it brings just what sending that note on
   that morning would have, so the real draft brings what it really did.
 - h says that a draft already works if and only if it does, and then leaves it alone.
-- h never puts the next best in place of a draft that fits and scores as much. The points that it
-  states are those of the draft that it leaves you with.
+- h never puts the next best in place of a draft that fits and scores at least as much. The points
+  that it states are those that your draft, or the next best that it found, really scores. It says
+  "as much" only if the two are equal, and "more" only if yours is higher.
 
 Each note that h gives is checked on every call, by trying it: that it fits, and that it works or,
 for the next best, brings only dishes in the order. Its search is only tested. So it isn't proved

@@ -160,6 +160,9 @@ pub fn hint(answer: Hint, changes: Size, most_points: Int) -> Text {
       "No note works. {changed}, for the next best: {points} of {most_points} points."
     :already_as_good(points) =>
       "No note works. Yours already scores {points} of {most_points}, as much as the next best."
+    :already_better(points, next_best_points) =>
+      "No note works. Yours scores {points} of {most_points}, "
+        + "more than the next best's {next_best_points}."
   }
 }
 

@@ -3,12 +3,13 @@ import ./draft { Draft }
 import ./search
 import ./season { Day, Season }
 
-// The last two are for a day on which no note works.
+// The last three are for a day on which no note works.
 pub type Hint =
   | already_works
   | works(nearest: Draft)
   | next_best(best: Draft, points: Int)
   | already_as_good(points: Int)
+  | already_better(points: Int, next_best_points: Int)
 
 pub fn for_draft(morning: Season, draft: Draft) -> Hint uses nothing {
   require not morning.is_over() and draft.order == morning.order()
@@ -39,6 +40,12 @@ pub fn for_draft(morning: Season, draft: Draft) -> Hint uses nothing {
     scores(morning, draft, points) and scores(morning, next_best_note(morning, draft), points)
   }
 
+  claim if result is :already_better(points, next_best_points) {
+    scores(morning, draft, points)
+      and scores(morning, next_best_note(morning, draft), next_best_points)
+      and points > next_best_points
+  }
+
   own = morning.after_sending(draft)
   if own is some(evening) and evening.last_day().is_just_as_ordered() { return :already_works }
 
@@ -50,8 +57,10 @@ pub fn for_draft(morning: Season, draft: Draft) -> Hint uses nothing {
   best = next_best_note(morning, draft)
   day = tried(morning, best)
   if not day.has_only_dishes() { panic("the search's note brings something else") }
-  if own is some(evening) and evening.last_day().points() >= day.points() {
-    return :already_as_good(evening.last_day().points())
+  if own is some(evening) {
+    points = evening.last_day().points()
+    if points > day.points() { return :already_better(points, day.points()) }
+    if points == day.points() { return :already_as_good(points) }
   }
 
   :next_best(best, day.points())
@@ -86,6 +95,6 @@ fn tried(morning: Season, draft: Draft) -> Day {
 pub fn Hint.draft(self) -> Draft? {
   match self {
     :works(draft) | :next_best(draft, _) => draft
-    :already_works | :already_as_good(_) => none
+    :already_works | :already_as_good(_) | :already_better(_, _) => none
   }
 }

@@ -41,6 +41,12 @@ fn neighbors(edit rng: random.Rng, draft: Draft) -> List<Draft> {
   })
 }
 
+// The whole order never fits, so h can't leave that alone.
+fn points_offered(morning: Season) -> Int {
+  :next_best(_, points) = for_draft(morning, Draft(morning.order())) else panic("no note works")
+  points
+}
+
 fn expect_true_hint(morning: Season, draft: Draft, edit rng: random.Rng) {
   hint = for_draft(morning, draft)
   expect (hint is :already_works) == works(morning, draft)
@@ -64,7 +70,11 @@ fn expect_true_hint(morning: Season, draft: Draft, edit rng: random.Rng) {
       expect (day_after(morning, draft)?.points() else -1) < points
       expect for_draft(morning, best) == :already_as_good(points)
     }
-    :already_as_good(points) => expect day.points() == points
+    :already_as_good(points) => expect day.points() == points and points_offered(morning) == points
+    :already_better(points, next_best_points) => {
+      expect day.points() == points and points_offered(morning) == next_best_points
+      expect points > next_best_points
+    }
   }
 
   for rival in rivals {

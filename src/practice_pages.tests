@@ -305,7 +305,13 @@ test "the longest words and every key fit in 80 by 24" {
     "Enter try  u undo  h hint  [ ] day  k all he knows  ? help  Esc leave  q quit"
   )
   draft = Draft(Season(0).order())
-  hint: Hint = each(:already_works, :works(draft), :next_best(draft, 108), :already_as_good(108))
+  hint: Hint = each(
+    :already_works,
+    :works(draft),
+    :next_best(draft, 108),
+    :already_as_good(108),
+    :already_better(108, 107),
+  )
   expect explain.hint(hint, 79, 108).size <= 76
 }
 
