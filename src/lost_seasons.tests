@@ -21,3 +21,24 @@ test "n asks before it starts the next season" {
   expect game.open_draft().order.lines.map(line => "{line.party.size} {line.party.dish.name}")
     == ["3 pasta", "4 cheese", "4 peas", "8 beans"]
 }
+
+test "only y, in answer to a question, loses days that were sent" (choices: List<u8>) {
+  set_time_limit(120s)
+  var game = Game(0)
+  game.send_cuts(List.filled(each(1, 9, 10), 0))
+  for choice in choices {
+    (screen, before) = (game.screen_after(""), copy game.app.season)
+    events = game.session.active_events()
+    event = events[choice % events.size]
+    game.session.send_event(event)
+    _ = game.press("")
+
+    if game.session.has_quit()
+        or game.app.season.days.first_items(before.days.size) != before.days {
+      was_asked = screen.contains(question) or screen.contains("Abandon this season?")
+      expect (was_asked and event is :key(:char('y'), :plain))
+        or (before.is_over() and event is :key(:char('q'), :plain))
+      return
+    }
+  }
+}
