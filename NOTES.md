@@ -27,6 +27,8 @@ None.
     sending it.
 13. No day has less than its plain allowance, and a shorter note never leaves me fewer characters
     tomorrow than a longer one would.
+14. I'm asked before any key throws away days that I've sent, except Ctrl-C, or q on a finished
+    season.
 
 ## Other rules that a player would notice
 - Four of a season's seven regular parties come each day. Each keeps to one dish, and is one guest
@@ -73,6 +75,9 @@ None.
 - Quitting asks first, on any page, from when the first note is sent until the last one is. Before
   that, it asks whenever the draft has a character dropped. Ctrl-C never asks. Practice makes no
   difference to that.
+- On the last page, n always asks before it starts the next season, whose number is one higher.
+  While it asks, only y, n, Escape and Ctrl-C do anything, so q doesn't quit and Ctrl-Z doesn't
+  suspend.
 - Practice shows the pantry, usual quantities and abbreviations of that day's morning, also under k.
   The header keeps the season's real points.
 - A day in practice has the allowance that it really had, for tries and for h. Its figure for

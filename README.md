@@ -23,6 +23,7 @@ It needs a terminal of at least 80 by 24. A season isn't saved.
 | Enter | Send the note, or go on |
 | k | Show every usual quantity and abbreviation, and the whole pantry. Enter or Escape goes back |
 | t | On a delivery or the season's last page, practice the last day that was sent |
+| n | On the season's last page, ask to start the next season. y starts it, and n or Escape goes back |
 | d, ?, q | Show the last delivery, show the rules, or quit |
 
 ## Saving characters
@@ -127,6 +128,10 @@ Each note that h gives is checked on every call, by trying it: that it fits, and
 for the next best, brings only dishes in the order. Its search is only tested. So it isn't proved
 that its note is the nearest or scores most, or that it's right when it says that no note works.
 
+**Keeping a season**
+- While the game runs, no key removes or changes a day that was sent, unless the question about the
+  next season is open. That it's on the screen then, and that only y starts it, is only tested.
+
 **Panics**
 - The editing keys can't panic, nor can sending or trying a draft, including the reading, the
   reasons and supper. That doesn't cover h, putting the reasons into words, or drawing the screen.
@@ -134,9 +139,9 @@ that its note is the nearest or scores most, or that it's right when it says tha
 **Where the proofs stop**
 
 The proofs are about what the game works out. That the screen shows it, and that each key does the
-right job, is only tested, apart from the first rule of practice. So is adding up the score. The
-proofs assume that Stet's libraries work as they say, that each call comes to an end, and that
-memory doesn't run out.
+right job, is only tested, apart from the first rule of practice and the one on keeping a season. So
+is adding up the score. The proofs assume that Stet's libraries work as they say, that each call
+comes to an end, and that memory doesn't run out.
 
 ## What's only tested
 - The words for each reason, and that the delivery page shows them. Seasons of random notes are
@@ -162,7 +167,7 @@ memory doesn't run out.
   with the most carried over and with nothing.
 - The pages of practice, h's words and marks, and which day t, [ and ] open. Seasons are also played
   with and without random practice, and their real pages are compared.
-- When quitting asks first, after random keys.
+- When quitting asks first, and that no key loses days without asking, after random keys.
 - The other screens, and undo. Drawing isn't proved free of panics, but is tried with random keys on
   screens of random sizes.
 - That everyone who can have their own dish is served first, and what the others make do with.

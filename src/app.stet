@@ -14,6 +14,7 @@ pub type App {
   // The player has just tried to send a note that's too long.
   pub readonly was_refused: Bool = false,
   pub is_confirming_quit: Bool = false,
+  pub is_confirming_next_season: Bool = false,
   past_days: List<PastDay> = [],
   // While this is open it covers `page`, which is where the player comes back to.
   pub practice: Practice? = none,

@@ -22,6 +22,19 @@ test "n asks before it starts the next season" {
     == ["3 pasta", "4 cheese", "4 peas", "8 beans"]
 }
 
+test "while it asks, other keys do nothing" {
+  var game = finished_season(0)
+  (asking, before) = (game.runs_after("n"), copy game.app)
+  var keys = ["A", "B", "C", "D", "H", "F", "3~", "5~", "6~"].map(code => "{escape}[{code}")
+  for byte in u8(0)..128 {
+    if byte is not 'y' | 'n' | '\x1b' | '\x03' { keys.push("{Char(byte)}") }
+  }
+
+  for key in keys {
+    expect game.runs_after(key) == asking and game.app == before and not game.session.has_quit()
+  }
+}
+
 test "only y, in answer to a question, loses days that were sent" (choices: List<u8>) {
   set_time_limit(120s)
   var game = Game(0)

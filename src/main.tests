@@ -43,3 +43,11 @@ test "--season chooses the guests"
   Stdin.after(2s, "q")
   expect main() == 0 and Stdout.out.contains("76 of 34 characters")
 }
+
+test "Ctrl-C doesn't wait for an answer about the next season" {
+  run_as_written()
+  empty_note = "\x1b[H{"w".repeat(19)}\r\r"
+  Stdin.after(1s, "\r{empty_note.repeat(10)}n")
+  Stdin.after(2s, "\x03")
+  expect main() == 130 and Stdout.out.contains("Start the next season?")
+}

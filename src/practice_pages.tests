@@ -156,7 +156,7 @@ test "a season that's over can be practiced, and the next one has no past days" 
   expect shows_all(game.screen_after("t"), ["Practice: day 10", "0 of 5 characters"])
   expect game.screen_after(escape) == last_page
 
-  _ = game.press("n")
+  _ = game.press("ny")
   expect game.screen_after("r\rt[").contains("Practice: day 1 ")
 }
 

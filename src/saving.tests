@@ -113,7 +113,7 @@ test "full notes get the plain allowances, and nothing carries into the next sea
   }
 
   expect game.screen_after("\r\r").contains("The season is over")
-  expect shows_all(game.screen_after("n"), ["Day 1 of", "of 34 characters", " 21 tomorrow"])
+  expect shows_all(game.screen_after("ny"), ["Day 1 of", "of 34 characters", " 21 tomorrow"])
 }
 
 test "after an empty note, the figure is still below today's allowance" {

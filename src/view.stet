@@ -33,6 +33,9 @@ pub fn show(edit app: App) {
       and app.page == old app.page
   }
 
+  // The days that were sent are all kept, unless the question about the next season was open.
+  claim old app.is_confirming_next_season or (old app.season.days).is_prefix_of(app.season.days)
+
   if edit app.practice is some(practice) {
     wants_to_leave = show_practice(edit practice, app.season)
     if wants_to_leave { app.practice = none }
@@ -72,7 +75,8 @@ fn show_season(edit app: App) {
       header(app.season, "The season is over")
       ending_page(app)
       key_hints([("n", "next season"), ("d", "last delivery"), ("t", "practice"), ("q", "quit")])
-      if ui.is_pressed(:char('n')) { app.start_next_season() }
+      if app.is_confirming_next_season { return next_season_question(edit app) }
+      if ui.is_pressed(:char('n')) { app.is_confirming_next_season = true }
       if ui.is_pressed(:char('d')) { app.show_last_delivery() }
       if ui.is_pressed(:char('t')) { app.start_practice() }
     }
