@@ -13,11 +13,11 @@ test "n asks before it starts the next season" {
   expect game.screen_after("\rtdq") == asking and not game.session.has_quit()
 
   expect game.runs_after("n") == last_page and game.screen_after("").contains("124 of 786")
-  expect game.screen_after("t").contains("Practice: day 10")
+  expect shows_all(game.screen_after("t"), ["Practice: day 10", "Season 10 "])
   _ = game.press(escape)
   expect game.screen_after("n") == asking and game.runs_after(escape) == last_page
 
-  expect shows_all(game.screen_after("ny"), ["Day 1 of 10", " of 34 characters"])
+  expect shows_all(game.screen_after("ny"), ["Day 1 of 10", "Season 11 ", " of 34 characters"])
   expect game.open_draft().order.lines.map(line => "{line.party.size} {line.party.dish.name}")
     == ["3 pasta", "4 cheese", "4 peas", "8 beans"]
 }

@@ -44,10 +44,36 @@ test "--season chooses the guests"
   expect main() == 0 and Stdout.out.contains("76 of 34 characters")
 }
 
+// Drops every word of the order, sends what's left and goes on.
+const empty_note: Text = "\x1b[H" + "w".repeat(19) + "\r\r"
+
 test "Ctrl-C doesn't wait for an answer about the next season" {
   run_as_written()
-  empty_note = "\x1b[H{"w".repeat(19)}\r\r"
   Stdin.after(1s, "\r{empty_note.repeat(10)}n")
   Stdin.after(2s, "\x03")
   expect main() == 130 and Stdout.out.contains("Start the next season?")
+}
+
+// Sends two empty notes, and presses Ctrl-C. Returns all that was drawn.
+fn two_days(arguments: List<Text>) -> Text {
+  Stdout.out.clear()
+  Stdin.after(1s, "\r")
+  Stdin.after(2s, empty_note)
+  Stdin.after(3s, empty_note)
+  Stdin.after(4s, "\x03")
+  with Env = FakeEnv { vars: Map(), arguments } { expect main() == 130 }
+  Stdout.out.utf8_lossy()
+}
+
+test "after Ctrl-C, the number that a random season showed brings it back" {
+  run_as_written()
+  drawn = two_days([])
+  expect drawn.contains("Season ") and drawn.contains("for the ")
+  number = drawn.cut_text("Season ").1?.words().first() else panic("a number follows")
+  expect two_days(["--season", number]) == drawn
+}
+
+test "the longest number that --season takes is shown whole" {
+  run_as_written()
+  expect two_days(["--season", "-9223372036854775808"]).contains("Season -9223372036854775808")
 }
