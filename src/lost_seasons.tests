@@ -1,4 +1,5 @@
 // A season isn't saved, so these check through the screen that it's hard to lose one.
+import ./catalog { Item }
 import ./game { Game, finished_season, shows_all }
 
 const escape = "\x1b"
@@ -54,4 +55,39 @@ test "only y, in answer to a question, loses days that were sent" (choices: List
       return
     }
   }
+}
+
+fn number_shown(screen: Str) -> Int? { screen.cut_text("Season ").1?.words().first()?.to_int() }
+
+// Plays the season beside one that's started from the number on its first writing page.
+fn expect_number_brings_it_back(edit game: Game) {
+  first_page = game.screen_after("")
+  expect first_page.contains("Season ")
+  number = number_shown(first_page) else panic("the number isn't whole")
+  var again = Game(number)
+  while not game.app.season.is_over() {
+    expect game.app.season.order() == again.app.season.order()
+    real = game.screen_after("")
+    game.send_cuts([0])
+    again.send_cuts([0])
+    for screen in [real, game.screen_after("dt")] {
+      expect number_shown(screen) == number and shows_all(screen, ["The order", "q quit"])
+      expect Item.all.all(item => screen.contains("{item.name.pad_end(8)}"))
+    }
+
+    _ = game.press(escape)
+    _ = game.press("\r")
+  }
+}
+
+test "each writing page has the number that brings the same guests on all ten days" (seed: Int) {
+  set_time_limit(120s)
+  var game = Game(seed)
+  expect_number_brings_it_back(edit game)
+}
+
+test "so does the next season's, even after the largest number" {
+  var game = finished_season(each(-1, Int.max_value()))
+  _ = game.press("ny")
+  expect_number_brings_it_back(edit game)
 }
