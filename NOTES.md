@@ -29,6 +29,7 @@ None.
     tomorrow than a longer one would.
 14. I'm asked before any key throws away days that I've sent, except Ctrl-C, or q on a finished
     season.
+15. The number on my writing page, given to `--season`, brings the same guests on all ten days.
 
 ## Other rules that a player would notice
 - Four of a season's seven regular parties come each day. Each keeps to one dish, and is one guest

@@ -9,7 +9,10 @@ but `3sp` brings soap, and the guests eat whatever arrives.
     tmp/main              # a season chosen at random
     tmp/main --season 7   # the same guests every time
 
-It needs a terminal of at least 80 by 24. A season isn't saved.
+It needs a terminal of at least 80 by 24.
+
+A season isn't saved, but the writing page shows its number above the order, as in "Season 7". Give
+that to `--season` to start again with the same guests.
 
 ## Keys
 | Key | What it does |
@@ -131,6 +134,8 @@ that its note is the nearest or scores most, or that it's right when it says tha
 **Keeping a season**
 - While the game runs, no key removes or changes a day that was sent, unless the question about the
   next season is open. That it's on the screen then, and that only y starts it, is only tested.
+- A season keeps the number that it was started with, and that alone settles the guests of all ten
+  days. That the writing page shows it, and that `--season` reads it, is only tested.
 
 **Panics**
 - The editing keys can't panic, nor can sending or trying a draft, including the reading, the
@@ -139,8 +144,8 @@ that its note is the nearest or scores most, or that it's right when it says tha
 **Where the proofs stop**
 
 The proofs are about what the game works out. That the screen shows it, and that each key does the
-right job, is only tested, apart from the first rule of practice and the one on keeping a season. So
-is adding up the score. The proofs assume that Stet's libraries work as they say, that each call
+right job, is only tested, apart from the first rule of practice and the first on keeping a season.
+So is adding up the score. The proofs assume that Stet's libraries work as they say, that each call
 comes to an end, and that memory doesn't run out.
 
 ## What's only tested

@@ -7,7 +7,6 @@ pub type Page = help | writing | knowledge | delivery | ending
 
 // `editor` has today's draft, and is none once the season is over.
 pub type App {
-  pub readonly seed: Int,
   pub readonly season: Season,
   pub readonly editor: Editor?,
   pub readonly page: Page = :help,
@@ -35,11 +34,11 @@ pub type App {
 
 pub fn App.new(seed: Int) -> App {
   season = Season(seed)
-  App { seed, editor: Editor(season.order()), season }
+  App { editor: Editor(season.order()), season }
 }
 
 pub fn App.start_next_season(edit self) {
-  self = App(@seed +% 1)
+  self = App(@season.seed +% 1)
   @go_on()
 }
 

@@ -1,9 +1,8 @@
 // The page that sums up a season.
 part of view
 
-fn ending_page(app: App) {
-  season = app.season
-  ui.panel("Season {app.seed}", height: :fill, padding: (1, 0), () => {
+fn ending_page(season: Season) {
+  ui.panel("Season {season.seed}", height: :fill, padding: (1, 0), () => {
     summary_row("Day", "Note", "Points", "Hungry", muted)
     for at, day in season.days {
       summary_row(

@@ -19,6 +19,8 @@ pub data Day {
 }
 
 pub type Season {
+  // The number that the player sees, and can give to --season.
+  pub readonly seed: Int,
   bookings: List<List<Party>>,
   pub readonly storekeeper: Storekeeper,
   pub readonly hut: Hut,
@@ -30,6 +32,8 @@ pub type Season {
   // No day had less than its plain allowance, and each had less than the day before.
   claim every at, day in @days { day.allowance >= plain_allowances[at] }
   claim every at in 1..@days.size { @days[at].allowance < @days[at - 1].allowance }
+  // The number alone settles who comes on each day.
+  claim @bookings == orders.book_season(@seed, plain_allowances.size)
   claim @bookings.size == plain_allowances.size
   claim every parties in @bookings { orders.is_one_days_bookings(parties) }
 
@@ -48,9 +52,11 @@ pub proof fn saving_never_hurts(season: Season, shorter: Size, longer: Size) {
 }
 
 pub fn Season.new(seed: Int) -> Season {
+  claim result.seed == seed
   claim result.days.is_empty() and result.allowance() == plain_allowances[0]
 
   Season {
+    seed,
     bookings: orders.book_season(seed, plain_allowances.size),
     storekeeper: Storekeeper.new(),
     hut: Hut.new(),
@@ -152,8 +158,8 @@ pub fn Season.send(edit self, draft: Draft) -> Bool uses nothing {
     today.review == review.review(draft, today.guesses)
   }
 
-  // The earlier days and the bookings stay as they were.
-  claim (old @days).is_prefix_of(@days) and @bookings == old @bookings
+  // The earlier days, the number and the bookings stay as they were.
+  claim (old @days).is_prefix_of(@days) and @seed == old @seed and @bookings == old @bookings
 
   note = draft.note()
   allowance = @allowance()

@@ -73,7 +73,7 @@ fn show_season(edit app: App) {
     }
     :ending => {
       header(app.season, "The season is over")
-      ending_page(app)
+      ending_page(app.season)
       key_hints([("n", "next season"), ("d", "last delivery"), ("t", "practice"), ("q", "quit")])
       if app.is_confirming_next_season { return next_season_question(edit app) }
       if ui.is_pressed(:char('n')) { app.is_confirming_next_season = true }

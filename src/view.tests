@@ -133,7 +133,7 @@ test "a season is played to its end, and then the next begins" {
   expect screen.contains("You scored {Player.careful.play(0).percent()}%")
   expect app.season.days.all(day => screen.contains(day.note))
   expect press(edit session, edit app, "d").contains("The mule is back")
-  expect press(edit session, edit app, "\rny").contains("Day 1 of 10") and app.seed == 1
+  expect press(edit session, edit app, "\rny").contains("Day 1 of 10") and app.season.seed == 1
 }
 
 test "quitting in the middle of a season has to be confirmed" {

@@ -54,7 +54,7 @@ fn writing_page(app: App, editor: Editor) {
 // Draws what the real page and the practice page share, which is all but the last row of keys.
 // The `marked` characters stand out, `aside` ends the note's row, and `status` draws the next.
 fn draft_page(season: Season, editor: Editor, marked: [Size], aside: Str, status: fn()) {
-  ui.panel("The order", padding: (1, 0), () => {
+  ui.panel("The order, Season {season.seed}", padding: (1, 0), () => {
     for line in editor.draft.order.lines { order_line(editor, line, marked) }
     ui.row(() => {
       ui.label("In the pantry: ", style: muted)
