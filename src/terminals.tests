@@ -1,5 +1,5 @@
 // Plays on terminals that differ from the usual one.
-import ./game { Game, shows_all }
+import ./game { Game, finished_season, shows_all }
 
 const notice = "Needs 80 by 24"
 const title = " ▲ Short Note Down the Mountain"
@@ -34,4 +34,49 @@ test "the notice comes and goes with the size, and the draft, cursor and undo ar
   expect game.runs_after("") == unresized.runs_after("x")
   expect game.screen_after("u").contains("76 of 34")
   expect game.resized(120, 23).starts_with(notice)
+}
+
+fn expect_right_top_row(edit game: Game, columns: Int, rows: Int) {
+  screen = game.resized(columns, rows)
+  if columns < 80 or rows < 24 {
+    expect screen.starts_with(notice.first_bytes(columns)) and not screen.contains("▲")
+  } else {
+    expect screen.starts_with(title) and not screen.contains(notice)
+  }
+}
+
+test "every page says when the terminal is too small, with as much of the notice as fits" {
+  set_time_limit(120s)
+  var game = Game(0)
+  _ = game.press("r\r\r")
+  keys = each("", "?", "k", "d", "dt", "dt?", "dtk", "dt\r", "the last page")
+  if keys == "the last page" { game = finished_season(0) } else { _ = game.press(keys) }
+
+  before = game.runs_after("")
+  for columns in [1, 2, 13, 14, 15, 16, 20, 40, 79, 80, 81, 200] {
+    for rows in [1, 2, 3, 12, 23, 24, 25] { expect_right_top_row(edit game, columns, rows) }
+  }
+
+  _ = game.resized(80, 24)
+  expect game.runs_after("") == before
+}
+
+// A question takes the top row of a terminal that has fewer than five.
+type Rows = Int where 5 <= it <= 40
+type Columns = Int where 1 <= it <= 120
+
+test "keys do the same, whatever the size is at the time" (steps: List<(u8, Columns, Rows)>) {
+  set_time_limit(120s)
+  var game = Game(0)
+  game.send_cuts(List.filled(each(0, 1, 10), 0))
+  var unresized = copy game
+  for (choice, columns, rows) in steps {
+    expect_right_top_row(edit game, columns, rows)
+    events = unresized.session.active_events()
+    game.session.send_event(events[choice % events.size])
+    unresized.session.send_event(events[choice % events.size])
+    _ = (game.screen_after(""), unresized.screen_after(""))
+    expect game.app == unresized.app
+    if game.session.has_quit() { return }
+  }
 }
