@@ -9,7 +9,8 @@ but `3sp` brings soap, and the guests eat whatever arrives.
     tmp/main              # a season chosen at random
     tmp/main --season 7   # the same guests every time
 
-It needs a terminal of at least 80 by 24.
+It needs a terminal of at least 80 by 24. On a smaller one you can still play, but parts of a page
+may be missing, and the top row says "Needs 80 by 24" in place of the title until you make room.
 
 A season isn't saved, but the writing page shows its number above the order, as in "Season 7". Give
 that to `--season` to start again with the same guests.
@@ -173,6 +174,7 @@ comes to an end, and that memory doesn't run out.
 - The pages of practice, h's words and marks, and which day t, [ and ] open. Seasons are also played
   with and without random practice, and their real pages are compared.
 - When quitting asks first, and that no key loses days without asking, after random keys.
+- That every page says when the terminal is too small, and that resizing changes nothing in the game.
 - The other screens, and undo. Drawing isn't proved free of panics, but is tried with random keys on
   screens of random sizes.
 - That everyone who can have their own dish is served first, and what the others make do with.

@@ -4,8 +4,8 @@ part of view
 const practice_mark = Style { color: :yellow, bold: true, reverse: true }
 
 // Only the header reads the `real` season. Returns whether the player has asked to leave practice.
-fn show_practice(edit practice: Practice, real: Season) -> Bool {
-  header(real, " Practice: day {practice.at + 1} ", practice_mark)
+fn show_practice(edit practice: Practice, real: Season, is_too_small: Bool) -> Bool {
+  header(real, is_too_small, " Practice: day {practice.at + 1} ", practice_mark)
   match practice.page {
     :help => {
       help_page()

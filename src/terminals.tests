@@ -39,7 +39,9 @@ test "the notice comes and goes with the size, and the draft, cursor and undo ar
 fn expect_right_top_row(edit game: Game, columns: Int, rows: Int) {
   screen = game.resized(columns, rows)
   if columns < 80 or rows < 24 {
-    expect screen.starts_with(notice.first_bytes(columns)) and not screen.contains("▲")
+    // A frame's text leaves out the spaces at the end of a row.
+    top_row = screen.cut('\n').0.pad_end(columns)
+    expect top_row.starts_with(notice.first_bytes(columns)) and not screen.contains("▲")
   } else {
     expect screen.starts_with(title) and not screen.contains(notice)
   }

@@ -17,6 +17,10 @@ import ./scraps
 import ./season { Day, Season, plain_allowances }
 import ./storekeeper { Storekeeper }
 
+const min_columns = 80
+const min_rows = 24
+const size_notice: Text = "Needs {min_columns} by {min_rows}"
+
 const plain = Style {}
 const strong = Style { bold: true }
 const muted = Style { dim: true }
@@ -36,43 +40,46 @@ pub fn show(edit app: App) {
   // The days that were sent are all kept, unless the question about the next season was open.
   claim old app.is_confirming_next_season or (old app.season.days).is_prefix_of(app.season.days)
 
-  if edit app.practice is some(practice) {
-    wants_to_leave = show_practice(edit practice, app.season)
-    if wants_to_leave { app.practice = none }
-  } else {
-    show_season(edit app)
-  }
+  ui.with_size((columns, rows) => {
+    is_too_small = columns < min_columns or rows < min_rows
+    if edit app.practice is some(practice) {
+      wants_to_leave = show_practice(edit practice, app.season, is_too_small)
+      if wants_to_leave { app.practice = none }
+    } else {
+      show_season(edit app, is_too_small)
+    }
+  })
 
   quit_keys(edit app)
 }
 
-fn show_season(edit app: App) {
+fn show_season(edit app: App, is_too_small: Bool) {
   match app.page {
     :help => {
-      header(app.season, "How to play")
+      header(app.season, is_too_small, "How to play")
       help_page()
       key_hints([("Enter", "play"), ("↑↓", "scroll"), ("q", "quit")])
       if is_dismissed() { app.go_on() }
     }
     :writing => if app.editor is some(editor) {
-      header(app.season, "Day {app.season.days.size + 1} of {plain_allowances.size}")
+      header(app.season, is_too_small, "Day {app.season.days.size + 1} of {plain_allowances.size}")
       writing_page(app, editor)
       writing_keys(edit app)
     }
     :knowledge => {
-      header(app.season, "All that he knows")
+      header(app.season, is_too_small, "All that he knows")
       knowledge_page(app.season)
       if is_dismissed() { app.go_on() }
     }
     :delivery => {
-      header(app.season, "Day {app.season.days.size} of {plain_allowances.size}")
+      header(app.season, is_too_small, "Day {app.season.days.size} of {plain_allowances.size}")
       delivery_page(app.season)
       key_hints([("Enter", "go on"), ("t", "practice"), ("↑↓", "scroll"), ("q", "quit")])
       if ui.is_pressed(:enter) { app.go_on() }
       if ui.is_pressed(:char('t')) { app.start_practice() }
     }
     :ending => {
-      header(app.season, "The season is over")
+      header(app.season, is_too_small, "The season is over")
       ending_page(app.season)
       key_hints([("n", "next season"), ("d", "last delivery"), ("t", "practice"), ("q", "quit")])
       if app.is_confirming_next_season { return next_season_question(edit app) }
@@ -108,14 +115,28 @@ fn quit_keys(edit app: App) {
   })
 }
 
-fn header(season: Season, stage: Str, stage_style: Style = accent) {
+fn header(season: Season, is_too_small: Bool, stage: Str, stage_style: Style = accent) {
   ui.row(gap: 3, padding: (1, 0), () => {
-    ui.label("▲ Short Note Down the Mountain", style: strong)
+    if is_too_small {
+      show_size_notice()
+    } else {
+      ui.label("▲ Short Note Down the Mountain", style: strong)
+    }
+
     ui.label(stage, style: stage_style)
     ui.spacer()
     if not season.days.is_empty() {
       ui.label("Points: {season.points()} of {season.most_points()}")
     }
+  })
+}
+
+// A crowded row cuts its labels short, so this only keeps a place there, and draws over the corner.
+fn show_size_notice() {
+  width: ui.Length = :fixed(size_notice.size)
+  ui.label("", width: width)
+  ui.overlay(:top_left, width, height: :fixed(1), () => {
+    ui.canvas((edit frame) => frame.put(0, 0, size_notice, Style { ..bad, bold: true }))
   })
 }
 
