@@ -1,5 +1,6 @@
 // Plays on terminals that differ from the usual one.
 import ./game { Game, finished_season, shows_all }
+import ./helpers
 
 const notice = "Needs 80 by 24"
 const title = " ▲ Short Note Down the Mountain"
@@ -81,4 +82,19 @@ test "keys do the same, whatever the size is at the time" (steps: List<(u8, Colu
     expect game.app == unresized.app
     if game.session.has_quit() { return }
   }
+}
+
+const ctrl_h = "\x08"
+
+test "Ctrl-H drops the character before, as Backspace does" {
+  var game = Game(0)
+  expect shows_all(game.screen_after(ctrl_h + ctrl_h), ["74 of 34", "4·tins·obeans"])
+  expect shows_all(game.screen_after("u"), ["75 of 34", "4·tins·ofbeans"])
+}
+
+test "in practice too, where it isn't taken for h" {
+  var game = Game(0)
+  game.trim(helpers.draft_keeping(game.open_draft().order, ["4beans", "cars", "3stew", "4pears"]))
+  screen = game.screen_after("\rt\x1b[C{ctrl_h}")
+  expect shows_all(screen, ["Practice: day 1", "4eanscars3stew4pears_", "It fits. Enter tries it"])
 }
