@@ -1,4 +1,5 @@
 // Plays on terminals that differ from the usual one.
+import ./editor { Command }
 import ./game { Game, finished_season, shows_all }
 import ./helpers
 
@@ -97,4 +98,39 @@ test "in practice too, where it isn't taken for h" {
   game.trim(helpers.draft_keeping(game.open_draft().order, ["4beans", "cars", "3stew", "4pears"]))
   screen = game.screen_after("\rt\x1b[C{ctrl_h}")
   expect shows_all(screen, ["Practice: day 1", "4eanscars3stew4pears_", "It fits. Enter tries it"])
+}
+
+// What terminals send for each editing key that isn't a plain character.
+const key_codes: List<(Command, List<Text>)> = [
+  (:drop_previous, ["\x7f", "\x08"]),
+  (:toggle_character, ["\x1b[3~"]),
+  (:next_word, ["\t"]),
+  (:up, ["\x1b[A", "\x1bOA"]),
+  (:down, ["\x1b[B", "\x1bOB"]),
+  (:right, ["\x1b[C", "\x1bOC"]),
+  (:left, ["\x1b[D", "\x1bOD"]),
+  (:home, ["\x1b[H", "\x1bOH", "\x1b[1~", "\x1b[7~"]),
+  (:end, ["\x1b[F", "\x1bOF", "\x1b[4~", "\x1b[8~"]),
+]
+
+test "a key does its job and no other, whichever code the terminal sends" (choices: List<u8>) {
+  set_time_limit(120s)
+  var game = Game(0)
+  _ = game.press(each("", "r\rt"))
+  for choice in choices {
+    (command, codes) = key_codes[choice % key_codes.size]
+    var expected = copy game.app
+    if edit expected.practice is some(practice) {
+      practice.apply(command)
+    } else {
+      expected.apply(command)
+    }
+
+    before = copy game
+    for code in codes {
+      game = copy before
+      _ = game.press(code)
+      expect game.app == expected
+    }
+  }
 }
