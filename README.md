@@ -20,7 +20,7 @@ that to `--season` to start again with the same guests.
 |-|-|
 | Arrows, Home, End, Tab | Move through the order. Tab goes to the next word |
 | Space, x or Delete | Drop a character, or put it back |
-| Backspace | Drop the character before |
+| Backspace or Ctrl-H | Drop the character before |
 | w, n | Drop or put back the word, or the line's number |
 | r, s | Drop all the repeated words (tins, bags, jars, of, and), or all the spaces |
 | u | Undo |
@@ -160,7 +160,7 @@ comes to an end, and that memory doesn't run out.
   seasons it's read from the screen, and compared with the next day's allowance.
 - That the delivery page opens with the note, the parcels and the day's points in view.
 - Which characters each key drops, after random keys, and the catalog's marks, for every way to
-  trim a name.
+  trim a name. The editing keys are also tried with the other codes that terminals send for them.
 - That the writing page shows only whole abbreviations and stores, with a count of the rest, and
   that k shows them all. Both pages are read at 80 by 24 on each day of random seasons.
 - That h finds the nearest note that works, or the next best, and says that none works only when

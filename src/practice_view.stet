@@ -33,10 +33,7 @@ fn show_practice(edit practice: Practice, real: Season, is_too_small: Bool) -> B
 }
 
 fn practice_keys(edit practice: Practice) {
-  for (key, command) in editing_keys {
-    if ui.is_pressed(key) { practice.apply(command) }
-  }
-
+  if pressed_command() is some(command) { practice.apply(command) }
   if ui.is_pressed(:enter) { practice.try_note() }
   if ui.is_pressed(:char('h')) { practice.ask_for_hint() }
   if ui.is_pressed(:char('[')) { practice.open_day(practice.at - 1) }

@@ -26,11 +26,17 @@ const editing_keys: List<(Key, Command)> = [
   (:char('u'), :undo),
 ]
 
-fn writing_keys(edit app: App) {
+fn pressed_command() -> Command? {
   for (key, command) in editing_keys {
-    if ui.is_pressed(key) { app.apply(command) }
+    if ui.is_pressed(key) { return command }
   }
 
+  // Some terminals send this for Backspace.
+  if ui.is_pressed(:char('h'), mods: :ctrl) { :drop_previous } else { none }
+}
+
+fn writing_keys(edit app: App) {
+  if pressed_command() is some(command) { app.apply(command) }
   if ui.is_pressed(:enter) { app.send() }
   if ui.is_pressed(:char('d')) { app.show_last_delivery() }
   if ui.is_pressed(:char('k')) { app.show_knowledge() }
