@@ -197,6 +197,11 @@ test "after any keys, q asks first just when there's something to lose" (choices
   is_at_stake = app.editor is some(editor)
     and (app.season.days.size > 0 or editor.draft.note() != app.season.order().text)
   screen = press(edit session, edit app, "q")
+  if before.contains("Start the next season?") {
+    expect screen == before and not session.has_quit()
+    _ = press(edit session, edit app, "nq")
+  }
+
   expect session.has_quit() == not is_at_stake
   if is_at_stake {
     expect screen.contains("Abandon this season?") and press(edit session, edit app, "n") == before
