@@ -98,5 +98,5 @@ None.
   trying the note, or an h that changes nothing leaves the marks.
 - While h's words are shown, the battery and its figure move up to the note's row.
 - h answers within a second.
-- The notice of a small terminal starts in the first column, and is cut off with no "…". With fewer
-  than five rows, a question's box may cover it.
+- The notice of a small terminal starts in the first column, and is cut off with no "…". It covers
+  any question whose box reaches that corner.

@@ -49,24 +49,31 @@ fn expect_right_top_row(edit game: Game, columns: Int, rows: Int) {
   }
 }
 
-test "every page says when the terminal is too small, with as much of the notice as fits" {
-  set_time_limit(120s)
-  var game = Game(0)
-  _ = game.press("r\r\r")
-  keys = each("", "?", "k", "d", "dt", "dt?", "dtk", "dt\r", "the last page")
-  if keys == "the last page" { game = finished_season(0) } else { _ = game.press(keys) }
-
+fn expect_right_at_all_sizes(edit game: Game) {
   before = game.runs_after("")
   for columns in [1, 2, 13, 14, 15, 16, 20, 40, 79, 80, 81, 200] {
-    for rows in [1, 2, 3, 12, 23, 24, 25] { expect_right_top_row(edit game, columns, rows) }
+    for rows in [1, 2, 3, 5, 12, 23, 24, 25] { expect_right_top_row(edit game, columns, rows) }
   }
 
   _ = game.resized(80, 24)
   expect game.runs_after("") == before
 }
 
-// A question takes the top row of a terminal that has fewer than five.
-type Rows = Int where 5 <= it <= 40
+test "every page says when the terminal is too small, with as much of the notice as fits" {
+  set_time_limit(120s)
+  var game = Game(0)
+  _ = game.press("r\r\r")
+  _ = game.press(each("", "?", "k", "d", "q", "dt", "dt?", "dtk", "dt\r"))
+  expect_right_at_all_sizes(edit game)
+}
+
+test "so does the last page, even while it asks" {
+  var game = finished_season(0)
+  _ = game.press(each("", "n"))
+  expect_right_at_all_sizes(edit game)
+}
+
+type Rows = Int where 1 <= it <= 40
 type Columns = Int where 1 <= it <= 120
 
 test "keys do the same, whatever the size is at the time" (steps: List<(u8, Columns, Rows)>) {

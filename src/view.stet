@@ -48,9 +48,10 @@ pub fn show(edit app: App) {
     } else {
       show_season(edit app, is_too_small)
     }
-  })
 
-  quit_keys(edit app)
+    quit_keys(edit app)
+    if is_too_small { show_size_notice() }
+  })
 }
 
 fn show_season(edit app: App, is_too_small: Bool) {
@@ -118,7 +119,7 @@ fn quit_keys(edit app: App) {
 fn header(season: Season, is_too_small: Bool, stage: Str, stage_style: Style = accent) {
   ui.row(gap: 3, padding: (1, 0), () => {
     if is_too_small {
-      show_size_notice()
+      ui.label("", width: :fixed(size_notice.size))  // The notice is drawn over this.
     } else {
       ui.label("▲ Short Note Down the Mountain", style: strong)
     }
@@ -131,11 +132,9 @@ fn header(season: Season, is_too_small: Bool, stage: Str, stage_style: Style = a
   })
 }
 
-// A crowded row cuts its labels short, so this only keeps a place there, and draws over the corner.
+// This is drawn last and on top, since a crowded header would cut it short and a dialog cover it.
 fn show_size_notice() {
-  width: ui.Length = :fixed(size_notice.size)
-  ui.label("", width: width)
-  ui.overlay(:top_left, width, height: :fixed(1), () => {
+  ui.overlay(:top_left, width: :fixed(size_notice.size), height: :fixed(1), () => {
     ui.canvas((edit frame) => frame.put(0, 0, size_notice, Style { ..bad, bold: true }))
   })
 }
