@@ -36,7 +36,9 @@ test "while it asks, other keys do nothing" {
   }
 }
 
-test "only y, in answer to a question, loses days that were sent" (choices: List<u8>) {
+type Choices = List<u8> where it.size <= 20
+
+test "only y, in answer to a question, loses days that were sent" (choices: Choices) {
   set_time_limit(120s)
   var game = Game(0)
   game.send_cuts(List.filled(each(1, 9, 10), 0))

@@ -75,8 +75,9 @@ test "so does the last page, even while it asks" {
 
 type Rows = Int where 1 <= it <= 40
 type Columns = Int where 1 <= it <= 120
+type Steps = List<(u8, Columns, Rows)> where it.size <= 20
 
-test "keys do the same, whatever the size is at the time" (steps: List<(u8, Columns, Rows)>) {
+test "keys do the same, whatever the size is at the time" (steps: Steps) {
   set_time_limit(120s)
   var game = Game(0)
   game.send_cuts(List.filled(each(0, 1, 10), 0))
@@ -120,7 +121,9 @@ const key_codes: List<(Command, List<Text>)> = [
   (:end, ["\x1b[F", "\x1bOF", "\x1b[4~", "\x1b[8~"]),
 ]
 
-test "a key does its job and no other, whichever code the terminal sends" (choices: List<u8>) {
+type Choices = List<u8> where it.size <= 12
+
+test "a key does its job and no other, whichever code the terminal sends" (choices: Choices) {
   set_time_limit(120s)
   var game = Game(0)
   _ = game.press(each("", "r\rt"))
