@@ -133,7 +133,7 @@ for the next best, brings only dishes in the order. Its search is only tested. S
 that its note is the nearest or scores most, or that it's right when it says that no note works.
 
 **Keeping a season**
-- While the game runs, no key removes or changes a day that was sent, unless the question about the
+- Apart from quitting, no key removes or changes a day that was sent, unless the question about the
   next season is open. That it's on the screen then, and that only y starts it, is only tested.
 - A season keeps the number that it was started with, and that alone settles the guests of all ten
   days. That the writing page shows it, and that `--season` reads it, is only tested.
@@ -174,7 +174,7 @@ comes to an end, and that memory doesn't run out.
 - The pages of practice, h's words and marks, and which day t, [ and ] open. Seasons are also played
   with and without random practice, and their real pages are compared.
 - When quitting asks first, and that no key loses days without asking, after random keys.
-- That every page says when the terminal is too small, and that resizing changes nothing in the game.
+- That every page says when the terminal is too small, and that a resize loses nothing.
 - The other screens, and undo. Drawing isn't proved free of panics, but is tried with random keys on
   screens of random sizes.
 - That everyone who can have their own dish is served first, and what the others make do with.
