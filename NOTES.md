@@ -32,71 +32,61 @@ None.
 15. The number on my writing page, given to `--season`, brings the same guests on all ten days.
 
 ## Other rules that a player would notice
+**The guests and the hut**
 - Four of a season's seven regular parties come each day. Each keeps to one dish, and is one guest
   larger or smaller than usual about one day in four. A party has 2 to 9 guests.
-- The order asks for every booked portion, even if the pantry has some. A line may be left out, and
-  an empty note may be sent.
-- Tomorrow's allowance is its plain one, plus half of today's spare characters, rounded down, as far
-  as rule 2 allows. Carried characters may be saved again, but not into the next season.
-- The figure for tomorrow follows the draft, and is the plain allowance while that's too long.
-- Any character may be dropped, including a number or a word that isn't repeated.
-- There's no preview of how he'll read today's note, so t and h do nothing on the real writing page.
-  The catalog only marks the items that the current name's letters could mean.
-- On the writing page, a list that doesn't fit shows as many whole entries as it can, and then how
-  many are left out, as in "carrot +2". The shortest abbreviations come first. An entry of the
-  pantry is one kind of food.
-- A word is dropped or put back with the space after it. It's put back if none of its letters are
-  left.
-- A quantity is one digit. A number goes to the next item that he packs, and of several numbers the
-  last counts.
-- A name in full settles the item, and only a whole line, such as "6 tins of soup", "6 soup" or
-  "6soup", settles the quantity. Stray letters may take the number, as in "2 t soup".
+- The pantry starts with 4 beans, and food keeps, but the order always asks for every booked portion.
+  Everyone who can have their own dish is served first, and then the others get the oldest food, in
+  the order's order.
+- The season's percentage rounds down.
+
+**The writing page**
+- Any character may be dropped, so a line may be left out and an empty note may be sent. A word is
+  dropped or put back with the space after it. It's put back if none of its letters are left.
+- "Not sent!" stays with the draft that was refused until an editing key is pressed on that draft,
+  even one that only moves the cursor.
+- The catalog marks the items that the current name's letters could mean.
+- A list that doesn't fit shows as many whole entries as it can, and then how many are left out, as
+  in "carrot +2". The shortest abbreviations come first. An entry of the pantry is one kind of food.
+
+**The storekeeper**
+- A quantity is one digit. It goes to the next item that he packs, and of several numbers the last
+  counts. So only a whole line settles the quantity, and stray letters may take it, as in "2 t soup".
 - He passes over letters that fit no item he can still guess at, such as "tns".
-- Names in full may share letters, so "peasoup" brings both. Letters that happen to spell a name
-  count as that name in full.
+- Letters that happen to spell a name count as that name in full. Names may share letters, so
+  "peasoup" brings both.
+- An item's usual quantity is the one that he has packed most often, with the catalog's figure
+  counting once. The latest wins a tie.
+- An abbreviation stands for the item that he last took it for, right or wrong.
+
+**The delivery**
+- At 80 by 24 it opens with the note, the parcels and the day's points in view, and for a try the
+  real points too. The rest may need scrolling.
+- A line is ticked if the letters kept of its name brought exactly what it asked for. If they
+  brought nothing, its other letters count, so "6s" may be ticked though the s came from "tins".
+  Another line's letters never count, so two lines that he takes for each other both get a cross.
 - A wrong item is explained by its points against my dish's, if he read my letters alone and weighed
   my dish. Otherwise it's compared with the next best item that he weighed, and a tie names the
   alphabet. If it was a name in full, or the only item that he weighed, the page says that instead.
 - A wrong quantity is explained as the item's usual one, or as the number of a line that's named. If
   my own number went to another parcel, the page says which.
 - Leftover letters get both explanations. A parcel that's under two crosses is explained under each.
-- The delivery page may scroll, but at 80 by 24 it opens with the note, the parcels and that day's
-  points in view.
-- A line is ticked if the letters kept of its name brought exactly what it asked for. If they
-  brought nothing, its other letters count, so "6s" may be ticked though the s came from "tins".
-- Goods that came only by misreading another line earn no tick, since he has learned something
-  wrong. So two lines that he mistakes for each other both get a cross.
-- An item's usual quantity is the one that he has packed most often, with the catalog's figure
-  counting once. The latest wins a tie.
-- He remembers an abbreviation as he read it, right or wrong. It stands for the item that he last
-  took it for.
-- The pantry starts with 4 beans, and food keeps. Everyone who can have their own dish is served
-  first, and then the others get the oldest food, in the order's order.
-- A season always runs for all ten days. Its percentage rounds down.
-- Quitting asks first, on any page, from when the first note is sent until the last one is. Before
-  that, it asks whenever the draft has a character dropped. Ctrl-C never asks. Practice makes no
-  difference to that.
-- On the last page, n always asks before it starts the next season, whose number is one higher.
-  While it asks, only y, n, Escape and Ctrl-C do anything, so q doesn't quit and Ctrl-Z doesn't
-  suspend.
-- Practice shows the pantry, usual quantities and abbreviations of that day's morning, also under k.
-  The header keeps the season's real points.
-- A day in practice has the allowance that it really had, for tries and for h. Its figure for
-  tomorrow is what the practice draft would have left, and changes no other day's allowance.
-- A day opens for practice with the draft that was really sent, the cursor on the first name and
-  nothing to undo. A practice draft is forgotten once I leave it by [, ] or Escape.
-- [, ], h and Escape work on the practice draft, and not on a try's delivery. In practice, d and t
-  do nothing, and the help page goes back to the practice draft.
-- A try's delivery opens with its own points and the day's real points in view.
+
+**Practice and h**
+- A day opens with the cursor on the first name and nothing to undo, and its draft is forgotten once
+  I leave it. The header keeps the season's real points.
+- [, ], h and Escape do their jobs on the practice draft alone. In practice d and t do nothing, and
+  every other page goes back to the draft.
 - h counts each character of the order that it drops or puts back, so moving a kept space or letter
-  to its twin counts twice. Of notes that are as near, it takes the shortest, and always the same
-  one.
-- The next best, like a note that works, keeps only numbers, letters of names and single spaces. Of
-  those that score most, it's the nearest, and then the shortest. A draft that fits and scores as
-  much or more is left alone, whatever it keeps or brings.
-- What h said and marked stays until the draft next changes, by an edit or by u. Moving the cursor,
-  trying the note, or an h that changes nothing leaves the marks.
-- While h's words are shown, the battery and its figure move up to the note's row.
-- h answers within a second.
+  to its twin counts twice. Of next bests that score the same, it takes the nearest and then the
+  shortest. Any tie that's left always goes the same way.
+- What h said and marked stays until the draft next changes, by an edit or by u. An h that changes
+  nothing has new words, and leaves the marks. Meanwhile the battery moves up to the note's row.
+
+**Questions and notices**
+- q asks first, on any page and in practice, from when the first note is sent until the last one is.
+  Before that, it asks whenever the draft has a character dropped.
+- The next season's number is one higher. While the game asks about starting it, only y, n, Escape
+  and Ctrl-C do anything, so q doesn't quit and Ctrl-Z doesn't suspend.
 - The notice of a small terminal starts in the first column, and is cut off with no "…". It covers
   any question whose box reaches that corner.
