@@ -1,9 +1,6 @@
 // Times h in the built program, PROGRAM, on every day of some seasons in which it has the most to
 // search, both with the most that can be carried over and with nothing.
-import exec
-import net
-import tasks
-import extra/tui
+import ./program { Program }
 
 const time_limit = 1s
 const seasons: List<Int> = [0, 1, 19]
@@ -19,60 +16,37 @@ fn send_keys(size: Size) -> Text {
   toggle_every_word + "\x1b[D".repeat(80) + "x".repeat(size) + "\r\r"
 }
 
-// Plays the program's output on `screen`, which is a terminal emulator, until that shows `text`.
-fn wait_for(terminal: net.Conn, edit screen: tui.Pane, text: Str) {
-  while not screen.frame(0).text().contains(text) {
-    output = tasks.limit_waits(10s, () => terminal.next()) catch _ { none }
-    _ = screen.push(output else panic("it didn't show {text}, but {screen.frame(0).text()}"))
-  }
-}
-
 // Presses h on the practice draft, of which the screen says `status`, and then undoes it.
-fn time_hint(terminal: net.Conn, edit screen: tui.Pane, status: Str) {
-  wait_for(terminal, edit screen, status)
+fn time_hint(edit game: Program, status: Str) {
+  game.wait_for(status)
   start = Clock.monotonic()
-  terminal.add("h".bytes)
-  wait_for(terminal, edit screen, "Changed")
+  game.press("h")
+  game.wait_for("Changed")
   elapsed = Clock.monotonic() - start
-  if elapsed > time_limit { panic("h took {elapsed} for {screen.frame(0).text()}") }
+  if elapsed > time_limit { panic("h took {elapsed} for {game.screen_text()}") }
 
-  terminal.add("u".bytes)
-  wait_for(terminal, edit screen, status)
+  game.press("u")
+  game.wait_for(status)
 }
 
-fn time_season(season: Int, sizes: [Size]) {
-  program = Env.get("PROGRAM") else panic("PROGRAM isn't set")
-  command = exec.any_program(program, ["--season", "{season}"])
-  options = exec.Start {
-    input: :terminal,
-    output: :terminal,
-    rows: 24,
-    columns: 80,
-    input_permit: exec.any_input(),
-  }
-
-  :started(child) = exec.start(command, options) else panic("it didn't start")
-  terminal = Exec.stream(child, :input) else panic("it has no terminal")
-  var screen = tui.Pane.new(80, 24, 0)
-  wait_for(terminal, edit screen, "How to play")
-  terminal.add(("\r" + sizes.map(size => send_keys(size)).join("") + "t").bytes)
+fn time_season(edit game: Program, sizes: [Size]) {
+  game.press("\r" + sizes.map(size => send_keys(size)).join("") + "t")
   for day in reverse 1..=10 {
     // It starts from the note that was sent, and then from the rest of the order.
-    wait_for(terminal, edit screen, "Practice: day {day} ")
-    time_hint(terminal, edit screen, "It fits.")
-    terminal.add(toggle_every_word.bytes)
-    time_hint(terminal, edit screen, "Drop ")
-    terminal.add("[".bytes)
+    game.wait_for("Practice: day {day} ")
+    time_hint(edit game, "It fits.")
+    game.press(toggle_every_word)
+    time_hint(edit game, "Drop ")
+    game.press("[")
   }
 
-  // Read to the end, since it can't end while the terminal's buffer is full.
-  terminal.add("q".bytes)
-  while tasks.limit_waits(10s, () => terminal.next()) is not none {}
-  if not exec.wait_for_end(child) is :exited(0) { panic("it didn't end cleanly") }
+  game.press("q")
 }
 
 fn main() {
   for season in seasons {
-    for sizes in note_sizes { time_season(season, sizes) }
+    for sizes in note_sizes {
+      program.run(["--season", "{season}"], (edit game) => time_season(edit game, sizes))
+    }
   }
 }
