@@ -6,6 +6,7 @@ import ./game { Game, single_spaced }
 import ./helpers
 import ./review
 import ./season { Day, Season }
+import ./season_zero { beans, carrots, first_draft, pears, stew }
 import ./storekeeper { Guess, Parcel, Storekeeper }
 import ./wording { Facts }
 
@@ -136,7 +137,7 @@ fn checked_pages(seed: Int) -> List<Text> {
   var game = Game(seed), rng = random.new(seed)
   var stranger = Storekeeper.new(), pages = List<Text>()
   while not game.app.season.is_over() {
-    draft = helpers.random_draft(edit rng, game.app.season.order(), game.app.season.allowance())
+    draft = helpers.sendable_draft(edit rng, game.app.season)
     game.trim(draft)
     (opening, page) = (game.press("\r"), game.read_page(""))
     day = game.app.season.days[pages.size]
@@ -167,21 +168,10 @@ test "the random notes bring every kind of reason to the page" {
   for reason in parcel_reasons { expect pages.contains(reason) }
 }
 
-// Returns a draft of the first order of season 0, given as its lines with a dot for each character
-// that's dropped.
-fn first_draft(lines: [Str]) -> Draft {
-  helpers.draft_of([(4, :beans), (7, :carrots), (3, :stew), (4, :pears)], lines.join(""))
-}
-
 fn first_entries(lines: [Str]) -> List<Text> {
   var game = Game(0)
   entries(game.play_day(first_draft(lines)))
 }
-
-const beans = "4.........beans....."
-const carrots = "7.........carrots....."
-const stew = "3.........stew....."
-const pears = "4.........pears"
 
 test "a wrong item that had no number is said to come in its usual quantity" {
   expect first_entries([beans, "..........car...s.....", stew, pears])[1]

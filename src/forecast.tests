@@ -45,7 +45,7 @@ test "it packs just what he does, on each day of a random season" (seed: Int) {
       expect forecaster.follow(draft) == expected_ways(season.storekeeper, draft)
     }
 
-    expect season.send(helpers.random_draft(edit rng, season.order(), season.allowance()))
+    _ = helpers.play_random_day(edit rng, edit season)
   }
 }
 
@@ -68,8 +68,7 @@ test "it packs just what he does, for every way to trim names that overlap" {
   })
 
   for choice in 0..1 << places.size {
-    var draft = Draft(order)
-    draft.drop(0, draft.kept.size)
+    var draft = helpers.cut_to(order, 0)
     for bit, at in places {
       if (choice >> bit) & 1 == 1 { draft.toggle(at) }
     }

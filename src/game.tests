@@ -3,6 +3,7 @@ import extra/term_ui as ui
 import extra/tui
 import ./app { App }
 import ./draft { Draft }
+import ./helpers
 import ./view
 
 const down = "\x1b[B"
@@ -86,17 +87,13 @@ pub fn Game.change_to(edit self, draft: Draft) -> Text {
 
 // Keeps just the order's first characters.
 pub fn Game.cut_to(edit self, size: Size) -> Text {
-  var draft = Draft(@open_draft().order)
-  draft.drop(size, draft.kept.size)
-  @change_to(draft)
+  @change_to(helpers.cut_to(@open_draft().order, size))
 }
 
 // Plays a day for each size, with that many of the order's first characters, and goes on.
 pub fn Game.send_cuts(edit self, sizes: [Size]) {
   for size in sizes {
-    var draft = Draft(@app.season.order())
-    draft.drop(size, draft.kept.size)
-    @trim(draft)
+    @trim(helpers.cut_to(@app.season.order(), size))
     _ = @press("\r\r")
   }
 }

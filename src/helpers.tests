@@ -1,8 +1,9 @@
-// Orders and drafts that the tests of several modules use.
+// Orders, drafts and random days that the tests of several modules use.
 import random
 import ./catalog { Quantity }
 import ./draft { Draft }
 import ./orders { Food, Guests, Order, Party }
+import ./season { Season }
 
 pub fn parties(bookings: [(Quantity, Food)]) -> List<Party> {
   List.filled_by(bookings.size, at => {
@@ -10,15 +11,25 @@ pub fn parties(bookings: [(Quantity, Food)]) -> List<Party> {
   })
 }
 
-// Returns a draft for these bookings. `trimmed` is the full order with a dot for each character
-// that's dropped.
-pub fn draft_of(bookings: [(Quantity, Food)], trimmed: Str) -> Draft {
-  var draft = Draft(Order(parties(bookings)))
+// `trimmed` is the order's text, with a dot for each character that's dropped.
+pub fn dotted_draft(order: Order, trimmed: Str) -> Draft {
+  var draft = Draft(order)
   expect trimmed.size == draft.kept.size
   for at, letter in trimmed.bytes {
     if letter == '.' { draft.drop(at, at + 1) } else { expect letter == draft.order.text[at] }
   }
 
+  draft
+}
+
+pub fn draft_of(bookings: [(Quantity, Food)], trimmed: Str) -> Draft {
+  dotted_draft(Order(parties(bookings)), trimmed)
+}
+
+// Returns a draft that keeps just the order's first characters.
+pub fn cut_to(order: Order, size: Size) -> Draft {
+  var draft = Draft(order)
+  draft.drop(size, draft.kept.size)
   draft
 }
 
@@ -66,4 +77,23 @@ pub fn random_draft(edit rng: random.Rng, order: Order, allowance: Size) -> Draf
   for at in rng.sample(sources, max(sources.size - allowance, 0)) { draft.drop(at, at + 1) }
 
   draft
+}
+
+// Returns a random draft of today's order that fits today's allowance.
+pub fn sendable_draft(edit rng: random.Rng, season: Season) -> Draft {
+  random_draft(edit rng, season.order(), season.allowance())
+}
+
+// Returns the draft that was sent.
+pub fn play_random_day(edit rng: random.Rng, edit season: Season) -> Draft {
+  draft = sendable_draft(edit rng, season)
+  expect season.send(draft)
+  draft
+}
+
+// Random notes teach him odd things, and may leave food in the pantry.
+pub fn after_random_days(seed: Int, days: Size) -> Season {
+  var season = Season(seed), rng = random.new(seed)
+  for _ in 0..days { _ = play_random_day(edit rng, edit season) }
+  season
 }

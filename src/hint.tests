@@ -1,6 +1,7 @@
 // Checks hints for whole orders at the real allowances, where there are too many notes to try all.
 import random
 import ./helpers
+import ./season_zero { beans, carrots, first_draft, pears, stew }
 import ./storekeeper { Parcel }
 
 fn day_after(morning: Season, draft: Draft) -> Day? {
@@ -89,29 +90,13 @@ fn expect_true_hint(morning: Season, draft: Draft, edit rng: random.Rng) {
 
 test "each hint does what it says, and no note close to it does better" (seed: Int, day: u8) {
   set_time_limit(120s)
-  var morning = Season(seed), rng = random.new(seed)
-  for _ in 0..day % 10 {
-    expect morning.send(helpers.random_draft(edit rng, morning.order(), morning.allowance()))
-  }
-
+  morning = helpers.after_random_days(seed, day % 10)
+  var rng = random.new(seed +% 1)
   size = if rng.chance(0.5) { morning.allowance() } else { morning.order().text.size }
   expect_true_hint(morning, helpers.random_draft(edit rng, morning.order(), size), edit rng)
 }
 
-// Season 0 begins with 4 beans, 7 carrots, 3 stew and 4 pears. A dot is a character that's dropped.
-fn first_hint(lines: [Str]) -> Hint {
-  var draft = Draft(Season(0).order())
-  for at, letter in lines.join("").bytes {
-    if letter == '.' { draft.toggle(at) } else { expect letter == draft.order.text[at] }
-  }
-
-  for_draft(Season(0), draft)
-}
-
-const beans = "4.........beans....."
-const carrots = "7.........carrots....."
-const stew = "3.........stew....."
-const pears = "4.........pears"
+fn first_hint(lines: [Str]) -> Hint { for_draft(Season(0), first_draft(lines)) }
 
 test "a draft that works is left alone, even with repeated words or two spaces in a row" {
   expect first_hint(["4 tins of beans.....", carrots, stew, pears]) is :already_works

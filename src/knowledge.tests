@@ -8,28 +8,19 @@ import ./season { Season }
 
 const escape = "\x1b"
 
-// Sends just the carrots' number and these letters of their name.
-fn send_carrots(edit game: Game, number: Str, letters: Str) {
-  var draft = Draft(game.app.season.order()), matched = 0
-  line = draft.order.lines.first_where(line => line.party.dish == :carrots)
-    else panic("carrots are on the order")
-  for at, letter in copy draft.order.text.bytes {
-    if line.name_start <= at < line.name_end and letters.get(matched) == letter {
-      matched += 1
-    } else if at != line.start {
-      draft.drop(at, at + 1)
-    }
-  }
-
-  expect draft.note() == number + letters
-  _ = game.play_day(draft)
+// Sends just these characters of the carrots' number and name.
+fn send_carrots(edit game: Game, kept: Str) {
+  order = game.app.season.order()
+  expect order.text.contains("carrots")
+  lines = order.lines.map(line => if line.party.dish == :carrots { kept } else { "" })
+  _ = game.play_day(helpers.draft_keeping(order, lines))
 }
 
 fn after_three_names_for_carrots() -> Game {
   var game = Game(7)
-  send_carrots(edit game, "4", "carrot")
-  send_carrots(edit game, "3", "carrts")
-  send_carrots(edit game, "3", "carots")
+  send_carrots(edit game, "4carrot")
+  send_carrots(edit game, "3carrts")
+  send_carrots(edit game, "3carots")
   game
 }
 
@@ -108,10 +99,7 @@ fn expect_everything(page: Str, season: Season) {
 
 // Of some random drafts, returns the one that leaves the most kinds of food. Most leave none.
 fn hoarding_draft(edit rng: random.Rng, season: Season) -> Draft {
-  drafts = List.filled_by(30, _ => {
-    helpers.random_draft(edit rng, season.order(), season.allowance())
-  })
-
+  drafts = List.filled_by(30, _ => helpers.sendable_draft(edit rng, season))
   drafts.max_by(draft => {
     var later = copy season
     expect later.send(draft)

@@ -14,14 +14,8 @@ fn Practice.trim_to(edit self, draft: Draft) {
 }
 
 fn random_drafts(seed: Int) -> List<Draft> {
-  var season = Season(seed), rng = random.new(seed), drafts = List<Draft>()
-  while not season.is_over() {
-    draft = helpers.random_draft(edit rng, season.order(), season.allowance())
-    expect season.send(draft)
-    drafts.push(draft)
-  }
-
-  drafts
+  var season = Season(seed), rng = random.new(seed)
+  List.filled_by(10, _ => helpers.play_random_day(edit rng, edit season))
 }
 
 // Really sends these drafts, and then starts to practice.
@@ -87,9 +81,8 @@ test "a note of exactly that day's allowance can be tried, and a longer one can'
   var practice = practice_after(0, random_drafts(0))
   at = each(0..10)
   practice.open_day(at)
-  var draft = Draft(practice.editor.draft.order)
-  draft.drop(season_after(0, random_drafts(0)[..at]).allowance() + 1, draft.kept.size)
-  practice.trim_to(draft)
+  morning = helpers.after_random_days(0, at)
+  practice.trim_to(helpers.cut_to(morning.order(), morning.allowance() + 1))
   practice.try_note()
   expect practice.was_refused and practice.page is :writing
 

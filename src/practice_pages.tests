@@ -251,8 +251,7 @@ test "if no note works, h says so and gives the next best" {
 
 // Edits the draft to keep just these characters of each line. A dot is one that's dropped.
 fn keep_only(edit game: Game, lines: [Str]) {
-  bookings = game.open_draft().order.lines.map(line => (line.party.size, line.party.dish))
-  _ = game.change_to(helpers.draft_of(bookings, lines.join("")))
+  _ = game.change_to(helpers.dotted_draft(game.open_draft().order, lines.join("")))
 }
 
 test "h says whether a draft scores as much as the next best, or more" {
@@ -332,7 +331,7 @@ test "whatever is tried in between, the real pages and today's draft are the sam
   set_time_limit(120s)
   var game = Game(seed), unpracticed = Game(seed), rng = random.new(seed)
   while not game.app.season.is_over() {
-    draft = helpers.random_draft(edit rng, game.app.season.order(), game.app.season.allowance())
+    draft = helpers.sendable_draft(edit rng, game.app.season)
     game.trim(draft)
     unpracticed.trim(draft)
     if not game.app.season.days.is_empty() {

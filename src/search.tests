@@ -55,8 +55,7 @@ fn every_trial(
   allowance: Size,
   keeps_anything: Bool = false,
 ) -> List<Trial> {
-  var all = List<Trial>(), empty = Draft(order)
-  empty.drop(0, order.text.size)
+  var all = List<Trial>(), empty = helpers.cut_to(order, 0)
   add_trials(edit all, morning, edit empty, 0, allowance, keeps_anything)
   all
 }
@@ -86,16 +85,6 @@ fn expect_best_of(all: [Trial], morning: Season, draft: Draft, allowance: Size) 
     == fitting.map(note => (-note.points, note.distance(draft))).min()
 }
 
-// Random notes teach him odd things, and may leave food in the pantry.
-fn morning_of(seed: Int, day: Size) -> Season {
-  var season = Season(seed), rng = random.new(seed)
-  for _ in 0..day {
-    expect season.send(helpers.random_draft(edit rng, season.order(), season.allowance()))
-  }
-
-  season
-}
-
 fn first_lines(morning: Season, count: Size) -> Order {
   Order(morning.order().lines[..count].map(line => line.party))
 }
@@ -114,7 +103,7 @@ test "it finds the best of all notes for an order of two lines" {
   set_time_limit(120s)
   seed = each(0, 2, 4, 6, 9)
   var rng = random.new(seed)
-  morning = morning_of(seed, seed)
+  morning = helpers.after_random_days(seed, seed)
   expect_like_model(morning, first_lines(morning, 2), 16, edit rng)
 }
 
@@ -122,14 +111,14 @@ test "it finds the best of all short notes for an order of three lines" {
   set_time_limit(120s)
   seed = each(10..15)
   var rng = random.new(seed)
-  morning = morning_of(seed, seed - 6)
+  morning = helpers.after_random_days(seed, seed - 6)
   expect_like_model(morning, first_lines(morning, 3), 5, edit rng)
 }
 
 test "it finds the best of all notes on a season's last day" {
   set_time_limit(120s)
   var rng = random.new(0)
-  morning = morning_of(15, 9)
+  morning = helpers.after_random_days(15, 9)
   expect_like_model(morning, morning.order(), morning.allowance(), edit rng)
 }
 
@@ -164,7 +153,7 @@ test "it finds the best of all notes when names can be taken for each other" {
 test "if any note at all works, so does one of the search's" {
   set_time_limit(120s)
   seed = each(20..30)
-  morning = morning_of(seed, seed - 20)
+  morning = helpers.after_random_days(seed, seed - 20)
   order = first_lines(morning, 2)
   working = every_trial(morning, order, 4, keeps_anything: true).filter(note => note.works)
   for allowance in 1..=4 {

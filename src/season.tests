@@ -1,18 +1,13 @@
 import random
-import ./helpers
-
-fn cut_to(season: Season, size: Size) -> Draft {
-  var draft = Draft(season.order())
-  draft.drop(size, draft.kept.size)
-  draft
-}
+import ./helpers { cut_to }
 
 test "each day, a note of exactly the allowance goes, and a longer one doesn't" (seed: Int) {
   var season = Season(seed)
   for day, allowance in plain_allowances {
     expect not season.send(Draft(season.order()))
-    expect not season.send(cut_to(season, allowance + 1)) and season.days.size == day
-    expect season.send(cut_to(season, allowance)) and season.days[day].note.size == allowance
+    expect not season.send(cut_to(season.order(), allowance + 1)) and season.days.size == day
+    expect season.send(cut_to(season.order(), allowance))
+      and season.days[day].note.size == allowance
   }
 
   expect season.is_over()
@@ -21,7 +16,7 @@ test "each day, a note of exactly the allowance goes, and a longer one doesn't" 
 // Returns each day's allowance, up to the day after these notes.
 fn allowances_after(note_sizes: [Size]) -> List<Size> {
   var season = Season(0)
-  for size in note_sizes { expect season.send(cut_to(season, size)) }
+  for size in note_sizes { expect season.send(cut_to(season.order(), size)) }
   season.days.map(day => day.allowance) + [season.allowance()]
 }
 
@@ -43,9 +38,9 @@ test "after any notes, one of exactly the allowance goes, and a longer one doesn
   var season = Season(seed), rng = random.new(seed)
   while not season.is_over() {
     allowance = season.allowance()
-    expect season.after_sending(cut_to(season, allowance)) is not none
-    expect season.after_sending(cut_to(season, allowance + 1)) is none
-    expect season.send(cut_to(season, rng.between(0, allowance)))
+    expect season.after_sending(cut_to(season.order(), allowance)) is not none
+    expect season.after_sending(cut_to(season.order(), allowance + 1)) is none
+    expect season.send(cut_to(season.order(), rng.between(0, allowance)))
   }
 }
 
@@ -57,7 +52,7 @@ test "dropping the repeated words is enough for a perfect first day" (seed: Int)
 
 test "after an empty note, there are only last season's beans" {
   var season = Season(1)
-  expect season.send(cut_to(season, 0))
+  expect season.send(cut_to(season.order(), 0))
   day = season.days[0]
   expect day.count(:hungry) == day.plates.size - 4 and season.hut.pantry.is_empty()
 }
@@ -80,16 +75,15 @@ test "the same notes bring the same parcels, whatever was meant" (seed: Int) {
 test "a guest scores 3 for their dish, 1 for other food and 0 for none" {
   // Season 0 begins with 4 beans, 7 carrots, 3 stew and 4 pears, and there are 4 beans in stock.
   var season = Season(0)
-  expect season.send(cut_to(season, "4 tins of beans".size))
+  expect season.send(cut_to(season.order(), "4 tins of beans".size))
   expect season.points() == 4 * 3 + 4 * 1 and season.most_points() == 18 * 3
 }
 
 test "the percentage is of every guest's points, and rounds down" (seed: Int) {
   var season = Season(seed), rng = random.new(seed), points = 0, guests = 0
   for day in 0..plain_allowances.size {
-    order = season.order()
-    guests += order.lines.sum(line => Int(line.party.size))
-    expect season.send(helpers.random_draft(edit rng, order, season.allowance()))
+    guests += season.order().lines.sum(line => Int(line.party.size))
+    _ = helpers.play_random_day(edit rng, edit season)
     for plate in season.days[day].plates {
       if plate.food is some(food) {
         points += if food == plate.party.dish { 3 } else { 1 }

@@ -210,9 +210,7 @@ test "whatever is sent, each sentence of a reason is true" (seed: Int) {
   var season = Season(seed), rng = random.new(seed)
   for at in 0..plain_allowances.size {
     reader = copy season.storekeeper
-    draft = helpers.random_draft(edit rng, season.order(), season.allowance())
-    expect season.send(draft)
-
+    draft = helpers.play_random_day(edit rng, edit season)
     day = season.days[at]
     for row, line in draft.order.lines {
       truths = Facts { reader, draft, line, guesses: day.guesses }.truths()
