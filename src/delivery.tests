@@ -139,7 +139,7 @@ fn checked_pages(seed: Int) -> List<Text> {
   while not game.app.season.is_over() {
     draft = helpers.sendable_draft(edit rng, game.app.season)
     game.trim(draft)
-    (opening, page) = (game.press("\r"), game.read_page(""))
+    (opening, page) = (game.rows_after("\r"), game.read_page(""))
     day = game.app.season.days[pages.size]
     guesses = stranger.read(draft.note())
     expect_parcels_explained(page, stranger, draft, day)
@@ -227,7 +227,7 @@ test "a long page opens with the note, the parcels and the points, and scrolls t
     "..........p....",
   ]))
 
-  expect game.press("\r")[1..4]
+  expect game.rows_after("\r")[1..4]
     == ["You sent bescarssp", "He packed 3 beads, 2 cards, 3 soap", "You got 12 of 54 points"]
   page = game.read_page("")
   expect page.contains(`He had no number for "bes", and 3 is the usual quantity of beads.`)

@@ -4,10 +4,8 @@ import extra/tui
 import ./app { App }
 import ./draft { Draft }
 import ./helpers
+import ./keyboard { down, left, right }
 import ./view
-
-const down = "\x1b[B"
-const right = "\x1b[C"
 
 // A game on the smallest terminal that it's meant for.
 pub data Game { app: App, session: ui.Session = ui.Session.new((80, 24)) }
@@ -15,7 +13,7 @@ pub data Game { app: App, session: ui.Session = ui.Session.new((80, 24)) }
 // Starts at the writing page of the season's first day.
 pub fn Game.new(seed: Int) -> Game {
   var game = Game { app: App(seed) }
-  _ = game.press("\r")
+  game.press("\r")
   game
 }
 
@@ -25,13 +23,21 @@ fn Game.frame_after(edit self, keys: Str) -> tui.Frame {
   @session.render((edit provider) => with ui.View = edit provider { view.show(edit app) })
 }
 
+pub fn Game.press(edit self, keys: Str) { _ = @frame_after(keys) }
+
 pub fn Game.screen_after(edit self, keys: Str) -> Text { @frame_after(keys).text() }
+
+// Returns the screen at its new size.
+pub fn Game.resized(edit self, columns: Int, rows: Int) -> Text {
+  @session.resize((columns, rows))
+  @screen_after("")
+}
 
 // Returns each row of the screen with its styles, which show the cursor.
 pub fn Game.runs_after(edit self, keys: Str) -> List<List<tui.Run>> { @frame_after(keys).runs() }
 
 // Returns the rows between the header and the key hints, without their borders or the scroll bar.
-pub fn Game.press(edit self, keys: Str) -> List<Text> {
+pub fn Game.rows_after(edit self, keys: Str) -> List<Text> {
   @screen_after(keys).lines()[1..23].map(row => {
     var plain = ""
     for character in row.chars {
@@ -42,21 +48,27 @@ pub fn Game.press(edit self, keys: Str) -> List<Text> {
   })
 }
 
+// Returns the screen after these keys, from the first writing page of season 0.
+pub fn screen_on_day_one(keys: Str) -> Text {
+  var game = Game(0)
+  game.screen_after(keys)
+}
+
 pub fn shows_all(screen: Str, parts: [Str]) -> Bool { parts.all(part => screen.contains(part)) }
 
 pub fn single_spaced(text: Str) -> Text { text.words().list().join(" ") }
 
 // Opens a page with this key, scrolls to its end and leaves it. Returns the page's text.
 pub fn Game.read_page(edit self, key: Str) -> Text {
-  var page = @press(key)
+  var page = @rows_after(key)
   expect @app.page is not :writing
   loop {
-    rows = @press(down)
+    rows = @rows_after(down)
     if rows == page.last_items(rows.size) { break }
     page.push(rows[rows.size - 1])
   }
 
-  _ = @press("\r")
+  @press("\r")
   single_spaced(page.join(" "))
 }
 
@@ -82,7 +94,7 @@ pub fn Game.open_draft(self) -> Draft {
 pub fn Game.change_to(edit self, draft: Draft) -> Text {
   changes = @open_draft().differences(draft)
   keys = List.filled_by(draft.kept.size, at => if changes.has(at) { "x" } else { right })
-  @screen_after("\x1b[D".repeat(draft.kept.size) + keys.join(""))
+  @screen_after(left.repeat(draft.kept.size) + keys.join(""))
 }
 
 // Keeps just the order's first characters.
@@ -94,7 +106,7 @@ pub fn Game.cut_to(edit self, size: Size) -> Text {
 pub fn Game.send_cuts(edit self, sizes: [Size]) {
   for size in sizes {
     @trim(helpers.cut_to(@app.season.order(), size))
-    _ = @press("\r\r")
+    @press("\r\r")
   }
 }
 

@@ -4,9 +4,8 @@ import ./catalog { Item }
 import ./draft { Draft }
 import ./game { Game }
 import ./helpers
+import ./keyboard { escape }
 import ./season { Season }
-
-const escape = "\x1b"
 
 // Sends just these characters of the carrots' number and name.
 fn send_carrots(edit game: Game, kept: Str) {
@@ -26,19 +25,19 @@ fn after_three_names_for_carrots() -> Game {
 
 test "a list of abbreviations that doesn't fit has whole ones, and a count of the rest" {
   var game = after_three_names_for_carrots()
-  expect game.press("").has("▸carrots 3 carrot +2 paste 2 stew 4")
+  expect game.rows_after("").has("▸carrots 3 carrot +2 paste 2 stew 4")
 }
 
 test "k shows all that he knows, and the draft, its cursor and its undo are kept" {
   var game = after_three_names_for_carrots()
-  (whole, trimmed) = (game.press(""), game.press("x"))
+  (whole, trimmed) = (game.rows_after(""), game.rows_after("x"))
   editor = copy game.app.editor
   expect trimmed != whole
 
-  page = game.press("k")
+  page = game.rows_after("k")
   expect page.has("carrots 3 carrot carrts carots") and page.has("In the pantry: nothing")
-  expect game.press(each("\r", escape)) == trimmed and game.app.editor == editor
-  expect game.press("u") == whole
+  expect game.rows_after(each("\r", escape)) == trimmed and game.app.editor == editor
+  expect game.rows_after("u") == whole
 }
 
 // Returns the words after an item's name in the catalog, as far as the next name. No abbreviation
@@ -111,7 +110,7 @@ fn hoarding_draft(edit rng: random.Rng, season: Season) -> Draft {
 fn checked_rows(seed: Int) -> List<Text> {
   var game = Game(seed), rng = random.new(seed), all = List<Text>()
   while not game.app.season.is_over() {
-    rows = game.press("")
+    rows = game.rows_after("")
     expect_only_whole_entries(rows, game.app.season)
     expect_everything(game.read_page("k"), game.app.season)
     all.extend(rows)
@@ -143,12 +142,12 @@ test "practice shows each morning's lists, and no later ones" (seed: Int) {
     _ = game.play_day(hoarding_draft(edit rng, game.app.season))
   }
 
-  _ = game.press("t")
+  game.press("t")
   for morning in reverse mornings {
     // A try mustn't leave anything behind.
-    expect_only_whole_entries(game.press("\r\r"), morning)
+    expect_only_whole_entries(game.rows_after("\r\r"), morning)
     expect_everything(game.read_page("k"), morning)
-    _ = game.press("[")
+    game.press("[")
   }
 }
 
@@ -156,8 +155,8 @@ test "the question about quitting covers no part of an abbreviation" (seed: Int)
   var game = Game(seed), rng = random.new(seed)
   for _ in 0..5 { _ = game.play_day(hoarding_draft(edit rng, game.app.season)) }
 
-  before = game.press(each("", "k", "dt", "dtk"))
-  for at, row in game.press("q") {
+  before = game.rows_after(each("", "k", "dt", "dtk"))
+  for at, row in game.rows_after("q") {
     shown = row.replace("Abandon this season?", "").replace("y quit n keep playing", "")
     if before[at].words().any(word => Item.from_name(word) is not none) {
       expect shown.words().all(word => before[at].words().has(word))

@@ -1,21 +1,21 @@
 // A season isn't saved, so these check through the screen that it's hard to lose one.
 import ./catalog { Item }
 import ./game { Game, finished_season, shows_all }
+import ./keyboard { escape }
 
-const escape = "\x1b"
 const question = "Start the next season?"
 
 test "n asks before it starts the next season" {
   var game = finished_season(10)
   last_page = game.runs_after("")
-  _ = game.press("tn{escape}")
+  game.press("tn{escape}")
   asking = game.screen_after("n")
   expect shows_all(asking, [question, "y start it", "n or Esc go back"])
   expect game.screen_after("\rtdq") == asking and not game.session.has_quit()
 
   expect game.runs_after("n") == last_page and game.screen_after("").contains("124 of 786")
   expect shows_all(game.screen_after("t"), ["Practice: day 10", "Season 10 "])
-  _ = game.press(escape)
+  game.press(escape)
   expect game.screen_after("n") == asking and game.runs_after(escape) == last_page
 
   expect shows_all(game.screen_after("ny"), ["Day 1 of 10", "Season 11 ", " of 34 characters"])
@@ -47,7 +47,7 @@ test "only y, in answer to a question, loses days that were sent" (choices: Choi
     events = game.session.active_events()
     event = events[choice % events.size]
     game.session.send_event(event)
-    _ = game.press("")
+    game.press("")
 
     if game.session.has_quit()
         or game.app.season.days.first_items(before.days.size) != before.days {
@@ -77,8 +77,8 @@ fn expect_number_brings_it_back(edit game: Game) {
       expect Item.all.all(item => screen.contains("{item.name.pad_end(8)}"))
     }
 
-    _ = game.press(escape)
-    _ = game.press("\r")
+    game.press(escape)
+    game.press("\r")
   }
 }
 
@@ -90,6 +90,6 @@ test "each writing page has the number that brings the same guests on all ten da
 
 test "so does the next season's, even after the largest number" {
   var game = finished_season(each(-1, Int.max_value()))
-  _ = game.press("ny")
+  game.press("ny")
   expect_number_brings_it_back(edit game)
 }

@@ -2,6 +2,7 @@
 import sockets { FakeSignals }
 import system { FakeEnv, FakeLog, FakeStdin, FakeStdout }
 import unix { FakeTerminal }
+import ./keyboard { ctrl_c, home }
 
 with Env = FakeEnv.new(),
   Log = FakeLog.new(),
@@ -20,7 +21,7 @@ test "q quits, and the terminal is put back" {
 
 test "Ctrl-C isn't a success" {
   run_as_written()
-  Stdin.after(1s, "\x03")
+  Stdin.after(1s, ctrl_c)
   expect main() == 130
 }
 
@@ -45,12 +46,12 @@ test "--season chooses the guests"
 }
 
 // Drops every word of the order, sends what's left and goes on.
-const empty_note: Text = "\x1b[H" + "w".repeat(19) + "\r\r"
+const empty_note: Text = home + "w".repeat(19) + "\r\r"
 
 test "Ctrl-C doesn't wait for an answer about the next season" {
   run_as_written()
   Stdin.after(1s, "\r{empty_note.repeat(10)}n")
-  Stdin.after(2s, "\x03")
+  Stdin.after(2s, ctrl_c)
   expect main() == 130 and Stdout.out.contains("Start the next season?")
 }
 
@@ -60,7 +61,7 @@ fn two_days(arguments: List<Text>) -> Text {
   Stdin.after(1s, "\r")
   Stdin.after(2s, empty_note)
   Stdin.after(3s, empty_note)
-  Stdin.after(4s, "\x03")
+  Stdin.after(4s, ctrl_c)
   with Env = FakeEnv { vars: Map(), arguments } { expect main() == 130 }
   Stdout.out.utf8_lossy()
 }

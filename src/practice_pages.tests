@@ -7,16 +7,14 @@ import ./explain
 import ./game { Game, finished_season, shows_all }
 import ./helpers
 import ./hint { Hint }
+import ./keyboard { down, escape, home, right, up }
 import ./season { Season }
-
-const escape = "\x1b"
-const right = "\x1b[C"
 
 // Sends a note that keeps these characters of each line's number and name, and stays on its
 // delivery.
 fn send(edit game: Game, lines: [Str]) {
   game.trim(helpers.draft_keeping(game.app.season.order(), lines))
-  _ = game.press("\r")
+  game.press("\r")
   expect game.app.page is :delivery
 }
 
@@ -30,7 +28,7 @@ fn sitting(day: Size) -> Game {
 
   var game = Game(0)
   for at, lines in notes[..day] {
-    if at > 0 { _ = game.press("\r") }
+    if at > 0 { game.press("\r") }
     send(edit game, lines)
   }
 
@@ -63,7 +61,8 @@ test "practice opens with the real draft, and with that morning's pantry and sto
     "In the pantry: 4 beans",
   ])
 
-  expect abbreviations(game.press("")).is_empty() and abbreviations(game.press("k")).is_empty()
+  expect abbreviations(game.rows_after("")).is_empty()
+    and abbreviations(game.rows_after("k")).is_empty()
   expect shows_all(game.screen_after(""), ["Practice: day 1", "In the pantry: 4 beans"])
   expect game.screen_after(each("\r", escape)).contains("4beanscars3stew4pears_")
 }
@@ -77,7 +76,7 @@ test "he learns nothing from a try" {
 
 test "a try shows its points beside the real ones, and goes back to the draft, cursor and undo" {
   var game = sitting(1)
-  (opened, edited) = (game.screen_after("t"), game.runs_after("\x1b[Bn{right}"))
+  (opened, edited) = (game.screen_after("t"), game.runs_after("{down}n{right}"))
   expect game.screen_after("\r")
     .contains("37 of 54 points in this try, and 37 of 54 with your real")
   expect game.runs_after("\r") == edited
@@ -87,7 +86,7 @@ test "a try shows its points beside the real ones, and goes back to the draft, c
     "Points: 37 of 54",
   ])
 
-  expect game.screen_after("\ruu\x1b[A") == opened
+  expect game.screen_after("\ruu{up}") == opened
 }
 
 test "[ and ] open the other days that were sent, each from its real draft" {
@@ -95,8 +94,8 @@ test "[ and ] open the other days that were sent, each from its real draft" {
   third = game.screen_after("t")
   expect third.contains("6cart3st3prbe_") and game.screen_after("]") == third
   expect shows_all(game.screen_after("x["), ["Practice: day 2", "3pears4peas4bns6pt_", "18 of 27"])
-  expect abbreviations(game.press("")) == ["cars"]
-  expect shows_all(game.screen_after("\x1b[H{right}{"x".repeat(9)}\x1b[B\x1b[H{right}x\r"), [
+  expect abbreviations(game.rows_after("")) == ["cars"]
+  expect shows_all(game.screen_after("{home}{right}{"x".repeat(9)}{down}{home}{right}x\r"), [
     "28 of 27", "Drop 1 more first",
   ])
 
@@ -108,7 +107,7 @@ test "[ and ] open the other days that were sent, each from its real draft" {
 test "the help goes back to the practice draft, from any page of practice" {
   var game = sitting(1)
   draft = game.runs_after("tx")
-  _ = game.press(each("", "k", "\r"))
+  game.press(each("", "k", "\r"))
   expect shows_all(game.screen_after("?"), ["Practice: day 1", "How the storekeeper reads"])
   expect game.runs_after(each("\r", escape)) == draft
 }
@@ -116,10 +115,10 @@ test "the help goes back to the practice draft, from any page of practice" {
 test "Escape goes back to the page where t was pressed" {
   var game = sitting(1)
   delivery = game.screen_after("")
-  _ = game.press("tx\r\r")
+  game.press("tx\r\r")
   expect game.screen_after(escape) == delivery
   expect shows_all(game.screen_after("\r"), ["Day 2 of", "Points: 37 of 54", "pantry: nothing"])
-  expect abbreviations(game.press("")) == ["cars"] and game.screen_after("").contains("2 cars")
+  expect abbreviations(game.rows_after("")) == ["cars"] and game.screen_after("").contains("2 cars")
 }
 
 test "in practice, q asks first just while the season is going on" {
@@ -127,7 +126,7 @@ test "in practice, q asks first just while the season is going on" {
   expect game.screen_after("tq").contains("Abandon this season?") and not game.session.has_quit()
 
   game = after_blank_notes()
-  _ = game.press("txq")
+  game.press("txq")
   expect game.session.has_quit()
 }
 
@@ -143,7 +142,7 @@ fn after_blank_notes() -> Game {
 
     if draft.sources().get(size) is some(at) { draft.drop(at, draft.kept.size) }
     game.trim(draft)
-    _ = game.press("\r\r")
+    game.press("\r\r")
   }
 
   game
@@ -156,7 +155,7 @@ test "a season that's over can be practiced, and the next one has no past days" 
   expect shows_all(game.screen_after("t"), ["Practice: day 10", "0 of 5 characters"])
   expect game.screen_after(escape) == last_page
 
-  _ = game.press("ny")
+  game.press("ny")
   expect game.screen_after("r\rt[").contains("Practice: day 1 ")
 }
 
@@ -187,13 +186,13 @@ test "h changes the draft to the nearest note that works, and one u undoes that"
   expect game.screen_after("\rh").contains("This note already works.")
   expect practice_note(game) == note and game.runs_after("u") == opened
 
-  _ = game.press("h")
+  game.press("h")
   expect practice_note(game) == note
 }
 
 test "h drops the repeated words, and all but one of the spaces beside them" {
   var game = sitting(1)
-  _ = game.press("t\x1b[H{right}{"x".repeat(9)}\x1b[Bn")
+  game.press("t{home}{right}{"x".repeat(9)}{down}n")
   expect practice_note(game) == "4 tins of beans7cars3stew4pears"
   expect game.screen_after("h").contains("Changed 9 characters")
   expect ["caros", "carrs", "carts"].any(name => practice_note(game) == "4 beans7{name}3stew4pears")
@@ -201,14 +200,14 @@ test "h drops the repeated words, and all but one of the spaces beside them" {
 
   expect game.screen_after(escape).contains("You got   37 of 54 points  ")
   expect shows_all(game.screen_after("\r"), ["Day 2 of", "Points: 37 of 54", "pantry: nothing"])
-  expect abbreviations(game.press("")) == ["cars"]
+  expect abbreviations(game.rows_after("")) == ["cars"]
 }
 
 test "the marks last until the next edit" {
   var game = sitting(1)
-  _ = game.press("th")
+  game.press("th")
   marked = marks(edit game)
-  _ = game.press(each("\x1b[B", "\r\r", "k\r", "?\r", "h", "r"))
+  game.press(each(down, "\r\r", "k\r", "?\r", "h", "r"))
   expect marks(edit game) == marked and marked.size == 2
   expect game.screen_after(each("x", "u")).contains("It fits.") and marks(edit game) == ""
 }
@@ -222,7 +221,7 @@ test "of notes that are as near, h takes the shortest" {
 
 test "h takes the place of a refusal" {
   var game = sitting(1)
-  expect game.screen_after("t\x1b[H{"x".repeat(20)}\x1b[B\x1b[H{"x".repeat(10)}\r")
+  expect game.screen_after("t{home}{"x".repeat(20)}{down}{home}{"x".repeat(10)}\r")
     .contains("Not sent!")
   expect game.screen_after("h").contains("nearest note that works")
   expect shows_all(game.screen_after("u"), ["Drop ", "more."])
@@ -231,7 +230,7 @@ test "h takes the place of a refusal" {
 test "a hint leaves today's draft, cursor and undo alone" {
   var game = sitting(3)
   (whole, trimmed) = (game.runs_after("\r{right}"), game.runs_after("x"))
-  _ = game.press("dth{escape}")
+  game.press("dth{escape}")
   expect game.runs_after("\r") == trimmed and game.runs_after("u") == whole
   expect shows_all(game.screen_after(""), ["Day 4 of 10", "Points: 124 of 153"])
 }
@@ -270,7 +269,7 @@ test "h says whether a draft scores as much as the next best, or more" {
   expect practice_note(game) == "octnu" and marks(edit game) == ""
   expect game.screen_after("\r").contains("78 of 78 points in this try")
 
-  _ = game.press("\r")
+  game.press("\r")
   carrots = "...............t......"
   keep_only(edit game, [carrots, "..........o.t......", ".............n.....", soup])
   expect game.screen_after("h")
@@ -278,7 +277,7 @@ test "h says whether a draft scores as much as the next best, or more" {
   expect practice_note(game) == "totnu"
   expect game.screen_after("\r").contains("He packed 8 stew, 5 oats, 6 corn, 8 soup")
 
-  _ = game.press("\r")
+  game.press("\r")
   keep_only(edit game, [carrots, nothing, nothing, soup])
   expect game.screen_after("\r").contains("32 of 78 points in this try")
   expect game.screen_after("\rh").contains("Changed 2 characters, for the next best: 63 of 78")
@@ -316,15 +315,15 @@ test "the longest words and every key fit in 80 by 24" {
 
 // Presses keys that practice listens for, other than q, and then leaves it.
 fn fool_around(edit game: Game, edit rng: random.Rng) {
-  _ = game.press("t")
+  game.press("t")
   for _ in 0..15 {
-    if game.app.practice is none { _ = game.press("t") }
+    if game.app.practice is none { game.press("t") }
     events = game.session.active_events().filter(event => event is not :key(:char('q'), _))
     game.session.send_event(events[rng.below(events.size)])
-    _ = game.press("")
+    game.press("")
   }
 
-  if game.app.practice is not none { _ = game.press("?\r{escape}") }
+  if game.app.practice is not none { game.press("?\r{escape}") }
 }
 
 test "whatever is tried in between, the real pages and today's draft are the same" (seed: Int) {
@@ -335,9 +334,9 @@ test "whatever is tried in between, the real pages and today's draft are the sam
     game.trim(draft)
     unpracticed.trim(draft)
     if not game.app.season.days.is_empty() {
-      _ = game.press("d")
+      game.press("d")
       fool_around(edit game, edit rng)
-      _ = game.press("\r")
+      game.press("\r")
     }
 
     expect game.app == unpracticed.app

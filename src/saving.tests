@@ -3,10 +3,7 @@
 import random
 import ./game { Game, shows_all }
 import ./helpers
-
-const escape = "\x1b"
-const down = "\x1b[B"
-const right = "\x1b[C"
+import ./keyboard { down, escape, right }
 
 // Written out, so that a slip in the season's list would show.
 const plain: List<Size> = [34, 21, 16, 13, 11, 9, 8, 7, 6, 5]
@@ -27,7 +24,7 @@ fn morning_of(day: Size) -> Game {
   var game = Game(0)
   for lines in first_notes[..day - 1] {
     _ = keep(edit game, lines.map(line => line[..]))
-    _ = game.press("\r\r")
+    game.press("\r\r")
   }
 
   game
@@ -75,7 +72,7 @@ test "practice has the day's real allowance, and says what its own draft would h
 
 test "h and tries keep to the day's real allowance, and change no other day's" {
   var game = morning_of(4)
-  _ = game.press("dt")
+  game.press("dt")
   _ = keep(edit game, ["6carrots", "3stew", "3pears", "4beans"])
   expect shows_all(game.screen_after("\r"), ["25 of 20", "Not sent!", " 13 tomorrow"])
   expect shows_all(game.screen_after("h"), ["Changed 5 characters", "that works", "20 of 20"])
@@ -86,13 +83,13 @@ test "h and tries keep to the day's real allowance, and change no other day's" {
   expect game.screen_after("\r").count("✓") == 4
   expect game.screen_after("\r]").contains("13 of 20")
 
-  _ = game.press(escape)
+  game.press(escape)
   expect shows_all(game.screen_after("\r"), ["Day 4 of", "of 16 characters"])
 }
 
 test "the figure stays in view with h's words, and follows h's changes" {
   var game = morning_of(2)
-  _ = game.press("dt")
+  game.press("dt")
   expect game.cut_to(76).contains(" 21 tomorrow")
   expect shows_all(game.screen_after("h"), ["Changed", "32 of 34", "pears__┃", " 22 tomorrow"])
   expect game.screen_after("").count("Battery") == 1
@@ -103,7 +100,7 @@ test "full notes get the plain allowances, and nothing carries into the next sea
   var game = Game(0)
   for allowance in plain[..9] {
     expect game.cut_to(allowance).contains("{allowance} of {allowance} characters")
-    _ = game.press("\r\r")
+    game.press("\r\r")
   }
 
   for size in [6, 5, 0] {
@@ -148,8 +145,8 @@ test "whatever is sent, the figure comes true, and practice shows the same" (see
     practice = game.screen_after("dt")
     expect practice.contains(" {size} of {allowance} characters")
     expect number_before(practice, " tomorrow") == tomorrow
-    _ = game.press(escape)
-    _ = game.press("\r")
+    game.press(escape)
+    game.press("\r")
     allowance = tomorrow
   }
 }

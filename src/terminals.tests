@@ -2,14 +2,10 @@
 import ./editor { Command }
 import ./game { Game, finished_season, shows_all }
 import ./helpers
+import ./keyboard { ctrl_h, right }
 
 const notice = "Needs 80 by 24"
 const title = " ▲ Short Note Down the Mountain"
-
-fn Game.resized(edit self, columns: Int, rows: Int) -> Text {
-  @session.resize((columns, rows))
-  @screen_after("")
-}
 
 test "a terminal that's a row or a column short is told so" {
   var game = Game(0)
@@ -62,14 +58,14 @@ fn expect_right_at_all_sizes(edit game: Game) {
 test "every page says when the terminal is too small, with as much of the notice as fits" {
   set_time_limit(120s)
   var game = Game(0)
-  _ = game.press("r\r\r")
-  _ = game.press(each("", "?", "k", "d", "q", "dt", "dt?", "dtk", "dt\r"))
+  game.press("r\r\r")
+  game.press(each("", "?", "k", "d", "q", "dt", "dt?", "dtk", "dt\r"))
   expect_right_at_all_sizes(edit game)
 }
 
 test "so does the last page, even while it asks" {
   var game = finished_season(0)
-  _ = game.press(each("", "n"))
+  game.press(each("", "n"))
   expect_right_at_all_sizes(edit game)
 }
 
@@ -93,8 +89,6 @@ test "keys do the same, whatever the size is at the time" (steps: Steps) {
   }
 }
 
-const ctrl_h = "\x08"
-
 test "Ctrl-H drops the character before, as Backspace does" {
   var game = Game(0)
   expect shows_all(game.screen_after(ctrl_h + ctrl_h), ["74 of 34", "4·tins·obeans"])
@@ -104,7 +98,7 @@ test "Ctrl-H drops the character before, as Backspace does" {
 test "in practice too, where it isn't taken for h" {
   var game = Game(0)
   game.trim(helpers.draft_keeping(game.open_draft().order, ["4beans", "cars", "3stew", "4pears"]))
-  screen = game.screen_after("\rt\x1b[C{ctrl_h}")
+  screen = game.screen_after("\rt{right}{ctrl_h}")
   expect shows_all(screen, ["Practice: day 1", "4eanscars3stew4pears_", "It fits. Enter tries it"])
 }
 
@@ -126,7 +120,7 @@ type Choices = List<u8> where it.size <= 12
 test "a key does its job and no other, whichever code the terminal sends" (choices: Choices) {
   set_time_limit(120s)
   var game = Game(0)
-  _ = game.press(each("", "r\rt"))
+  game.press(each("", "r\rt"))
   for choice in choices {
     (command, codes) = key_codes[choice % key_codes.size]
     var expected = copy game.app
@@ -139,7 +133,7 @@ test "a key does its job and no other, whichever code the terminal sends" (choic
     before = copy game
     for code in codes {
       game = copy before
-      _ = game.press(code)
+      game.press(code)
       expect game.app == expected
     }
   }

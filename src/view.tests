@@ -1,29 +1,9 @@
-// A Session runs the view with no terminal.
+import ./game { Game, screen_on_day_one }
+import ./keyboard { down, home, right }
 import ./players { Player }
 
-const down = "\x1b[B"
-const home = "\x1b[H"
-const right = "\x1b[C"
-
-// Season 0 begins with 4 beans, 7 carrots, 3 stew and 4 pears.
-fn first_day() -> App {
-  var app = App(0)
-  app.go_on()
-  app
-}
-
-fn screen_after(keys: Str) -> Text {
-  var app = first_day(), session = ui.Session.new((80, 24))
-  press(edit session, edit app, keys)
-}
-
-fn press(edit session: ui.Session, edit app: App, keys: Str) -> Text {
-  session.send_keys(keys)
-  session.render((edit provider) => with ui.View = edit provider { show(edit app) }).text()
-}
-
 test "the whole writing page fits in 80 by 24" {
-  screen = screen_after("")
+  screen = screen_on_day_one("")
   for part in ["Day 1 of 10", "4·tins·of·beans·and·", "76 of 34", "straw   7", "spaces", "quit"] {
     expect screen.contains(part)
   }
@@ -40,28 +20,29 @@ test "an entry is never cut short, however little room there is" {
 }
 
 test "the page of all that he knows wraps a long list" {
-  var app = first_day(), session = ui.Session.new((24, 60))
-  for _ in 1..plain_allowances.size { send_carelessly(edit app) }
+  var game = Game(0)
+  _ = game.resized(24, 60)
+  for _ in 1..plain_allowances.size { send_carelessly(edit game) }
 
-  words = press(edit session, edit app, "k").replace("│", " ").words().map(word => Text(word))
-  lists = Item.all.map(item => app.season.storekeeper.abbreviations_for(item))
+  words = game.screen_after("k").replace("│", " ").words().map(word => Text(word))
+  lists = Item.all.map(item => game.app.season.storekeeper.abbreviations_for(item))
   expect lists.any(known => known.join(" ").size > 10)
   expect lists.all(known => known.all(abbreviation => words.has(abbreviation)))
 }
 
 test "keys trim the note" {
-  expect screen_after("r").contains("4·beans·7·carrots·3·stew·4·pears__┃")
-  expect screen_after("rs{right}  {down}n{down}w").contains("4bnscarrots34pears_")
-  expect screen_after("rsu").contains("32 of 34")
+  expect screen_on_day_one("r").contains("4·beans·7·carrots·3·stew·4·pears__┃")
+  expect screen_on_day_one("rs{right}  {down}n{down}w").contains("4bnscarrots34pears_")
+  expect screen_on_day_one("rsu").contains("32 of 34")
 }
 
 test "the catalog marks what the current name could mean" {
-  screen = screen_after("{right}{right}{right}x")
+  screen = screen_on_day_one("{right}{right}{right}x")
   expect screen.contains("▸beads") and screen.contains("▸beans") and screen.count("▸") == 2
 }
 
 test "letters that spell a name in full can't mean a longer one" {
-  screen = screen_after("{down}{down}{down}{right}{right}{right}x")
+  screen = screen_on_day_one("{down}{down}{down}{right}{right}{right}x")
   expect screen.contains("▸peas") and not screen.contains("▸pears")
 }
 
@@ -87,17 +68,17 @@ test "however a name is trimmed, the marks are on just the items that he'd consi
 }
 
 test "a note that's too long isn't sent" {
-  screen = screen_after("\r")
+  screen = screen_on_day_one("\r")
   expect screen.contains("Not sent! Drop 42 more first.") and screen.contains("Day 1 of 10")
 }
 
 test "a note that fits is sent, and the catalog shows what he learned" {
-  screen = screen_after("r{right}xx\r\r")
+  screen = screen_on_day_one("r{right}xx\r\r")
   expect screen.contains("Day 2 of 10") and screen.contains("beans   4 bns")
 }
 
 test "the delivery shows what he understood, why, and what the guests ate" {
-  screen = screen_after("r{down}{right}{right}x{right}xx{down}{down}n\r")
+  screen = screen_on_day_one("r{down}{right}{right}x{right}xx{down}{down}n\r")
   for part in [
     "You sent  4·beans·7·cars·3·stew··pears",
     "He packed 4 beans, 7 cards, 3 stew, 3 pears",
@@ -114,9 +95,9 @@ test "the delivery shows what he understood, why, and what the guests ate" {
 }
 
 test "d goes back to the last delivery, and the draft is kept" {
-  expect screen_after("d").contains("The order")
-  expect screen_after("r\r\rrd").contains("The mule is back")
-  expect screen_after("r\r\rrd\r") == screen_after("r\r\rr")
+  expect screen_on_day_one("d").contains("The order")
+  expect screen_on_day_one("r\r\rrd").contains("The mule is back")
+  expect screen_on_day_one("r\r\rrd\r") == screen_on_day_one("r\r\rr")
 }
 
 // Returns the keys that trim today's order as this player would.
@@ -125,116 +106,118 @@ fn keys_of(player: Player, season: Season) -> Text {
 }
 
 test "a season is played to its end, and then the next begins" {
-  var app = first_day(), session = ui.Session.new((80, 24)), screen = ""
+  var game = Game(0), screen = ""
   for _ in plain_allowances {
-    screen = press(edit session, edit app, keys_of(:careful, app.season) + "\r\r")
+    screen = game.screen_after(keys_of(:careful, game.app.season) + "\r\r")
   }
 
   expect screen.contains("You scored {Player.careful.play(0).percent()}%")
-  expect app.season.days.all(day => screen.contains(day.note))
-  expect press(edit session, edit app, "d").contains("The mule is back")
-  expect press(edit session, edit app, "\rny").contains("Day 1 of 10") and app.season.seed == 1
+  expect game.app.season.days.all(day => screen.contains(day.note))
+  expect game.screen_after("d").contains("The mule is back")
+  expect game.screen_after("\rny").contains("Day 1 of 10") and game.app.season.seed == 1
 }
 
 test "quitting in the middle of a season has to be confirmed" {
-  var app = first_day(), session = ui.Session.new((80, 24))
-  expect press(edit session, edit app, "r\r\rq").contains("Abandon this season?")
-  expect press(edit session, edit app, "n") == screen_after("r\r\r") and not session.has_quit()
-  _ = press(edit session, edit app, "qy")
-  expect session.has_quit()
+  var game = Game(0)
+  expect game.screen_after("r\r\rq").contains("Abandon this season?")
+  expect game.screen_after("n") == screen_on_day_one("r\r\r") and not game.session.has_quit()
+  game.press("qy")
+  expect game.session.has_quit()
 }
 
 test "on day 1, quitting has to be confirmed while a character is dropped" {
-  var app = first_day(), session = ui.Session.new((80, 24))
-  expect press(edit session, edit app, "rq").contains("Abandon this season?")
-  expect press(edit session, edit app, "n") == screen_after("r")
-  expect press(edit session, edit app, "?q").contains("Abandon this season?")
-  expect press(edit session, edit app, "n\ru") == screen_after("") and not session.has_quit()
-  _ = press(edit session, edit app, "q")
-  expect session.has_quit()
+  var game = Game(0)
+  expect game.screen_after("rq").contains("Abandon this season?")
+  expect game.screen_after("n") == screen_on_day_one("r")
+  expect game.screen_after("?q").contains("Abandon this season?")
+  expect game.screen_after("n\ru") == screen_on_day_one("") and not game.session.has_quit()
+  game.press("q")
+  expect game.session.has_quit()
 }
 
 test "the help fits in 80 by 24, and the draft is kept while it's read" {
-  screen = screen_after("r?")
+  screen = screen_on_day_one("r?")
   expect screen.contains("You keep a mountain hut") and screen.count("╯") == 2
   expect screen.contains("Half of your spare characters") and screen.contains("than the last.")
   expect screen.contains("practice past days") and screen.contains("and Escape leaves.")
-  expect screen_after("r?\r") == screen_after("r")
+  expect screen_on_day_one("r?\r") == screen_on_day_one("r")
 }
 
 test "any keys work, on any day and any screen" (days: u8, choices: List<u8>, size: (u8, u8)) {
   set_time_limit(120s)
-  var app = first_day(), session = ui.Session.new((80, 24))
-  for _ in 0..Int(days) % (plain_allowances.size + 1) { send_carelessly(edit app) }
+  var game = Game(0)
+  for _ in 0..Int(days) % (plain_allowances.size + 1) { send_carelessly(edit game) }
 
-  session.resize((Int(size.0), Int(size.1)))
-  _ = press(edit session, edit app, "")
+  _ = game.resized(size.0, size.1)
   for choice in choices {
-    if session.has_quit() { break }
-    events = session.active_events()
-    session.send_event(events[choice % events.size])
-    _ = press(edit session, edit app, "")
-    expect (app.editor is none) == app.season.is_over()
+    if game.session.has_quit() { break }
+    events = game.session.active_events()
+    game.session.send_event(events[choice % events.size])
+    game.press("")
+    expect (game.app.editor is none) == game.app.season.is_over()
   }
 }
 
 // Presses any key that the screen listens for, other than q.
-fn wander(edit session: ui.Session, edit app: App, choice: u8) {
-  events = session.active_events().filter(event => event is not :key(:char('q'), _))
-  session.send_event(events[choice % events.size])
-  _ = press(edit session, edit app, "")
+fn wander(edit game: Game, choice: u8) {
+  events = game.session.active_events().filter(event => event is not :key(:char('q'), _))
+  game.session.send_event(events[choice % events.size])
+  game.press("")
 }
 
 test "after any keys, q asks first just when there's something to lose" (choices: List<u8>) {
   set_time_limit(120s)
-  var app = first_day(), session = ui.Session.new((80, 24))
-  for _ in 0..each(0, 1, plain_allowances.size) { send_carelessly(edit app) }
+  var game = Game(0)
+  for _ in 0..each(0, 1, plain_allowances.size) { send_carelessly(edit game) }
 
-  _ = press(edit session, edit app, "")
-  for choice in choices { wander(edit session, edit app, choice) }
+  game.press("")
+  for choice in choices { wander(edit game, choice) }
 
-  before = press(edit session, edit app, "")
-  is_at_stake = app.editor is some(editor)
-    and (app.season.days.size > 0 or editor.draft.note() != app.season.order().text)
-  screen = press(edit session, edit app, "q")
+  before = game.screen_after("")
+  is_at_stake = game.app.editor is some(editor)
+    and (game.app.season.days.size > 0 or editor.draft.note() != game.app.season.order().text)
+  screen = game.screen_after("q")
   if before.contains("Start the next season?") {
-    expect screen == before and not session.has_quit()
-    _ = press(edit session, edit app, "nq")
+    expect screen == before and not game.session.has_quit()
+    game.press("nq")
   }
 
-  expect session.has_quit() == not is_at_stake
+  expect game.session.has_quit() == not is_at_stake
   if is_at_stake {
-    expect screen.contains("Abandon this season?") and press(edit session, edit app, "n") == before
+    expect screen.contains("Abandon this season?") and game.screen_after("n") == before
   }
 }
 
-fn send_carelessly(edit app: App) {
-  app.apply(:home)
-  for is_kept in Player.careless.trim(app.season).kept {
-    app.apply(if is_kept { :right } else { :toggle_character })
+fn send_carelessly(edit game: Game) {
+  game.app.apply(:home)
+  for is_kept in Player.careless.trim(game.app.season).kept {
+    game.app.apply(if is_kept { :right } else { :toggle_character })
   }
 
-  app.send()
-  expect not app.was_refused
-  app.go_on()
+  game.app.send()
+  expect not game.app.was_refused
+  game.app.go_on()
 }
 
 test "a parcel that nobody ordered is explained" {
-  expect screen_after("r{home}{right}{right}xs\r").contains(`a word of their own: "t" (4 beets)`)
+  expect screen_on_day_one("r{home}{right}{right}xs\r")
+    .contains(`a word of their own: "t" (4 beets)`)
 }
 
 test "a delivery opens with that day's points, even if it was scrolled before" {
-  var app = first_day(), session = ui.Session.new((80, 12))
-  send_carelessly(edit app)
-  send_carelessly(edit app)
-  (opening, day) = (press(edit session, edit app, "d"), app.season.days[1])
+  var game = Game(0)
+  _ = game.resized(80, 12)
+  send_carelessly(edit game)
+  send_carelessly(edit game)
+  (opening, day) = (game.screen_after("d"), game.app.season.days[1])
   expect opening.contains("You got   {day.points()} of {day.most_points()} points")
-  expect press(edit session, edit app, down.repeat(3)) != opening
-  expect press(edit session, edit app, "\rd") == opening
+  expect game.screen_after(down.repeat(3)) != opening
+  expect game.screen_after("\rd") == opening
 }
 
 test "a delivery that's too long for the screen scrolls" {
-  var app = first_day(), session = ui.Session.new((80, 12))
-  expect not press(edit session, edit app, "r\r").contains("Left in the pantry")
-  expect press(edit session, edit app, down.repeat(10)).contains("Left in the pantry")
+  var game = Game(0)
+  _ = game.resized(80, 12)
+  expect not game.screen_after("r\r").contains("Left in the pantry")
+  expect game.screen_after(down.repeat(10)).contains("Left in the pantry")
 }
