@@ -138,8 +138,8 @@ fn checked_pages(seed: Int) -> List<Text> {
   var stranger = Storekeeper.new(), pages = List<Text>()
   while not game.app.season.is_over() {
     draft = helpers.sendable_draft(edit rng, game.app.season)
-    game.trim(draft)
-    (opening, page) = (game.rows_after("\r"), game.read_page(""))
+    game.send(draft)
+    (opening, page) = (game.rows_after(""), game.read_page(""))
     day = game.app.season.days[pages.size]
     guesses = stranger.read(draft.note())
     expect_parcels_explained(page, stranger, draft, day)
@@ -170,7 +170,8 @@ test "the random notes bring every kind of reason to the page" {
 
 fn first_entries(lines: [Str]) -> List<Text> {
   var game = Game(0)
-  entries(game.play_day(first_draft(lines)))
+  game.send(first_draft(lines))
+  entries(game.read_page(""))
 }
 
 test "a wrong item that had no number is said to come in its usual quantity" {
@@ -220,7 +221,7 @@ test "letters that ran together, or were left over, may be a name in full" {
 
 test "a long page opens with the note, the parcels and the points, and scrolls to the rest" {
   var game = Game(0)
-  game.trim(first_draft([
+  _ = game.change_to(first_draft([
     "..........be..s.....",
     "..........car...s.....",
     "..........s........",

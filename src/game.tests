@@ -3,8 +3,10 @@ import extra/term_ui as ui
 import extra/tui
 import ./app { App }
 import ./draft { Draft }
+import ./editor { Command }
 import ./helpers
 import ./keyboard { down, left, right }
+import ./players { Player }
 import ./view
 
 // A game on the smallest terminal that it's meant for.
@@ -72,29 +74,20 @@ pub fn Game.read_page(edit self, key: Str) -> Text {
   single_spaced(page.join(" "))
 }
 
-// Trims today's order, which has to be whole, to this draft.
-pub fn Game.trim(edit self, draft: Draft) {
-  @app.apply(:home)
-  for is_kept in draft.kept {
-    @app.apply(if is_kept { :right } else { :toggle_character })
-  }
-}
-
-// Sends this draft and goes on. Returns the text of the delivery page.
-pub fn Game.play_day(edit self, draft: Draft) -> Text {
-  @trim(draft)
-  @read_page("\r")
-}
-
 pub fn Game.open_draft(self) -> Draft {
   @app.practice?.editor.draft else @app.editor?.draft else panic("a draft is open")
 }
 
-// Edits the draft that's open, in practice or not, into this one. Returns the screen.
+// Edits the draft that's open, in practice or not.
+pub fn Game.apply(edit self, command: Command) {
+  if edit @app.practice is some(practice) { practice.apply(command) } else { @app.apply(command) }
+}
+
+// Edits the open draft into this one, and returns the screen. It skips the keys, since each would
+// draw a frame.
 pub fn Game.change_to(edit self, draft: Draft) -> Text {
-  changes = @open_draft().differences(draft)
-  keys = List.filled_by(draft.kept.size, at => if changes.has(at) { "x" } else { right })
-  @screen_after(left.repeat(draft.kept.size) + keys.join(""))
+  for command in helpers.commands_between(@open_draft(), draft) { @apply(command) }
+  @screen_after("")
 }
 
 // Keeps just the order's first characters.
@@ -102,17 +95,60 @@ pub fn Game.cut_to(edit self, size: Size) -> Text {
   @change_to(helpers.cut_to(@open_draft().order, size))
 }
 
-// Plays a day for each size, with that many of the order's first characters, and goes on.
-pub fn Game.send_cuts(edit self, sizes: [Size]) {
-  for size in sizes {
-    @trim(helpers.cut_to(@app.season.order(), size))
-    @press("\r\r")
+// Keeps just these characters of each line's number and name.
+pub fn Game.keep(edit self, lines: [Str]) -> Text {
+  @change_to(helpers.draft_keeping(@open_draft().order, lines))
+}
+
+// Sends this draft, and stops on its delivery.
+pub fn Game.send(edit self, draft: Draft) {
+  _ = @change_to(draft)
+  @press("\r")
+  expect @app.page is :delivery
+}
+
+// Sends this draft, and goes on.
+pub fn Game.play_day(edit self, draft: Draft) {
+  @send(draft)
+  @press("\r")
+}
+
+// Plays a day for each size, with that many of the order's first characters.
+pub fn Game.play_cuts(edit self, sizes: [Size]) {
+  for size in sizes { @play_day(helpers.cut_to(@app.season.order(), size)) }
+}
+
+pub fn Game.play_carelessly(edit self, days: Size) {
+  for _ in 0..days { @play_day(Player.careless.trim(@app.season)) }
+}
+
+// Plays season 0 with the same first notes each time, and stops on this day's delivery.
+pub fn delivery_of(day: Size) -> Game {
+  notes = [
+    ["4beans", "cars", "3stew", "4pears"],
+    ["3pears", "4peas", "4bns", "6pt"],
+    ["6cart", "3st", "3pr", "be"],
+  ]
+
+  var game = Game(0)
+  for at, lines in notes[..day] {
+    if at > 0 { game.press("\r") }
+    game.send(helpers.draft_keeping(game.app.season.order(), lines))
   }
+
+  game
+}
+
+// Plays those same notes, and stops on this day's writing page.
+pub fn morning_of(day: Size) -> Game {
+  var game = delivery_of(day - 1)
+  game.press("\r")
+  game
 }
 
 // Stops on the last page of a season in which nothing was saved for the late days.
 pub fn finished_season(seed: Int) -> Game {
   var game = Game(seed)
-  game.send_cuts([34, 21, 16, 13, 11, 0, 0, 0, 0, 0])
+  game.play_cuts([34, 21, 16, 13, 11, 0, 0, 0, 0, 0])
   game
 }

@@ -2,6 +2,7 @@
 import random
 import ./catalog { Quantity }
 import ./draft { Draft }
+import ./editor { Command }
 import ./orders { Food, Guests, Order, Party }
 import ./season { Season }
 
@@ -50,6 +51,13 @@ pub fn draft_keeping(order: Order, lines: [Str]) -> Draft {
 
   expect draft.note() == lines.join("")
   draft
+}
+
+// Returns the commands that turn one draft into another, wherever the cursor is.
+pub fn commands_between(from: Draft, to: Draft) -> List<Command> {
+  List.filled(from.kept.size, Command.left) + List.filled_by(from.kept.size, at => {
+    if from.kept[at] == to.kept[at] { Command.right } else { Command.toggle_character }
+  })
 }
 
 // Drops characters at random until at most `allowance` are left. Each draft has its own taste for

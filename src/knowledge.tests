@@ -12,7 +12,7 @@ fn send_carrots(edit game: Game, kept: Str) {
   order = game.app.season.order()
   expect order.text.contains("carrots")
   lines = order.lines.map(line => if line.party.dish == :carrots { kept } else { "" })
-  _ = game.play_day(helpers.draft_keeping(order, lines))
+  game.play_day(helpers.draft_keeping(order, lines))
 }
 
 fn after_three_names_for_carrots() -> Game {
@@ -114,7 +114,7 @@ fn checked_rows(seed: Int) -> List<Text> {
     expect_only_whole_entries(rows, game.app.season)
     expect_everything(game.read_page("k"), game.app.season)
     all.extend(rows)
-    _ = game.play_day(hoarding_draft(edit rng, game.app.season))
+    game.play_day(hoarding_draft(edit rng, game.app.season))
   }
 
   all
@@ -139,7 +139,7 @@ test "practice shows each morning's lists, and no later ones" (seed: Int) {
   var game = Game(seed), rng = random.new(seed), mornings = List<Season>()
   while not game.app.season.is_over() {
     mornings.push(game.app.season)
-    _ = game.play_day(hoarding_draft(edit rng, game.app.season))
+    game.play_day(hoarding_draft(edit rng, game.app.season))
   }
 
   game.press("t")
@@ -153,7 +153,7 @@ test "practice shows each morning's lists, and no later ones" (seed: Int) {
 
 test "the question about quitting covers no part of an abbreviation" (seed: Int) {
   var game = Game(seed), rng = random.new(seed)
-  for _ in 0..5 { _ = game.play_day(hoarding_draft(edit rng, game.app.season)) }
+  for _ in 0..5 { game.play_day(hoarding_draft(edit rng, game.app.season)) }
 
   before = game.rows_after(each("", "k", "dt", "dtk"))
   for at, row in game.rows_after("q") {

@@ -41,7 +41,7 @@ type Choices = List<u8> where it.size <= 20
 test "only y, in answer to a question, loses days that were sent" (choices: Choices) {
   set_time_limit(120s)
   var game = Game(0)
-  game.send_cuts(List.filled(each(1, 9, 10), 0))
+  game.play_cuts(List.filled(each(1, 9, 10), 0))
   for choice in choices {
     (screen, before) = (game.screen_after(""), copy game.app.season)
     events = game.session.active_events()
@@ -70,8 +70,8 @@ fn expect_number_brings_it_back(edit game: Game) {
   while not game.app.season.is_over() {
     expect game.app.season.order() == again.app.season.order()
     real = game.screen_after("")
-    game.send_cuts([0])
-    again.send_cuts([0])
+    game.play_cuts([0])
+    again.play_cuts([0])
     for screen in [real, game.screen_after("dt")] {
       expect number_shown(screen) == number and shows_all(screen, ["The order", "q quit"])
       expect Item.all.all(item => screen.contains("{item.name.pad_end(8)}"))

@@ -1,13 +1,6 @@
 import random
 import ./app { App }
-import ./helpers
-
-// Returns the keys that turn one draft into another.
-fn commands_between(from: Draft, to: Draft) -> List<Command> {
-  List.filled(from.kept.size, Command.left) + List.filled_by(from.kept.size, at => {
-    if from.kept[at] == to.kept[at] { Command.right } else { Command.toggle_character }
-  })
-}
+import ./helpers { commands_between }
 
 fn Practice.trim_to(edit self, draft: Draft) {
   for command in commands_between(@editor.draft, draft) { @apply(command) }

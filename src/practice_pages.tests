@@ -4,36 +4,11 @@ import random
 import ./catalog { Item }
 import ./draft { Draft }
 import ./explain
-import ./game { Game, finished_season, shows_all }
+import ./game { Game, delivery_of, finished_season, shows_all }
 import ./helpers
 import ./hint { Hint }
 import ./keyboard { down, escape, home, right, up }
 import ./season { Season }
-
-// Sends a note that keeps these characters of each line's number and name, and stays on its
-// delivery.
-fn send(edit game: Game, lines: [Str]) {
-  game.trim(helpers.draft_keeping(game.app.season.order(), lines))
-  game.press("\r")
-  expect game.app.page is :delivery
-}
-
-// Stops on the delivery of this day.
-fn sitting(day: Size) -> Game {
-  notes = [
-    ["4beans", "cars", "3stew", "4pears"],
-    ["3pears", "4peas", "4bns", "6pt"],
-    ["6cart", "3st", "3pr", "be"],
-  ]
-
-  var game = Game(0)
-  for at, lines in notes[..day] {
-    if at > 0 { game.press("\r") }
-    send(edit game, lines)
-  }
-
-  game
-}
 
 // The words in the catalog that are neither names nor quantities.
 fn abbreviations(rows: [Text]) -> List<Text> {
@@ -45,13 +20,13 @@ fn abbreviations(rows: [Text]) -> List<Text> {
 }
 
 test "t and h do nothing on the real writing page" {
-  var game = if each(true, false) { Game(0) } else { sitting(1) }
+  var game = if each(true, false) { Game(0) } else { delivery_of(1) }
   before = game.screen_after("\rx")
   expect game.screen_after(each("t", "h")) == before and game.app.practice is none
 }
 
 test "practice opens with the real draft, and with that morning's pantry and storekeeper" {
-  var game = sitting(1)
+  var game = delivery_of(1)
   expect shows_all(game.screen_after(""), ["You got   37 of 54 points", "t practice"])
   expect shows_all(game.screen_after("t"), [
     "Practice: day 1",
@@ -68,14 +43,14 @@ test "practice opens with the real draft, and with that morning's pantry and sto
 }
 
 test "he learns nothing from a try" {
-  var game = sitting(1)
+  var game = delivery_of(1)
   first = game.screen_after("t\r")
   expect shows_all(first, ["Practice: day 1", "became 2 cards", "cards    9 =", "carrots  7 ="])
   expect not first.contains("known abbreviation") and game.screen_after("\r\r") == first
 }
 
 test "a try shows its points beside the real ones, and goes back to the draft, cursor and undo" {
-  var game = sitting(1)
+  var game = delivery_of(1)
   (opened, edited) = (game.screen_after("t"), game.runs_after("{down}n{right}"))
   expect game.screen_after("\r")
     .contains("37 of 54 points in this try, and 37 of 54 with your real")
@@ -90,7 +65,7 @@ test "a try shows its points beside the real ones, and goes back to the draft, c
 }
 
 test "[ and ] open the other days that were sent, each from its real draft" {
-  var game = sitting(3)
+  var game = delivery_of(3)
   third = game.screen_after("t")
   expect third.contains("6cart3st3prbe_") and game.screen_after("]") == third
   expect shows_all(game.screen_after("x["), ["Practice: day 2", "3pears4peas4bns6pt_", "18 of 27"])
@@ -105,7 +80,7 @@ test "[ and ] open the other days that were sent, each from its real draft" {
 }
 
 test "the help goes back to the practice draft, from any page of practice" {
-  var game = sitting(1)
+  var game = delivery_of(1)
   draft = game.runs_after("tx")
   game.press(each("", "k", "\r"))
   expect shows_all(game.screen_after("?"), ["Practice: day 1", "How the storekeeper reads"])
@@ -113,7 +88,7 @@ test "the help goes back to the practice draft, from any page of practice" {
 }
 
 test "Escape goes back to the page where t was pressed" {
-  var game = sitting(1)
+  var game = delivery_of(1)
   delivery = game.screen_after("")
   game.press("tx\r\r")
   expect game.screen_after(escape) == delivery
@@ -122,7 +97,7 @@ test "Escape goes back to the page where t was pressed" {
 }
 
 test "in practice, q asks first just while the season is going on" {
-  var game = sitting(3)
+  var game = delivery_of(3)
   expect game.screen_after("tq").contains("Abandon this season?") and not game.session.has_quit()
 
   game = after_blank_notes()
@@ -141,8 +116,7 @@ fn after_blank_notes() -> Game {
     }
 
     if draft.sources().get(size) is some(at) { draft.drop(at, draft.kept.size) }
-    game.trim(draft)
-    game.press("\r\r")
+    game.play_day(draft)
   }
 
   game
@@ -173,7 +147,7 @@ fn marks(edit game: Game) -> Text {
 }
 
 test "h changes the draft to the nearest note that works, and one u undoes that" {
-  var game = sitting(1)
+  var game = delivery_of(1)
   opened = game.runs_after("t")
   expect game.screen_after("h").contains("Changed 2 characters, for the nearest note that works.")
   note = practice_note(game)
@@ -191,7 +165,7 @@ test "h changes the draft to the nearest note that works, and one u undoes that"
 }
 
 test "h drops the repeated words, and all but one of the spaces beside them" {
-  var game = sitting(1)
+  var game = delivery_of(1)
   game.press("t{home}{right}{"x".repeat(9)}{down}n")
   expect practice_note(game) == "4 tins of beans7cars3stew4pears"
   expect game.screen_after("h").contains("Changed 9 characters")
@@ -204,7 +178,7 @@ test "h drops the repeated words, and all but one of the spaces beside them" {
 }
 
 test "the marks last until the next edit" {
-  var game = sitting(1)
+  var game = delivery_of(1)
   game.press("th")
   marked = marks(edit game)
   game.press(each(down, "\r\r", "k\r", "?\r", "h", "r"))
@@ -213,14 +187,14 @@ test "the marks last until the next edit" {
 }
 
 test "of notes that are as near, h takes the shortest" {
-  var game = sitting(3)
+  var game = delivery_of(3)
   expect shows_all(game.screen_after(""), ["4 beans became 3 beads", "You got   36 of 48"])
   expect shows_all(game.screen_after("th"), ["Changed 1 character,", "6cart3st3prb_"])
   expect game.screen_after("\r").contains("48 of 48 points in this try")
 }
 
 test "h takes the place of a refusal" {
-  var game = sitting(1)
+  var game = delivery_of(1)
   expect game.screen_after("t{home}{"x".repeat(20)}{down}{home}{"x".repeat(10)}\r")
     .contains("Not sent!")
   expect game.screen_after("h").contains("nearest note that works")
@@ -228,7 +202,7 @@ test "h takes the place of a refusal" {
 }
 
 test "a hint leaves today's draft, cursor and undo alone" {
-  var game = sitting(3)
+  var game = delivery_of(3)
   (whole, trimmed) = (game.runs_after("\r{right}"), game.runs_after("x"))
   game.press("dth{escape}")
   expect game.runs_after("\r") == trimmed and game.runs_after("u") == whole
@@ -331,8 +305,7 @@ test "whatever is tried in between, the real pages and today's draft are the sam
   var game = Game(seed), unpracticed = Game(seed), rng = random.new(seed)
   while not game.app.season.is_over() {
     draft = helpers.sendable_draft(edit rng, game.app.season)
-    game.trim(draft)
-    unpracticed.trim(draft)
+    _ = (game.change_to(draft), unpracticed.change_to(draft))
     if not game.app.season.days.is_empty() {
       game.press("d")
       fool_around(edit game, edit rng)

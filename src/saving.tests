@@ -1,41 +1,16 @@
 // Saves characters through the screen. The examples are in season 0, whose first order is 4 beans,
 // 7 carrots, 3 stew and 4 pears.
 import random
-import ./game { Game, shows_all }
-import ./helpers
+import ./game { Game, morning_of, shows_all }
 import ./keyboard { down, escape, right }
 
 // Written out, so that a slip in the season's list would show.
 const plain: List<Size> = [34, 21, 16, 13, 11, 9, 8, 7, 6, 5]
 
-const first_notes: List<List<Text>> = [
-  ["4beans", "cars", "3stew", "4pears"],
-  ["3pears", "4peas", "4bns", "6pt"],
-  ["6cart", "3st", "3pr", "be"],
-]
-
-// Keeps just these characters of each line's number and name.
-fn keep(edit game: Game, lines: [Str]) -> Text {
-  game.change_to(helpers.draft_keeping(game.open_draft().order, lines))
-}
-
-// Sends the first notes, and stops on this day's writing page.
-fn morning_of(day: Size) -> Game {
-  var game = Game(0)
-  for lines in first_notes[..day - 1] {
-    _ = keep(edit game, lines.map(line => line[..]))
-    game.press("\r\r")
-  }
-
-  game
-}
-
 test "the figure for tomorrow follows the draft, and undo" {
   var game = Game(0)
   expect shows_all(game.screen_after(""), ["76 of 34 characters", " 21 tomorrow"])
-  expect shows_all(keep(edit game, ["4beans", "cars", "3stew", "4pears"]), [
-    "21 of 34", " 27 tomorrow",
-  ])
+  expect shows_all(game.keep(["4beans", "cars", "3stew", "4pears"]), ["21 of 34", " 27 tomorrow"])
 
   expect shows_all(game.screen_after("{down}{down}n"), ["4beans7cars3", " 27 tomorrow"])
   expect shows_all(game.screen_after("{right.repeat(3)}x"), ["4beans7carrs3", " 26 tomorrow"])
@@ -53,18 +28,16 @@ test "characters that were carried over can all be used, but no more" {
 
 test "characters that were carried over can be saved again" {
   var game = morning_of(2)
-  expect keep(edit game, ["3pears", "4peas", "4bns", "6pt"]).contains("18 of 27")
+  expect game.keep(["3pears", "4peas", "4bns", "6pt"]).contains("18 of 27")
   expect game.screen_after("\r\r").contains("of 20 characters")
-  expect keep(edit game, ["6cart", "3st", "3pr", "be"]).contains("13 of 20")
+  expect game.keep(["6cart", "3st", "3pr", "be"]).contains("13 of 20")
   expect shows_all(game.screen_after("\r\r"), ["Day 4 of", "of 16 characters", "124 of 153"])
 }
 
 test "practice has the day's real allowance, and says what its own draft would have left" {
   var game = morning_of(4)
   expect shows_all(game.screen_after("dt"), ["Practice: day 3", "13 of 20", " 16 tomorrow"])
-  expect shows_all(keep(edit game, ["6carrots", "3st", "3pr", "4bns"]), [
-    "18 of 20", " 14 tomorrow",
-  ])
+  expect shows_all(game.keep(["6carrots", "3st", "3pr", "4bns"]), ["18 of 20", " 14 tomorrow"])
 
   expect shows_all(game.screen_after("h"), ["already works", " 14 tomorrow"])
   expect game.screen_after("\r").contains("48 of 48 points in this try")
@@ -73,13 +46,13 @@ test "practice has the day's real allowance, and says what its own draft would h
 test "h and tries keep to the day's real allowance, and change no other day's" {
   var game = morning_of(4)
   game.press("dt")
-  _ = keep(edit game, ["6carrots", "3stew", "3pears", "4beans"])
+  _ = game.keep(["6carrots", "3stew", "3pears", "4beans"])
   expect shows_all(game.screen_after("\r"), ["25 of 20", "Not sent!", " 13 tomorrow"])
   expect shows_all(game.screen_after("h"), ["Changed 5 characters", "that works", "20 of 20"])
   expect game.screen_after("\r").count("✓") == 4
 
   expect shows_all(game.screen_after("\r["), ["Practice: day 2", "18 of 27"])
-  _ = keep(edit game, ["3pears", "4peas", "4beans", "6pasta"])
+  _ = game.keep(["3pears", "4peas", "4beans", "6pasta"])
   expect game.screen_after("\r").count("✓") == 4
   expect game.screen_after("\r]").contains("13 of 20")
 
@@ -121,7 +94,7 @@ test "after an empty note, the figure is still below today's allowance" {
 
 test "a late day with just its plain allowance can pass nothing on" {
   var game = Game(0)
-  game.send_cuts(plain[..5])
+  game.play_cuts(plain[..5])
   expect shows_all(game.cut_to(0), ["Day 6 of", " 0 of 9 characters", " 8 tomorrow"])
   expect shows_all(game.screen_after("\r\r"), ["Day 7 of", " of 8 characters"])
 }

@@ -1,8 +1,7 @@
 // Plays on terminals that differ from the usual one.
 import ./editor { Command }
-import ./game { Game, finished_season, shows_all }
-import ./helpers
-import ./keyboard { ctrl_h, right }
+import ./game { Game, delivery_of, finished_season, shows_all }
+import ./keyboard { codes_for, ctrl_h, right }
 
 const notice = "Needs 80 by 24"
 const title = " ▲ Short Note Down the Mountain"
@@ -76,7 +75,7 @@ type Steps = List<(u8, Columns, Rows)> where it.size <= 20
 test "keys do the same, whatever the size is at the time" (steps: Steps) {
   set_time_limit(120s)
   var game = Game(0)
-  game.send_cuts(List.filled(each(0, 1, 10), 0))
+  game.play_cuts(List.filled(each(0, 1, 10), 0))
   var unresized = copy game
   for (choice, columns, rows) in steps {
     expect_right_top_row(edit game, columns, rows)
@@ -96,24 +95,10 @@ test "Ctrl-H drops the character before, as Backspace does" {
 }
 
 test "in practice too, where it isn't taken for h" {
-  var game = Game(0)
-  game.trim(helpers.draft_keeping(game.open_draft().order, ["4beans", "cars", "3stew", "4pears"]))
-  screen = game.screen_after("\rt{right}{ctrl_h}")
+  var game = delivery_of(1)
+  screen = game.screen_after("t{right}{ctrl_h}")
   expect shows_all(screen, ["Practice: day 1", "4eanscars3stew4pears_", "It fits. Enter tries it"])
 }
-
-// What terminals send for each editing key that isn't a plain character.
-const key_codes: List<(Command, List<Text>)> = [
-  (:drop_previous, ["\x7f", "\x08"]),
-  (:toggle_character, ["\x1b[3~"]),
-  (:next_word, ["\t"]),
-  (:up, ["\x1b[A", "\x1bOA"]),
-  (:down, ["\x1b[B", "\x1bOB"]),
-  (:right, ["\x1b[C", "\x1bOC"]),
-  (:left, ["\x1b[D", "\x1bOD"]),
-  (:home, ["\x1b[H", "\x1bOH", "\x1b[1~", "\x1b[7~"]),
-  (:end, ["\x1b[F", "\x1bOF", "\x1b[4~", "\x1b[8~"]),
-]
 
 type Choices = List<u8> where it.size <= 12
 
@@ -122,16 +107,11 @@ test "a key does its job and no other, whichever code the terminal sends" (choic
   var game = Game(0)
   game.press(each("", "r\rt"))
   for choice in choices {
-    (command, codes) = key_codes[choice % key_codes.size]
-    var expected = copy game.app
-    if edit expected.practice is some(practice) {
-      practice.apply(command)
-    } else {
-      expected.apply(command)
-    }
-
+    command = Command.all[choice % Command.all.size]
     before = copy game
-    for code in codes {
+    game.apply(command)
+    expected = copy game.app
+    for code in codes_for(command) {
       game = copy before
       game.press(code)
       expect game.app == expected

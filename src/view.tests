@@ -1,5 +1,6 @@
 import ./game { Game, screen_on_day_one }
-import ./keyboard { down, home, right }
+import ./helpers
+import ./keyboard { codes_for, down, home, right }
 import ./players { Player }
 
 test "the whole writing page fits in 80 by 24" {
@@ -22,8 +23,7 @@ test "an entry is never cut short, however little room there is" {
 test "the page of all that he knows wraps a long list" {
   var game = Game(0)
   _ = game.resized(24, 60)
-  for _ in 1..plain_allowances.size { send_carelessly(edit game) }
-
+  game.play_carelessly(plain_allowances.size - 1)
   words = game.screen_after("k").replace("│", " ").words().map(word => Text(word))
   lists = Item.all.map(item => game.app.season.storekeeper.abbreviations_for(item))
   expect lists.any(known => known.join(" ").size > 10)
@@ -100,17 +100,15 @@ test "d goes back to the last delivery, and the draft is kept" {
   expect screen_on_day_one("r\r\rrd\r") == screen_on_day_one("r\r\rr")
 }
 
-// Returns the keys that trim today's order as this player would.
-fn keys_of(player: Player, season: Season) -> Text {
-  home + player.trim(season).kept.map(is_kept => if is_kept { right } else { " " }).join("")
-}
-
 test "a season is played to its end, and then the next begins" {
-  var game = Game(0), screen = ""
+  var game = Game(0)
   for _ in plain_allowances {
-    screen = game.screen_after(keys_of(:careful, game.app.season) + "\r\r")
+    // Unlike Game.change_to, this goes through the keys.
+    commands = helpers.commands_between(game.open_draft(), Player.careful.trim(game.app.season))
+    game.press(commands.map(command => codes_for(command)[0]).join("") + "\r\r")
   }
 
+  screen = game.screen_after("")
   expect screen.contains("You scored {Player.careful.play(0).percent()}%")
   expect game.app.season.days.all(day => screen.contains(day.note))
   expect game.screen_after("d").contains("The mule is back")
@@ -146,8 +144,7 @@ test "the help fits in 80 by 24, and the draft is kept while it's read" {
 test "any keys work, on any day and any screen" (days: u8, choices: List<u8>, size: (u8, u8)) {
   set_time_limit(120s)
   var game = Game(0)
-  for _ in 0..Int(days) % (plain_allowances.size + 1) { send_carelessly(edit game) }
-
+  game.play_carelessly(Int(days) % (plain_allowances.size + 1))
   _ = game.resized(size.0, size.1)
   for choice in choices {
     if game.session.has_quit() { break }
@@ -168,9 +165,7 @@ fn wander(edit game: Game, choice: u8) {
 test "after any keys, q asks first just when there's something to lose" (choices: List<u8>) {
   set_time_limit(120s)
   var game = Game(0)
-  for _ in 0..each(0, 1, plain_allowances.size) { send_carelessly(edit game) }
-
-  game.press("")
+  game.play_carelessly(each(0, 1, plain_allowances.size))
   for choice in choices { wander(edit game, choice) }
 
   before = game.screen_after("")
@@ -188,17 +183,6 @@ test "after any keys, q asks first just when there's something to lose" (choices
   }
 }
 
-fn send_carelessly(edit game: Game) {
-  game.app.apply(:home)
-  for is_kept in Player.careless.trim(game.app.season).kept {
-    game.app.apply(if is_kept { :right } else { :toggle_character })
-  }
-
-  game.app.send()
-  expect not game.app.was_refused
-  game.app.go_on()
-}
-
 test "a parcel that nobody ordered is explained" {
   expect screen_on_day_one("r{home}{right}{right}xs\r")
     .contains(`a word of their own: "t" (4 beets)`)
@@ -207,8 +191,7 @@ test "a parcel that nobody ordered is explained" {
 test "a delivery opens with that day's points, even if it was scrolled before" {
   var game = Game(0)
   _ = game.resized(80, 12)
-  send_carelessly(edit game)
-  send_carelessly(edit game)
+  game.play_carelessly(2)
   (opening, day) = (game.screen_after("d"), game.app.season.days[1])
   expect opening.contains("You got   {day.points()} of {day.most_points()} points")
   expect game.screen_after(down.repeat(3)) != opening
