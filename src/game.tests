@@ -29,6 +29,19 @@ pub fn Game.press(edit self, keys: Str) { _ = @frame_after(keys) }
 
 pub fn Game.screen_after(edit self, keys: Str) -> Text { @frame_after(keys).text() }
 
+pub fn Game.press_event(edit self, event: tui.Event) {
+  @session.send_event(event)
+  @press("")
+}
+
+// Presses one of the keys that the screen listens for, and returns it. Any number is a `choice`.
+pub fn Game.press_any(edit self, choice: Size, except_q: Bool = false) -> tui.Event {
+  events = @session.active_events().filter(event => not (except_q and event is :key(:char('q'), _)))
+  event = events[choice % events.size]
+  @press_event(event)
+  event
+}
+
 // Returns the screen at its new size.
 pub fn Game.resized(edit self, columns: Int, rows: Int) -> Text {
   @session.resize((columns, rows))

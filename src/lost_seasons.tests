@@ -44,11 +44,7 @@ test "only y, in answer to a question, loses days that were sent" (choices: Choi
   game.play_cuts(List.filled(each(1, 9, 10), 0))
   for choice in choices {
     (screen, before) = (game.screen_after(""), copy game.app.season)
-    events = game.session.active_events()
-    event = events[choice % events.size]
-    game.session.send_event(event)
-    game.press("")
-
+    event = game.press_any(choice)
     if game.session.has_quit()
         or game.app.season.days.first_items(before.days.size) != before.days {
       was_asked = screen.contains(question) or screen.contains("Abandon this season?")

@@ -292,9 +292,7 @@ fn fool_around(edit game: Game, edit rng: random.Rng) {
   game.press("t")
   for _ in 0..15 {
     if game.app.practice is none { game.press("t") }
-    events = game.session.active_events().filter(event => event is not :key(:char('q'), _))
-    game.session.send_event(events[rng.below(events.size)])
-    game.press("")
+    _ = game.press_any(rng.below(10_000), except_q: true)
   }
 
   if game.app.practice is not none { game.press("?\r{escape}") }

@@ -79,10 +79,7 @@ test "keys do the same, whatever the size is at the time" (steps: Steps) {
   var unresized = copy game
   for (choice, columns, rows) in steps {
     expect_right_top_row(edit game, columns, rows)
-    events = unresized.session.active_events()
-    game.session.send_event(events[choice % events.size])
-    unresized.session.send_event(events[choice % events.size])
-    _ = (game.screen_after(""), unresized.screen_after(""))
+    game.press_event(unresized.press_any(choice))
     expect game.app == unresized.app
     if game.session.has_quit() { return }
   }

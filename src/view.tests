@@ -148,25 +148,16 @@ test "any keys work, on any day and any screen" (days: u8, choices: List<u8>, si
   _ = game.resized(size.0, size.1)
   for choice in choices {
     if game.session.has_quit() { break }
-    events = game.session.active_events()
-    game.session.send_event(events[choice % events.size])
-    game.press("")
+    _ = game.press_any(choice)
     expect (game.app.editor is none) == game.app.season.is_over()
   }
-}
-
-// Presses any key that the screen listens for, other than q.
-fn wander(edit game: Game, choice: u8) {
-  events = game.session.active_events().filter(event => event is not :key(:char('q'), _))
-  game.session.send_event(events[choice % events.size])
-  game.press("")
 }
 
 test "after any keys, q asks first just when there's something to lose" (choices: List<u8>) {
   set_time_limit(120s)
   var game = Game(0)
   game.play_carelessly(each(0, 1, plain_allowances.size))
-  for choice in choices { wander(edit game, choice) }
+  for choice in choices { _ = game.press_any(choice, except_q: true) }
 
   before = game.screen_after("")
   is_at_stake = game.app.editor is some(editor)
