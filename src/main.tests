@@ -2,7 +2,7 @@
 import sockets { FakeSignals }
 import system { FakeEnv, FakeLog, FakeStdin, FakeStdout }
 import unix { FakeTerminal }
-import ./keyboard { ctrl_c, home }
+import ./play/keyboard { ctrl_c, home }
 
 with Env = FakeEnv.new(),
   Log = FakeLog.new(),

@@ -1,6 +1,6 @@
-import ./game { Game, screen_on_day_one }
+import ./play/game { Game, screen_on_day_one }
 import ./helpers
-import ./keyboard { codes_for, down, home, right }
+import ./play/keyboard { codes_for, down, home, right }
 import ./players { Player }
 
 test "the whole writing page fits in 80 by 24" {

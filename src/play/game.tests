@@ -1,13 +1,13 @@
 // Plays the game through its screen, for the tests that read a page as a player would.
 import extra/term_ui as ui
 import extra/tui
-import ./app { App }
-import ./draft { Draft }
-import ./editor { Command }
-import ./helpers
+import ../app { App }
+import ../draft { Draft }
+import ../editor { Command }
+import ../helpers
 import ./keyboard { down, left, right }
-import ./players { Player }
-import ./view
+import ../players { Player }
+import ../view
 
 // A game on the smallest terminal that it's meant for.
 pub data Game { app: App, session: ui.Session = ui.Session.new((80, 24)) }

@@ -1,11 +1,11 @@
 // Reads his abbreviations and the pantry from the screen, and compares them with the season's.
 import random
-import ./catalog { Item }
-import ./draft { Draft }
+import ../catalog { Item }
+import ../draft { Draft }
 import ./game { Game }
-import ./helpers
+import ../helpers
 import ./keyboard { escape }
-import ./season { Season }
+import ../season { Season }
 
 // Sends just these characters of the carrots' number and name.
 fn send_carrots(edit game: Game, kept: Str) {

@@ -1,5 +1,5 @@
 // Plays on terminals that differ from the usual one.
-import ./editor { Command }
+import ../editor { Command }
 import ./game { Game, delivery_of, finished_season, shows_all }
 import ./keyboard { codes_for, ctrl_h, right }
 

@@ -1,14 +1,14 @@
 // Practices through the screen. The examples are in season 0, whose first order is 4 beans,
 // 7 carrots, 3 stew and 4 pears.
 import random
-import ./catalog { Item }
-import ./draft { Draft }
-import ./explain
+import ../catalog { Item }
+import ../draft { Draft }
+import ../explain
 import ./game { Game, delivery_of, finished_season, shows_all }
-import ./helpers
-import ./hint { Hint }
+import ../helpers
+import ../hint { Hint }
 import ./keyboard { down, escape, home, right, up }
-import ./season { Season }
+import ../season { Season }
 
 // The words in the catalog that are neither names nor quantities.
 fn abbreviations(rows: [Text]) -> List<Text> {

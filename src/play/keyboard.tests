@@ -1,5 +1,5 @@
 // What terminals send for the keys that aren't plain characters. Enter is "\r".
-import ./editor { Command }
+import ../editor { Command }
 
 pub const escape = "\x1b"
 pub const up = "\x1b[A"

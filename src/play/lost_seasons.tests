@@ -1,5 +1,5 @@
 // A season isn't saved, so these check through the screen that it's hard to lose one.
-import ./catalog { Item }
+import ../catalog { Item }
 import ./game { Game, finished_season, shows_all }
 import ./keyboard { escape }
 

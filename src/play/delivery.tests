@@ -1,14 +1,14 @@
 // Follows random notes as far as the screen, and reads the delivery page as a player would.
 import random
-import ./draft { Draft }
-import ./explain
+import ../draft { Draft }
+import ../explain
 import ./game { Game, single_spaced }
-import ./helpers
-import ./review
-import ./season { Day, Season }
-import ./season_zero { beans, carrots, first_draft, pears, stew }
-import ./storekeeper { Guess, Parcel, Storekeeper }
-import ./wording { Facts }
+import ../helpers
+import ../review
+import ../season { Day, Season }
+import ../season_zero { beans, carrots, first_draft, pears, stew }
+import ../storekeeper { Guess, Parcel, Storekeeper }
+import ../wording { Facts }
 
 fn label(parcel: Parcel) -> Text { "{parcel.quantity} {parcel.item.name}" }
 
