@@ -105,3 +105,13 @@ pub fn after_random_days(seed: Int, days: Size) -> Season {
   for _ in 0..days { _ = play_random_day(edit rng, edit season) }
   season
 }
+
+// Of some random drafts, returns the one that leaves the most kinds of food. Most leave none.
+pub fn hoarding_draft(edit rng: random.Rng, season: Season) -> Draft {
+  drafts = List.filled_by(30, _ => sendable_draft(edit rng, season))
+  drafts.max_by(draft => {
+    var later = copy season
+    expect later.send(draft)
+    Set.of(later.hut.pantry).size
+  }) else panic("there are drafts")
+}

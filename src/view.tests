@@ -1,7 +1,5 @@
 import ./play/game { Game, screen_on_day_one }
-import ./helpers
-import ./play/keyboard { codes_for, down, home, right }
-import ./players { Player }
+import ./play/keyboard { down, home, right }
 
 test "the whole writing page fits in 80 by 24" {
   screen = screen_on_day_one("")
@@ -100,39 +98,6 @@ test "d goes back to the last delivery, and the draft is kept" {
   expect screen_on_day_one("r\r\rrd\r") == screen_on_day_one("r\r\rr")
 }
 
-test "a season is played to its end, and then the next begins" {
-  var game = Game(0)
-  for _ in plain_allowances {
-    // Unlike Game.change_to, this goes through the keys.
-    commands = helpers.commands_between(game.open_draft(), Player.careful.trim(game.app.season))
-    game.press(commands.map(command => codes_for(command)[0]).join("") + "\r\r")
-  }
-
-  screen = game.screen_after("")
-  expect screen.contains("You scored {Player.careful.play(0).percent()}%")
-  expect game.app.season.days.all(day => screen.contains(day.note))
-  expect game.screen_after("d").contains("The mule is back")
-  expect game.screen_after("\rny").contains("Day 1 of 10") and game.app.season.seed == 1
-}
-
-test "quitting in the middle of a season has to be confirmed" {
-  var game = Game(0)
-  expect game.screen_after("r\r\rq").contains("Abandon this season?")
-  expect game.screen_after("n") == screen_on_day_one("r\r\r") and not game.session.has_quit()
-  game.press("qy")
-  expect game.session.has_quit()
-}
-
-test "on day 1, quitting has to be confirmed while a character is dropped" {
-  var game = Game(0)
-  expect game.screen_after("rq").contains("Abandon this season?")
-  expect game.screen_after("n") == screen_on_day_one("r")
-  expect game.screen_after("?q").contains("Abandon this season?")
-  expect game.screen_after("n\ru") == screen_on_day_one("") and not game.session.has_quit()
-  game.press("q")
-  expect game.session.has_quit()
-}
-
 test "the help fits in 80 by 24, and the draft is kept while it's read" {
   screen = screen_on_day_one("r?")
   expect screen.contains("You keep a mountain hut") and screen.count("╯") == 2
@@ -150,27 +115,6 @@ test "any keys work, on any day and any screen" (days: u8, choices: List<u8>, si
     if game.session.has_quit() { break }
     _ = game.press_any(choice)
     expect (game.app.editor is none) == game.app.season.is_over()
-  }
-}
-
-test "after any keys, q asks first just when there's something to lose" (choices: List<u8>) {
-  set_time_limit(120s)
-  var game = Game(0)
-  game.play_carelessly(each(0, 1, plain_allowances.size))
-  for choice in choices { _ = game.press_any(choice, except_q: true) }
-
-  before = game.screen_after("")
-  is_at_stake = game.app.editor is some(editor)
-    and (game.app.season.days.size > 0 or editor.draft.note() != game.app.season.order().text)
-  screen = game.screen_after("q")
-  if before.contains("Start the next season?") {
-    expect screen == before and not game.session.has_quit()
-    game.press("nq")
-  }
-
-  expect game.session.has_quit() == not is_at_stake
-  if is_at_stake {
-    expect screen.contains("Abandon this season?") and game.screen_after("n") == before
   }
 }
 

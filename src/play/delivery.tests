@@ -2,13 +2,13 @@
 import random
 import ../draft { Draft }
 import ../explain
-import ./game { Game, single_spaced }
 import ../helpers
 import ../review
 import ../season { Day, Season }
 import ../season_zero { beans, carrots, first_draft, pears, stew }
 import ../storekeeper { Guess, Parcel, Storekeeper }
 import ../wording { Facts }
+import ./game { Game, single_spaced }
 
 fn label(parcel: Parcel) -> Text { "{parcel.quantity} {parcel.item.name}" }
 

@@ -5,9 +5,9 @@ import ../app { App }
 import ../draft { Draft }
 import ../editor { Command }
 import ../helpers
-import ./keyboard { down, left, right }
 import ../players { Player }
 import ../view
+import ./keyboard { down }
 
 // A game on the smallest terminal that it's meant for.
 pub data Game { app: App, session: ui.Session = ui.Session.new((80, 24)) }
@@ -163,5 +163,22 @@ pub fn morning_of(day: Size) -> Game {
 pub fn finished_season(seed: Int) -> Game {
   var game = Game(seed)
   game.play_cuts([34, 21, 16, 13, 11, 0, 0, 0, 0, 0])
+  game
+}
+
+// Stops on the season's last page, with nothing delivered and nothing taught. The first five notes
+// are padded with numbers and spaces, so that the late days have just their plain allowances.
+pub fn after_blank_notes() -> Game {
+  var game = Game(0)
+  for size in [22, 22, 18, 13, 11, 0, 0, 0, 0, 0] {
+    var draft = Draft(game.app.season.order())
+    for at, byte in copy draft.order.text.bytes {
+      if byte.is_letter() { draft.drop(at, at + 1) }
+    }
+
+    if draft.sources().get(size) is some(at) { draft.drop(at, draft.kept.size) }
+    game.play_day(draft)
+  }
+
   game
 }

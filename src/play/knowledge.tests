@@ -1,11 +1,11 @@
 // Reads his abbreviations and the pantry from the screen, and compares them with the season's.
 import random
 import ../catalog { Item }
-import ../draft { Draft }
-import ./game { Game }
+import ../draft
 import ../helpers
-import ./keyboard { escape }
 import ../season { Season }
+import ./game { Game }
+import ./keyboard { escape }
 
 // Sends just these characters of the carrots' number and name.
 fn send_carrots(edit game: Game, kept: Str) {
@@ -96,16 +96,6 @@ fn expect_everything(page: Str, season: Season) {
   expect page.contains("In the pantry: {pantry_entries(season).join(", ")} His catalog")
 }
 
-// Of some random drafts, returns the one that leaves the most kinds of food. Most leave none.
-fn hoarding_draft(edit rng: random.Rng, season: Season) -> Draft {
-  drafts = List.filled_by(30, _ => helpers.sendable_draft(edit rng, season))
-  drafts.max_by(draft => {
-    var later = copy season
-    expect later.send(draft)
-    pantry_entries(later).size
-  }) else panic("there are drafts")
-}
-
 // Plays a season, checks both pages each day, and returns the rows of the writing pages.
 fn checked_rows(seed: Int) -> List<Text> {
   var game = Game(seed), rng = random.new(seed), all = List<Text>()
@@ -114,7 +104,7 @@ fn checked_rows(seed: Int) -> List<Text> {
     expect_only_whole_entries(rows, game.app.season)
     expect_everything(game.read_page("k"), game.app.season)
     all.extend(rows)
-    game.play_day(hoarding_draft(edit rng, game.app.season))
+    game.play_day(helpers.hoarding_draft(edit rng, game.app.season))
   }
 
   all
@@ -139,7 +129,7 @@ test "practice shows each morning's lists, and no later ones" (seed: Int) {
   var game = Game(seed), rng = random.new(seed), mornings = List<Season>()
   while not game.app.season.is_over() {
     mornings.push(game.app.season)
-    game.play_day(hoarding_draft(edit rng, game.app.season))
+    game.play_day(helpers.hoarding_draft(edit rng, game.app.season))
   }
 
   game.press("t")
@@ -148,18 +138,5 @@ test "practice shows each morning's lists, and no later ones" (seed: Int) {
     expect_only_whole_entries(game.rows_after("\r\r"), morning)
     expect_everything(game.read_page("k"), morning)
     game.press("[")
-  }
-}
-
-test "the question about quitting covers no part of an abbreviation" (seed: Int) {
-  var game = Game(seed), rng = random.new(seed)
-  for _ in 0..5 { game.play_day(hoarding_draft(edit rng, game.app.season)) }
-
-  before = game.rows_after(each("", "k", "dt", "dtk"))
-  for at, row in game.rows_after("q") {
-    shown = row.replace("Abandon this season?", "").replace("y quit n keep playing", "")
-    if before[at].words().any(word => Item.from_name(word) is not none) {
-      expect shown.words().all(word => before[at].words().has(word))
-    }
   }
 }

@@ -4,11 +4,11 @@ import random
 import ../catalog { Item }
 import ../draft { Draft }
 import ../explain
-import ./game { Game, delivery_of, finished_season, shows_all }
 import ../helpers
 import ../hint { Hint }
-import ./keyboard { down, escape, home, right, up }
 import ../season { Season }
+import ./game { Game, after_blank_notes, delivery_of, finished_season, shows_all }
+import ./keyboard { down, escape, home, right, up }
 
 // The words in the catalog that are neither names nor quantities.
 fn abbreviations(rows: [Text]) -> List<Text> {
@@ -94,32 +94,6 @@ test "Escape goes back to the page where t was pressed" {
   expect game.screen_after(escape) == delivery
   expect shows_all(game.screen_after("\r"), ["Day 2 of", "Points: 37 of 54", "pantry: nothing"])
   expect abbreviations(game.rows_after("")) == ["cars"] and game.screen_after("").contains("2 cars")
-}
-
-test "in practice, q asks first just while the season is going on" {
-  var game = delivery_of(3)
-  expect game.screen_after("tq").contains("Abandon this season?") and not game.session.has_quit()
-
-  game = after_blank_notes()
-  game.press("txq")
-  expect game.session.has_quit()
-}
-
-// Stops on the season's last page, with nothing delivered and nothing taught. The first five notes
-// are padded with numbers and spaces, so that the late days have just their plain allowances.
-fn after_blank_notes() -> Game {
-  var game = Game(0)
-  for size in [22, 22, 18, 13, 11, 0, 0, 0, 0, 0] {
-    var draft = Draft(game.app.season.order())
-    for at, byte in copy draft.order.text.bytes {
-      if byte.is_letter() { draft.drop(at, at + 1) }
-    }
-
-    if draft.sources().get(size) is some(at) { draft.drop(at, draft.kept.size) }
-    game.play_day(draft)
-  }
-
-  game
 }
 
 test "a season that's over can be practiced, and the next one has no past days" {
