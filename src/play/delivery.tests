@@ -1,4 +1,4 @@
-// Follows random notes as far as the screen, and reads the delivery page as a player would.
+// Reads the delivery page as a player would, after random notes and then after chosen ones.
 import random
 import ../draft { Draft }
 import ../explain
@@ -8,7 +8,8 @@ import ../season { Day, Season }
 import ../season_zero { beans, carrots, first_draft, pears, stew }
 import ../storekeeper { Guess, Parcel, Storekeeper }
 import ../wording { Facts }
-import ./game { Game, single_spaced }
+import ./game { Game, screen_on_day_one, single_spaced }
+import ./keyboard { down, home, right }
 
 fn label(parcel: Parcel) -> Text { "{parcel.quantity} {parcel.item.name}" }
 
@@ -234,4 +235,43 @@ test "a long page opens with the note, the parcels and the points, and scrolls t
   expect page.contains(`He had no number for "bes", and 3 is the usual quantity of beads.`)
   expect page.contains(`He had no number for "cars", and 2 is the usual quantity of cards.`)
   expect page.contains(`He had no number for "sp", and 3 is the usual quantity of soap.`)
+}
+
+test "the delivery shows what he understood, why, and what the guests ate" {
+  screen = screen_on_day_one("r{down}{right}{right}x{right}xx{down}{down}n\r")
+  for part in [
+    "You sent  4·beans·7·cars·3·stew··pears",
+    "He packed 4 beans, 7 cards, 3 stew, 3 pears",
+    "✓ 4 beans",
+    "✗ 7 carrots became 7 cards",
+    `For "cars", cards beat carrots on points.`,
+    "✗ 4 pears became 3 pears",
+    "It had no number",
+    "◐◐◐◐○○○   Of the birders, 4 made do with beans, 3 went hungry.",
+    "A game of rummy",
+  ] {
+    expect screen.contains(part)
+  }
+}
+
+test "a parcel that nobody ordered is explained" {
+  expect screen_on_day_one("r{home}{right}{right}xs\r")
+    .contains(`a word of their own: "t" (4 beets)`)
+}
+
+test "a delivery opens with that day's points, even if it was scrolled before" {
+  var game = Game(0)
+  _ = game.resized(80, 12)
+  game.play_carelessly(2)
+  (opening, day) = (game.screen_after("d"), game.app.season.days[1])
+  expect opening.contains("You got   {day.points()} of {day.most_points()} points")
+  expect game.screen_after(down.repeat(3)) != opening
+  expect game.screen_after("\rd") == opening
+}
+
+test "a delivery that's too long for the screen scrolls" {
+  var game = Game(0)
+  _ = game.resized(80, 12)
+  expect not game.screen_after("r\r").contains("Left in the pantry")
+  expect game.screen_after(down.repeat(10)).contains("Left in the pantry")
 }

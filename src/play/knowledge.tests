@@ -3,7 +3,7 @@ import random
 import ../catalog { Item }
 import ../draft
 import ../helpers
-import ../season { Season }
+import ../season { Season, plain_allowances }
 import ./game { Game }
 import ./keyboard { escape }
 
@@ -38,6 +38,16 @@ test "k shows all that he knows, and the draft, its cursor and its undo are kept
   expect page.has("carrots 3 carrot carrts carots") and page.has("In the pantry: nothing")
   expect game.rows_after(each("\r", escape)) == trimmed and game.app.editor == editor
   expect game.rows_after("u") == whole
+}
+
+test "the page of all that he knows wraps a long list" {
+  var game = Game(0)
+  _ = game.resized(24, 60)
+  game.play_carelessly(plain_allowances.size - 1)
+  words = game.screen_after("k").replace("│", " ").words().map(word => Text(word))
+  lists = Item.all.map(item => game.app.season.storekeeper.abbreviations_for(item))
+  expect lists.any(known => known.join(" ").size > 10)
+  expect lists.all(known => known.all(abbreviation => words.has(abbreviation)))
 }
 
 // Returns the words after an item's name in the catalog, as far as the next name. No abbreviation

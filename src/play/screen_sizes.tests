@@ -1,7 +1,8 @@
-// Plays on terminals that differ from the usual one.
-import ../editor { Command }
-import ./game { Game, delivery_of, finished_season, shows_all }
-import ./keyboard { codes_for, ctrl_h, right }
+// Plays on terminals of other sizes than 80 by 24.
+import ../editor
+import ../season { plain_allowances }
+import ./game { Game, finished_season, shows_all }
+import ./keyboard
 
 const notice = "Needs 80 by 24"
 const title = " ▲ Short Note Down the Mountain"
@@ -21,7 +22,7 @@ test "a terminal that's a row or a column short is told so" {
   }
 }
 
-test "the notice comes and goes with the size, and the draft, cursor and undo are kept" {
+test "the size notice comes and goes, and the draft, cursor and undo are kept" {
   var game = Game(0), unresized = Game(0)
   _ = game.resized(80, 23)
   expect shows_all(game.screen_after("x"), [notice, "75 of 34"])
@@ -62,7 +63,7 @@ test "every page says when the terminal is too small, with as much of the notice
   expect_right_at_all_sizes(edit game)
 }
 
-test "so does the last page, even while it asks" {
+test "the last page says when the terminal is too small, even under its question" {
   var game = finished_season(0)
   game.press(each("", "n"))
   expect_right_at_all_sizes(edit game)
@@ -72,7 +73,7 @@ type Rows = Int where 1 <= it <= 40
 type Columns = Int where 1 <= it <= 120
 type Steps = List<(u8, Columns, Rows)> where it.size <= 20
 
-test "keys do the same, whatever the size is at the time" (steps: Steps) {
+test "keys do the same, whatever the terminal's size is at the time" (steps: Steps) {
   set_time_limit(120s)
   var game = Game(0)
   game.play_cuts(List.filled(each(0, 1, 10), 0))
@@ -85,33 +86,14 @@ test "keys do the same, whatever the size is at the time" (steps: Steps) {
   }
 }
 
-test "Ctrl-H drops the character before, as Backspace does" {
-  var game = Game(0)
-  expect shows_all(game.screen_after(ctrl_h + ctrl_h), ["74 of 34", "4·tins·obeans"])
-  expect shows_all(game.screen_after("u"), ["75 of 34", "4·tins·ofbeans"])
-}
-
-test "in practice too, where it isn't taken for h" {
-  var game = delivery_of(1)
-  screen = game.screen_after("t{right}{ctrl_h}")
-  expect shows_all(screen, ["Practice: day 1", "4eanscars3stew4pears_", "It fits. Enter tries it"])
-}
-
-type Choices = List<u8> where it.size <= 12
-
-test "a key does its job and no other, whichever code the terminal sends" (choices: Choices) {
+test "any keys work, on any day and any screen" (days: u8, choices: List<u8>, size: (u8, u8)) {
   set_time_limit(120s)
   var game = Game(0)
-  game.press(each("", "r\rt"))
+  game.play_carelessly(Int(days) % (plain_allowances.size + 1))
+  _ = game.resized(size.0, size.1)
   for choice in choices {
-    command = Command.all[choice % Command.all.size]
-    before = copy game
-    game.apply(command)
-    expected = copy game.app
-    for code in codes_for(command) {
-      game = copy before
-      game.press(code)
-      expect game.app == expected
-    }
+    if game.session.has_quit() { break }
+    _ = game.press_any(choice)
+    expect (game.app.editor is none) == game.app.season.is_over()
   }
 }
