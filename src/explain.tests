@@ -21,7 +21,7 @@ test "a lost contest shows both items' points" {
     == `For "sp" it was a tie, and soap comes before soup in his catalog.`
 }
 
-test "each other cause has its own words" {
+test "each cause of a misreading has its own words" {
   expect why([(2, :soup)], "2.........soup").is_empty()
   expect why([(2, :soup)], "2.............") == ["You dropped every letter of soup."]
   expect why([(3, :pears)], "3.........pea.s")

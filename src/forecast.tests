@@ -35,7 +35,7 @@ fn expected_ways(reader: Storekeeper, draft: Draft) -> List<List<Packed>> {
   [all]
 }
 
-test "it packs just what he does, on each day of a random season" (seed: Int) {
+test "the forecast packs just what he does, on each day of a random season" (seed: Int) {
   set_time_limit(120s)
   var season = Season(seed), rng = random.new(seed)
   while not season.is_over() {
@@ -50,7 +50,7 @@ test "it packs just what he does, on each day of a random season" (seed: Int) {
 }
 
 // Random letters seldom spell a name twice, or across two lines.
-test "it packs just what he does, for every way to trim names that overlap" {
+test "the forecast packs just what he does, for every way to trim names that overlap" {
   set_time_limit(120s)
   order = Order(
     helpers.parties(

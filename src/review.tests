@@ -45,7 +45,7 @@ test "a wrong quantity is traced to its cause" {
     is [:number_of(Party { dish: :rice, .. })]
 }
 
-test "a wrong item's quantity has a cause too, unless it's the line's" {
+test "a wrong item's quantity has a cause, unless it's the line's quantity" {
   expect quantity_causes([(2, :soup)], "..........s..p") == [:no_number]
   expect quantity_causes([(2, :soup)], "2 t...... s..p") is [:number_taken(_)]
   expect quantity_causes([(3, :soup)], "3.........s..p").is_empty()
@@ -63,7 +63,7 @@ test "a line whose other letters bring just what it asked for isn't called a mis
   expect causes([(3, :soup)], "3....s........") == [:left_out]
 }
 
-test "a line's other letters also count if those of its name brought nothing" {
+test "a line's other letters count if those of its name brought nothing" {
   // The b of "bags" brings the bread, so he passes over "brd".
   found = review_of([(7, :bread)], "7 b...... br..d")
   expect found.outcomes[0].cause is none and found.extras.is_empty()

@@ -99,7 +99,7 @@ fn expect_like_model(morning: Season, order: Order, longest: Size, edit rng: ran
   }
 }
 
-test "it finds the best of all notes for an order of two lines" {
+test "the search finds the best of all notes for an order of two lines" {
   set_time_limit(120s)
   seed = each(0, 2, 4, 6, 9)
   var rng = random.new(seed)
@@ -107,7 +107,7 @@ test "it finds the best of all notes for an order of two lines" {
   expect_like_model(morning, first_lines(morning, 2), 16, edit rng)
 }
 
-test "it finds the best of all short notes for an order of three lines" {
+test "the search finds the best of all short notes for an order of three lines" {
   set_time_limit(120s)
   seed = each(10..15)
   var rng = random.new(seed)
@@ -115,7 +115,7 @@ test "it finds the best of all short notes for an order of three lines" {
   expect_like_model(morning, first_lines(morning, 3), 5, edit rng)
 }
 
-test "it finds the best of all notes on a season's last day" {
+test "the search finds the best of all notes on a season's last day" {
   set_time_limit(120s)
   var rng = random.new(0)
   morning = helpers.after_random_days(15, 9)
@@ -123,7 +123,7 @@ test "it finds the best of all notes on a season's last day" {
 }
 
 // "peas" can be written twice, or share its s with soup, and the s of "pasta" can bring stew.
-test "it finds the best of all notes when names can be taken for each other" {
+test "the search finds the best of all notes when names can be taken for each other" {
   set_time_limit(120s)
   order = Order(
     helpers.parties(
@@ -150,7 +150,7 @@ test "it finds the best of all notes when names can be taken for each other" {
 }
 
 // A line may be ticked for letters of "tins" or "and", which the search never keeps.
-test "if any note at all works, so does one of the search's" {
+test "if any note at all works, one that the search looks at works too" {
   set_time_limit(120s)
   seed = each(20..30)
   morning = helpers.after_random_days(seed, seed - 20)

@@ -65,7 +65,7 @@ test "he can be taught a little at a time" {
   expect after_reading(["brd"]).packs("b") == "7 bread"
 }
 
-test "he remembers a misreading too, until he reads it another way" {
+test "he remembers an abbreviation as he misread it, until he reads it another way" {
   expect after_reading(["3sp"]).packs("6sp") == "6 soap"
 
   corrected = after_reading(["3sp", "sup", "6sp"])

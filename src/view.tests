@@ -1,6 +1,6 @@
 // The parts of the view that are tested alone. Whole pages are tested in play/.
 
-test "an entry is never cut short, however little room there is" {
+test "an entry of a list is never cut short, however little room there is" {
   known: List<Text> = ["c", "crt", "carrot"]
   expect whole_entries(known, " ", 12) == "c crt carrot"
   expect whole_entries(known, " ", each(8..12)) == "c crt +1"
@@ -8,7 +8,7 @@ test "an entry is never cut short, however little room there is" {
   expect whole_entries(known, " ", 3) == "+3" and whole_entries([], " ", 0) == ""
 }
 
-test "however a name is trimmed, the marks are on just the items that he'd consider" {
+test "however a name is trimmed, the catalog marks just the items that he'd consider" {
   name = each(Item.all.filter(item => item.is_food())).name
   choice = each(0..1 << name.size)
   var letters = ""

@@ -155,7 +155,7 @@ fn checked_pages(seed: Int) -> List<Text> {
   pages
 }
 
-test "whatever is sent, the page gives a reason for every difference" (seed: Int) {
+test "whatever is sent, the delivery gives a reason for every difference" (seed: Int) {
   set_time_limit(120s)
   expect checked_pages(seed).size == 10
 }
@@ -220,7 +220,7 @@ test "letters that ran together, or were left over, may be a name in full" {
       + `He had no number for "oars", and 2 is the usual quantity of oars.`
 }
 
-test "a long page opens with the note, the parcels and the points, and scrolls to the rest" {
+test "a long delivery opens with the note, the parcels and the points, and scrolls to the rest" {
   var game = Game(0)
   _ = game.change_to(first_draft([
     "..........be..s.....",

@@ -2,6 +2,7 @@
 import extra/term_ui as ui
 import extra/tui
 import ../app { App }
+import ../catalog { Item }
 import ../draft { Draft }
 import ../editor { Command }
 import ../helpers
@@ -72,6 +73,18 @@ pub fn screen_on_day_one(keys: Str) -> Text {
 pub fn shows_all(screen: Str, parts: [Str]) -> Bool { parts.all(part => screen.contains(part)) }
 
 pub fn single_spaced(text: Str) -> Text { text.words().list().join(" ") }
+
+// Returns the words of the catalog on this page, without its marks.
+pub fn catalog_words(page: Str) -> List<Text> {
+  (_, some(catalog)) = page.cut_text("abbreviations he knows") else panic("there's no catalog")
+  catalog.cut_text("←").0.words().map(word => Text(word.trim_prefix("▸")))
+}
+
+// Returns the words in the catalog that are neither names nor quantities.
+pub fn abbreviations(rows: [Text]) -> List<Text> {
+  catalog_words(rows.join(" "))
+    .filter(word => { Item.from_name(word) is none and word.to_int() is none })
+}
 
 // Opens a page with this key, scrolls to its end and leaves it. Returns the page's text.
 pub fn Game.read_page(edit self, key: Str) -> Text {

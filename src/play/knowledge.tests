@@ -4,7 +4,7 @@ import ../catalog { Item }
 import ../draft
 import ../helpers
 import ../season { Season, plain_allowances }
-import ./game { Game }
+import ./game { Game, catalog_words }
 import ./keyboard { escape }
 
 // Sends just these characters of the carrots' number and name.
@@ -53,8 +53,7 @@ test "the page of all that he knows wraps a long list" {
 // Returns the words after an item's name in the catalog, as far as the next name. No abbreviation
 // is a name in full.
 fn catalog_entry(page: Str, item: Item) -> List<Text> {
-  (_, some(catalog)) = page.cut_text("abbreviations he knows") else panic("there's no catalog")
-  words = catalog.cut_text("←").0.words().map(word => Text(word.trim_prefix("▸")))
+  words = catalog_words(page)
   rest = words[(words.find(item.name) else panic("{item.name} isn't in the catalog")) + 1..]
   copy rest[..rest.find_where(word => Item.from_name(word) is not none) else rest.size]
 }
@@ -120,14 +119,14 @@ fn checked_rows(seed: Int) -> List<Text> {
   all
 }
 
-test "whatever is sent, no entry is cut short, and all of them can be read" (seed: Int) {
+test "after any notes, each abbreviation and food is shown whole, and k shows all" (seed: Int) {
   set_time_limit(120s)
 
   // Only the part of the note that's over the allowance may run off the screen.
   expect checked_rows(seed).all(row => not row.contains("…") or row.contains("·"))
 }
 
-test "the random notes make both kinds of list too long for the writing page" {
+test "the random notes make the pantry and the abbreviations too long for the writing page" {
   set_time_limit(120s)
   counted = List.filled_by(4, seed => checked_rows(seed).filter(row => row.contains(" +"))).join([])
   expect counted.any(row => row.starts_with("In the pantry"))

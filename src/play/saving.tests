@@ -60,7 +60,7 @@ test "h and tries keep to the day's real allowance, and change no other day's" {
   expect shows_all(game.screen_after("\r"), ["Day 4 of", "of 16 characters"])
 }
 
-test "the figure stays in view with h's words, and follows h's changes" {
+test "the figure for tomorrow stays in view with h's words, and follows h's changes" {
   var game = morning_of(2)
   game.press("dt")
   expect game.cut_to(76).contains(" 21 tomorrow")
@@ -86,7 +86,7 @@ test "full notes get the plain allowances, and nothing carries into the next sea
   expect shows_all(game.screen_after("ny"), ["Day 1 of", "of 34 characters", " 21 tomorrow"])
 }
 
-test "after an empty note, the figure is still below today's allowance" {
+test "after an empty note, the figure for tomorrow is still below today's allowance" {
   var game = Game(0)
   expect shows_all(game.cut_to(0), ["0 of 34", " 33 tomorrow"])
   expect game.screen_after("\r\r").contains("of 33 characters")
@@ -104,7 +104,7 @@ fn number_before(screen: Str, words: Str) -> Int {
   screen.cut_text(words).0.words().last()?.to_int() else panic("no number is before {words}")
 }
 
-test "whatever is sent, the figure comes true, and practice shows the same" (seed: Int) {
+test "the figure for tomorrow comes true after any note, and practice shows it too" (seed: Int) {
   set_time_limit(120s)
   var game = Game(seed), rng = random.new(seed), allowance = 34
   for plain_tomorrow in plain[1..] {

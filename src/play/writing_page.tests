@@ -16,7 +16,7 @@ test "the catalog marks what the current name could mean" {
   expect screen.contains("▸beads") and screen.contains("▸beans") and screen.count("▸") == 2
 }
 
-test "letters that spell a name in full can't mean a longer one" {
+test "the catalog doesn't mark a longer name for letters that spell one in full" {
   screen = screen_on_day_one("{down}{down}{down}{right}{right}{right}x")
   expect screen.contains("▸peas") and not screen.contains("▸pears")
 }
