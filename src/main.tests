@@ -45,6 +45,21 @@ test "--season chooses the guests"
   expect main() == 0 and Stdout.out.contains("76 of 34 characters")
 }
 
+test "a wrong command line exits with 2, and says why on standard error alone" {
+  (line, why) = each(
+    ("--season x", "--season has to be an integer"),
+    ("--season", "--season needs a value"),
+    ("--season 9223372036854775808", "--season is out of range"),
+    ("7", "it doesn't take any operands"),
+  )
+
+  with Env = FakeEnv { vars: Map(), arguments: line.words().map(word => Text(word)) } {
+    expect main() == 2
+  }
+
+  expect Stdout.out.is_empty() and Log.lines.any(logged => logged.contains(why))
+}
+
 // Drops every word of the order, sends what's left and goes on.
 const empty_note: Text = home + "w".repeat(19) + "\r\r"
 

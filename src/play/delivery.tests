@@ -8,8 +8,8 @@ import ../season { Day, Season }
 import ../season_zero { beans, carrots, first_draft, pears, stew }
 import ../storekeeper { Guess, Parcel, Storekeeper }
 import ../wording { Facts }
-import ./game { Game, screen_on_day_one, single_spaced }
-import ./keyboard { down, home, right }
+import ./game { Game, delivery_of, screen_on_day_one, shows_all, single_spaced }
+import ./keyboard { down, escape, home, right }
 
 fn label(parcel: Parcel) -> Text { "{parcel.quantity} {parcel.item.name}" }
 
@@ -274,4 +274,11 @@ test "a delivery that's too long for the screen scrolls" {
   _ = game.resized(80, 12)
   expect not game.screen_after("r\r").contains("Left in the pantry")
   expect game.screen_after(down.repeat(10)).contains("Left in the pantry")
+}
+
+test "a real delivery ignores the draft's keys, and the help goes on from it to the next day" {
+  var game = delivery_of(1)
+  game.expect_ignores([escape, "k", "h", "[", "x"])
+  expect shows_all(game.screen_after("?"), ["How to play", "Enter play"])
+  expect shows_all(game.screen_after("\r"), ["Day 2 of 10", "The order", "74 of 27 characters"])
 }

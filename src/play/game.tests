@@ -64,6 +64,14 @@ pub fn Game.rows_after(edit self, keys: Str) -> List<Text> {
   })
 }
 
+// None of these keys changes anything, on the screen or off it.
+pub fn Game.expect_ignores(edit self, keys: [Str]) {
+  (screen, before) = (@runs_after(""), copy @app)
+  for key in keys {
+    expect @runs_after(key) == screen and @app == before and not @session.has_quit()
+  }
+}
+
 // Returns the screen after these keys, from the first writing page of season 0.
 pub fn screen_on_day_one(keys: Str) -> Text {
   var game = Game(0)

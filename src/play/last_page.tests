@@ -20,6 +20,26 @@ test "a season is played to its end, and then the next begins" {
   expect game.screen_after("\rny").contains("Day 1 of 10") and game.app.season.seed == 1
 }
 
+test "the last page lists each day, and then the score, the verdict and the shed" {
+  var game = finished_season(10)
+  rows = game.rows_after("")
+  expect rows[1] == "Day Note Points Hungry"
+  expect rows[2] == "1 8·tins·of·soup·and·7·bags·of·carro 49/78 7"
+  expect rows[5] == "4 8·tins·of·ste 24/84 20" and rows[11] == "10 0/78 26"
+  expect rows[13..16] == [
+    "The battery is dead. You scored 15%.",
+    "Word has spread, and the climbers now take the other ridge.",
+    "In the shed: 2 oars",
+  ]
+}
+
+test "the last page ignores Enter, k and h, and the help goes back to it" {
+  var game = finished_season(10)
+  last_page = game.runs_after("")
+  game.expect_ignores(["\r", "k", "h"])
+  expect game.screen_after("?").contains("How to play") and game.runs_after(escape) == last_page
+}
+
 test "n asks before it starts the next season" {
   var game = finished_season(10)
   last_page = game.runs_after("")
@@ -40,13 +60,11 @@ test "n asks before it starts the next season" {
 
 test "while the question about the next season is open, other keys do nothing" {
   var game = finished_season(0)
-  (asking, before) = (game.runs_after("n"), copy game.app)
+  game.press("n")
   var keys = ["A", "B", "C", "D", "H", "F", "3~", "5~", "6~"].map(code => "{escape}[{code}")
   for byte in u8(0)..128 {
     if byte is not 'y' | 'n' | '\x1b' | '\x03' { keys.push("{Char(byte)}") }
   }
 
-  for key in keys {
-    expect game.runs_after(key) == asking and game.app == before and not game.session.has_quit()
-  }
+  game.expect_ignores(keys.map(key => key[..]))
 }

@@ -77,6 +77,16 @@ test "the help goes back to the practice draft, from any page of practice" {
   expect game.runs_after(each("\r", escape)) == draft
 }
 
+test "practice ignores d and t, and a try's delivery ignores the draft's keys too" {
+  var game = delivery_of(1)
+  draft = game.runs_after("t")
+  game.expect_ignores(["d", "t"])
+  expect game.screen_after("\r").contains("in this try")
+  game.expect_ignores([escape, "k", "h", "[", "]", "d", "t"])
+  expect shows_all(game.screen_after("?"), ["Practice: day 1", "Enter back to the draft"])
+  expect game.runs_after(escape) == draft
+}
+
 test "Escape leaves practice for the page where t was pressed" {
   var game = delivery_of(1)
   delivery = game.screen_after("")

@@ -4,6 +4,7 @@ import ../catalog { Item }
 import ../helpers { hoarding_draft }
 import ../season { plain_allowances }
 import ./game { Game, after_blank_notes, delivery_of, screen_on_day_one }
+import ./keyboard { escape }
 
 test "quitting in the middle of a season has to be confirmed" {
   var game = Game(0)
@@ -84,4 +85,24 @@ test "the question about quitting covers no part of an abbreviation" (seed: Int)
       expect shown.words().all(word => before[at].words().has(word))
     }
   }
+}
+
+// The columns from one corner of the question's box to the other.
+fn question_width(screen: Str) -> Size {
+  top = screen.lines().first_where(row => row.contains("Abandon this season?"))
+    else panic("it doesn't ask")
+  row = top.char_list()
+  start = row.find_last_where(character => character == '╭') else panic("it has no corner")
+  (row[start..].find('╮') else panic("it has no other corner")) + 1
+}
+
+test "the question about quitting keeps other keys from practice, and is wider over k's page" {
+  var game = delivery_of(1)
+  hinted = game.runs_after("th")
+  expect question_width(game.screen_after("q")) == 50
+  game.expect_ignores(["x", "u", "h", "\r"])
+  expect game.runs_after(escape) == hinted
+
+  knowledge = game.runs_after("k")
+  expect question_width(game.screen_after("q")) == 80 and game.runs_after(escape) == knowledge
 }

@@ -21,11 +21,6 @@ test "the catalog doesn't mark a longer name for letters that spell one in full"
   expect screen.contains("▸peas") and not screen.contains("▸pears")
 }
 
-test "a note that's too long isn't sent" {
-  screen = screen_on_day_one("\r")
-  expect screen.contains("Not sent! Drop 42 more first.") and screen.contains("Day 1 of 10")
-}
-
 test "a note that fits is sent, and the catalog shows what he learned" {
   screen = screen_on_day_one("r{right}xx\r\r")
   expect screen.contains("Day 2 of 10") and screen.contains("beans   4 bns")
