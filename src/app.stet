@@ -10,8 +10,6 @@ pub type App {
   pub readonly season: Season,
   pub readonly editor: Editor?,
   pub readonly page: Page = :help,
-  // The player has just tried to send a note that's too long.
-  pub readonly was_refused: Bool = false,
   pub is_confirming_quit: Bool = false,
   pub is_confirming_next_season: Bool = false,
   past_days: List<PastDay> = [],
@@ -43,21 +41,20 @@ pub fn App.start_next_season(edit self) {
 }
 
 pub fn App.apply(edit self, command: Command) {
-  @was_refused = false
   if edit @editor is some(editor) { editor.apply(command) }
 }
 
 pub fn App.send(edit self) {
   claim never panics
 
-  // A note that fits is sent as it stands, and its delivery is shown. Any other changes nothing.
+  // A note that fits is sent as it stands, and its delivery is shown. Any other is only refused.
   claim if old @editor is some(was) and was.draft.sent().size <= (old @season).allowance() {
     @page is :delivery
       and @season.days.size == old @season.days.size + 1
       and @season.days.last() is some(today)
       and today.note.bytes == was.draft.sent()
   } else {
-    identical(@season, old @season) and identical(@editor, old @editor)
+    identical(@season, old @season) and identical(@editor, (old @editor)?.refused())
   }
 
   // The day is kept for practice, with the season as it stood and the draft that was sent.
@@ -66,13 +63,12 @@ pub fn App.send(edit self) {
     identical(today.morning, old @season) and (old @editor)?.draft == today.draft
   }
 
-  editor = @editor else return
+  edit editor = @editor else return
 
   morning = copy @season
 
   // allow(slow-guard): an order has four lines, and is compared once a day.
-  @was_refused = not @season.send(editor.draft)
-  if @was_refused { return }
+  if not @season.send(editor.draft) { return editor.refuse() }
   @past_days.push(PastDay(morning, editor.draft, @season.last_day()))
   @editor = if @season.is_over() { none } else { Editor(@season.order()) }
   @page = :delivery

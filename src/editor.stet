@@ -24,6 +24,8 @@ type Version { draft: Draft, cursor: Size }
 pub type Editor {
   pub readonly draft: Draft,
   pub readonly cursor: Size = 0,
+  // The player has just tried to send the draft, and it's too long. Any command ends that.
+  pub readonly was_refused: Bool = false,
   past: List<Version> = [],
 }
   claim @cursor < @draft.kept.size
@@ -56,6 +58,7 @@ pub fn Editor.apply(edit self, command: Command) {
   claim never panics
   claim @draft.order == old @draft.order
 
+  @was_refused = false
   before = Version { draft: @draft, cursor: @cursor }
   line = @line()
   match command {
@@ -96,8 +99,14 @@ pub fn Editor.change_to(edit self, take draft: Draft) {
   require draft.order == @draft.order
   claim @draft == old draft
 
+  @was_refused = false
   @past.push(Version { draft: replace(edit @draft, draft), cursor: @cursor })
 }
+
+pub fn Editor.refuse(edit self) { @was_refused = true }
+
+// The same draft, cursor and undo, marked as refused.
+pub spec fn Editor.refused(self) -> Editor { Editor { ..self, was_refused: true } }
 
 // The cursor stays where it is if there's no such place.
 fn Editor.move_to(edit self, at: Int) {

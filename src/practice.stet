@@ -32,8 +32,6 @@ pub type Practice {
   pub readonly at: Size,
   pub readonly editor: Editor,
   pub readonly page: PracticePage = :writing,
-  // The player has just tried a note that's too long.
-  pub readonly was_refused: Bool = false,
   // What h last said, and which characters it changed. Both last until the next edit.
   pub readonly hint: Hint? = none,
   pub readonly marked: List<Size> = [],
@@ -60,7 +58,6 @@ pub fn Practice.open_day(edit self, at: Int) {
 pub fn Practice.apply(edit self, command: Command) {
   claim never panics
 
-  @was_refused = false
   before = copy @editor.draft
   @editor.apply(command)
   if @editor.draft != before { (@hint, @marked) = (none, []) }
@@ -72,7 +69,6 @@ pub fn Practice.ask_for_hint(edit self) {
   claim @hint is some(said) and @editor.draft == (said.draft() else old @editor.draft)
   claim @at == old @at and identical(@page, old @page)
 
-  @was_refused = false
   answer = hint.for_draft(@day().morning, @editor.draft)
   if answer.draft() is some(better) {
     @marked = @editor.draft.differences(better)
@@ -89,8 +85,9 @@ pub fn Practice.try_note(edit self) {
   claim if @editor.draft.note().size <= @day().morning.allowance() {
     @page is :delivery(evening)
       and identical(@day().morning.after_sending(@editor.draft), some(evening))
+      and identical(@editor, old @editor)
   } else {
-    @was_refused and identical(@page, old @page)
+    identical(@editor, (old @editor).refused()) and identical(@page, old @page)
   }
 
   // The note that was really sent brings what it really did.
@@ -98,11 +95,10 @@ pub fn Practice.try_note(edit self) {
     @page is :delivery(evening) and evening.last_day() == @day().real
   }
 
-  claim @at == old @at and identical(@editor, old @editor)
+  claim @at == old @at
 
-  tried = @day().morning.after_sending(@editor.draft)
-  @was_refused = tried is none
-  if tried is some(evening) { @page = :delivery(evening) }
+  evening = @day().morning.after_sending(@editor.draft) else return @editor.refuse()
+  @page = :delivery(evening)
 }
 
 pub fn Practice.show_knowledge(edit self) { @page = :knowledge }

@@ -77,10 +77,10 @@ test "a note of exactly that day's allowance can be tried, and a longer one can'
   morning = helpers.after_random_days(0, at)
   practice.trim_to(helpers.cut_to(morning.order(), morning.allowance() + 1))
   practice.try_note()
-  expect practice.was_refused and practice.page is :writing
+  expect practice.editor.was_refused and practice.page is :writing
 
   practice.apply(:drop_previous)
-  expect not practice.was_refused
+  expect not practice.editor.was_refused
   practice.try_note()
   expect practice.page is :delivery(_)
 }

@@ -51,7 +51,7 @@ fn practice_page(practice: Practice) {
       words = explain.hint(hint, practice.marked.size, practice.day().real.most_points())
       ui.label(words, style: Style { color: :yellow })
     } else {
-      fit_row(morning, editor, practice.was_refused, "It fits. Enter tries it, for practice.")
+      fit_row(morning, editor, "It fits. Enter tries it, for practice.")
     }
   })
 

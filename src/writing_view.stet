@@ -44,7 +44,7 @@ fn writing_keys(edit app: App) {
 
 fn writing_page(app: App, editor: Editor) {
   draft_page(app.season, editor, [], "", () => {
-    fit_row(app.season, editor, app.was_refused, "It fits. Enter sends it.")
+    fit_row(app.season, editor, "It fits. Enter sends it.")
   })
 
   key_hints([
@@ -131,10 +131,10 @@ fn device(note: Str, allowance: Size, aside: Str, status: fn()) {
 }
 
 // Says whether the note fits today's allowance.
-fn fit_row(season: Season, editor: Editor, was_refused: Bool, if_it_fits: Str) {
+fn fit_row(season: Season, editor: Editor, if_it_fits: Str) {
   excess = editor.draft.note().size - season.allowance()
   ui.row(() => {
-    if was_refused {
+    if editor.was_refused {
       ui.label("Not sent! Drop {excess} more first.", style: Style { ..bad, reverse: true })
     } else if excess > 0 {
       ui.label("Drop {excess} more.", style: bad)
