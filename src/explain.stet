@@ -1,6 +1,6 @@
 // Puts a day's review and supper, and a hint, into words.
 import ./catalog { Item }
-import ./hint { Hint }
+import ./hint { Advice }
 import ./hut { Plate }
 import ./orders { Party }
 import ./review { Cause, Miscount, Outcome }
@@ -151,9 +151,9 @@ pub fn store_entries(items: [Item]) -> List<Text> {
 }
 
 // Each of these has to fit in one row of the writing page.
-pub fn hint(answer: Hint, changes: Size, most_points: Int) -> Text {
-  changed = "Changed {changes.with_noun("character", "characters")}"
-  match answer {
+pub fn hint(advice: Advice, most_points: Int) -> Text {
+  changed = "Changed {advice.changes.size.with_noun("character", "characters")}"
+  match advice.hint {
     :already_works => "This note already works."
     :works(_) => "{changed}, for the nearest note that works. u undoes that."
     :next_best(_, points) =>

@@ -11,6 +11,10 @@ pub type Hint =
   | already_as_good(points: Int)
   | already_better(points: Int, next_best_points: Int)
 
+// What h last said, and the position of each character that it changed. A hint that leaves the
+// draft alone keeps the changes of the one before it.
+pub data Advice { hint: Hint, changes: List<Size> }
+
 pub fn for_draft(morning: Season, draft: Draft) -> Hint uses nothing {
   require not morning.is_over() and draft.order == morning.order()
 

@@ -1,7 +1,7 @@
 // Trying past days again. Practice has copies of its own, and can't reach the real season.
 import ./draft { Draft }
 import ./editor { Command, Editor }
-import ./hint { Hint }
+import ./hint { Advice }
 import ./season { Day, Season }
 
 // A day that was really played. `morning` is the season as it was before he read that day's note.
@@ -32,9 +32,8 @@ pub type Practice {
   pub readonly at: Size,
   pub readonly editor: Editor,
   pub readonly page: PracticePage = :writing,
-  // What h last said, and which characters it changed. Both last until the next edit.
-  pub readonly hint: Hint? = none,
-  pub readonly marked: List<Size> = [],
+  // This lasts until the draft is next edited.
+  pub readonly advice: Advice? = none,
 }
   claim @at < @days.size and @editor.draft.order == @days[@at].draft.order
   // Every try starts from the same morning.
@@ -60,22 +59,22 @@ pub fn Practice.apply(edit self, command: Command) {
 
   before = copy @editor.draft
   @editor.apply(command)
-  if @editor.draft != before { (@hint, @marked) = (none, []) }
+  if @editor.draft != before { @advice = none }
 }
 
 pub fn Practice.ask_for_hint(edit self) {
   // The draft becomes the one that the hint offers, or else stays as it is. Nothing is tried.
-  claim @hint == hint.for_draft(@day().morning, old @editor.draft)
-  claim @hint is some(said) and @editor.draft == (said.draft() else old @editor.draft)
+  claim @advice?.hint == hint.for_draft(@day().morning, old @editor.draft)
+  claim @advice is some(said) and @editor.draft == (said.hint.draft() else old @editor.draft)
   claim @at == old @at and identical(@page, old @page)
 
   answer = hint.for_draft(@day().morning, @editor.draft)
   if answer.draft() is some(better) {
-    @marked = @editor.draft.differences(better)
+    @advice = Advice { hint: answer, changes: @editor.draft.differences(better) }
     @editor.change_to(better)
+  } else {
+    @advice = Advice { hint: answer, changes: @advice?.changes else [] }
   }
-
-  @hint = answer
 }
 
 pub fn Practice.try_note(edit self) {

@@ -45,10 +45,10 @@ fn practice_page(practice: Practice) {
   (morning, editor) = (practice.day().morning, practice.editor)
 
   // A hint takes the battery's row. It always leaves a note that fits, so there's room beside that.
-  aside = if practice.hint is none { "" } else { battery(morning, editor.draft) }
-  draft_page(morning, editor, practice.marked, aside, () => {
-    if practice.hint is some(hint) {
-      words = explain.hint(hint, practice.marked.size, practice.day().real.most_points())
+  aside = if practice.advice is none { "" } else { battery(morning, editor.draft) }
+  draft_page(morning, editor, practice.advice?.changes else [], aside, () => {
+    if practice.advice is some(advice) {
+      words = explain.hint(advice, practice.day().real.most_points())
       ui.label(words, style: Style { color: :yellow })
     } else {
       fit_row(morning, editor, "It fits. Enter tries it, for practice.")

@@ -8,7 +8,6 @@ import ./catalog { Item }
 import ./draft { Draft }
 import ./editor { Command, Editor }
 import ./explain
-import ./hint { Hint }
 import ./hut { Supper }
 import ./orders { Line }
 import ./practice { Practice }

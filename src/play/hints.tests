@@ -3,7 +3,7 @@ import ../catalog
 import ../draft { Draft }
 import ../explain
 import ../helpers
-import ../hint { Hint }
+import ../hint { Advice, Hint }
 import ../season { Season }
 import ./game { Game, abbreviations, after_blank_notes, delivery_of, finished_season, shows_all }
 import ./keyboard { down, escape, home, right }
@@ -151,5 +151,5 @@ test "the longest of h's words fit in one row at 80 by 24" {
     :already_as_good(108),
     :already_better(108, 107),
   )
-  expect explain.hint(hint, 79, 108).size <= 76
+  expect explain.hint(Advice { hint, changes: List.filled_by(79, at => at) }, 108).size <= 76
 }
