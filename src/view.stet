@@ -2,7 +2,7 @@
 part help_view, writing_view, knowledge_view, delivery_view, ending_view, practice_view
 
 import extra/term_ui as ui
-import extra/tui { Key, Run, Style }
+import extra/tui { Key, Mods, Run, Style }
 import ./app { App }
 import ./catalog { Item }
 import ./draft { Draft }

@@ -7,32 +7,32 @@ const catalog_title = "His catalog, with usual quantities and the abbreviations 
 // The underline shows on a dropped space, and on a terminal with no colors.
 const change_mark = Style { color: :yellow, underline: true }
 
-const editing_keys: List<(Key, Command)> = [
-  (:left, :left),
-  (:right, :right),
-  (:up, :up),
-  (:down, :down),
-  (:home, :home),
-  (:end, :end),
-  (:tab, :next_word),
-  (:char(' '), :toggle_character),
-  (:char('x'), :toggle_character),
-  (:delete, :toggle_character),
-  (:backspace, :drop_previous),
-  (:char('w'), :toggle_word),
-  (:char('n'), :toggle_number),
-  (:char('r'), :drop_repeated_words),
-  (:char('s'), :drop_spaces),
-  (:char('u'), :undo),
+const editing_keys: List<(Key, Mods, Command)> = [
+  (:left, :plain, :left),
+  (:right, :plain, :right),
+  (:up, :plain, :up),
+  (:down, :plain, :down),
+  (:home, :plain, :home),
+  (:end, :plain, :end),
+  (:tab, :plain, :next_word),
+  (:char(' '), :plain, :toggle_character),
+  (:char('x'), :plain, :toggle_character),
+  (:delete, :plain, :toggle_character),
+  (:backspace, :plain, :drop_previous),
+  (:char('h'), :ctrl, :drop_previous),  // Some terminals send this for Backspace.
+  (:char('w'), :plain, :toggle_word),
+  (:char('n'), :plain, :toggle_number),
+  (:char('r'), :plain, :drop_repeated_words),
+  (:char('s'), :plain, :drop_spaces),
+  (:char('u'), :plain, :undo),
 ]
 
 fn pressed_command() -> Command? {
-  for (key, command) in editing_keys {
-    if ui.is_pressed(key) { return command }
+  for (key, mods, command) in editing_keys {
+    if ui.is_pressed(key, mods) { return command }
   }
 
-  // Some terminals send this for Backspace.
-  if ui.is_pressed(:char('h'), mods: :ctrl) { :drop_previous } else { none }
+  none
 }
 
 fn writing_keys(edit app: App) {
