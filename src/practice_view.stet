@@ -42,19 +42,7 @@ fn practice_keys(edit practice: Practice) {
 }
 
 fn practice_page(practice: Practice) {
-  (morning, editor) = (practice.day().morning, practice.editor)
-
-  // A hint takes the battery's row. It always leaves a note that fits, so there's room beside that.
-  aside = if practice.advice is none { "" } else { battery(morning, editor.draft) }
-  draft_page(morning, editor, practice.advice?.changes else [], aside, () => {
-    if practice.advice is some(advice) {
-      words = explain.hint(advice, practice.day().real.most_points())
-      ui.label(words, style: Style { color: :yellow })
-    } else {
-      fit_row(morning, editor, "It fits. Enter tries it, for practice.")
-    }
-  })
-
+  draft_page(practice.day().morning, practice.editor, practice)
   key_hints([
     ("Enter", "try"),
     ("u", "undo"),

@@ -43,10 +43,7 @@ fn writing_keys(edit app: App) {
 }
 
 fn writing_page(app: App, editor: Editor) {
-  draft_page(app.season, editor, [], "", () => {
-    fit_row(app.season, editor, "It fits. Enter sends it.")
-  })
-
+  draft_page(app.season, editor, none)
   key_hints([
     ("Enter", "send"),
     ("u", "undo"),
@@ -58,8 +55,8 @@ fn writing_page(app: App, editor: Editor) {
 }
 
 // Draws what the real page and the practice page share, which is all but the last row of keys.
-// The `marked` characters stand out, `aside` ends the note's row, and `status` draws the next.
-fn draft_page(season: Season, editor: Editor, marked: [Size], aside: Str, status: fn()) {
+fn draft_page(season: Season, editor: Editor, practice: read Practice?) {
+  marked = practice?.advice?.changes else []
   ui.panel("The order, Season {season.seed}", padding: (1, 0), () => {
     for line in editor.draft.order.lines { order_line(editor, line, marked) }
     ui.row(() => {
@@ -68,7 +65,7 @@ fn draft_page(season: Season, editor: Editor, marked: [Size], aside: Str, status
     })
   })
 
-  device(editor.draft.note(), season.allowance(), aside, status)
+  device(season, editor, practice)
 
   line = editor.line()
   catalog_panel(season.storekeeper, editor.draft.kept_between(line.name_start, line.name_end))
@@ -107,51 +104,67 @@ fn order_line(editor: Editor, line: Line, marked: [Size]) {
   })
 }
 
-fn device(note: Str, allowance: Size, aside: Str, status: fn()) {
+// The battery ends the row below the note. When h's words need that row it moves up beside the
+// note, where there's room, since h always leaves a note that fits.
+fn device(season: Season, editor: Editor, practice: read Practice?) {
+  (note, allowance) = (editor.draft.note(), season.allowance())
   excess = note.size - allowance
   title = "Your note: {note.size} of {allowance} characters"
   ui.panel(title, padding: (1, 0), border_style: if excess > 0 { bad } else { good }, () => {
-    sendable = note.first_bytes(allowance)
-    ui.row(() => {
-      ui.styled_text(
-        runs: [
-          Run { text: with_visible_spaces(sendable), style: strong },
-          Run { text: "_".repeat(allowance - sendable.size), style: muted },
-          Run { text: "┃", style: muted },
-          Run { text: with_visible_spaces(note[sendable.size..]), style: bad },
-        ],
-        wraps: false,
-        width: :fill,
-      )
-      ui.label(aside, style: muted)
-    })
+    if practice is some(open) and open.advice is some(advice) {
+      ui.row(() => {
+        note_text(note, allowance)
+        battery(season, note.size)
+      })
 
-    status()
-  })
-}
-
-// Says whether the note fits today's allowance.
-fn fit_row(season: Season, editor: Editor, if_it_fits: Str) {
-  excess = editor.draft.note().size - season.allowance()
-  ui.row(() => {
-    if editor.was_refused {
-      ui.label("Not sent! Drop {excess} more first.", style: Style { ..bad, reverse: true })
-    } else if excess > 0 {
-      ui.label("Drop {excess} more.", style: bad)
+      ui.label(explain.hint(advice, open.day().real.most_points()), style: Style { color: :yellow })
     } else {
-      ui.label(if_it_fits, style: good)
+      ui.row(() => note_text(note, allowance))
+      ui.row(() => {
+        fit_label(excess, editor.was_refused, is_practice: practice is not none)
+        ui.spacer()
+        battery(season, note.size)
+      })
     }
-
-    ui.spacer()
-    ui.label(battery(season, editor.draft), style: muted)
   })
 }
 
-fn battery(season: Season, draft: Draft) -> Text {
+// A bar marks where the allowance ends.
+fn note_text(note: Str, allowance: Size) {
+  sendable = note.first_bytes(allowance)
+  ui.styled_text(
+    runs: [
+      Run { text: with_visible_spaces(sendable), style: strong },
+      Run { text: "_".repeat(allowance - sendable.size), style: muted },
+      Run { text: "┃", style: muted },
+      Run { text: with_visible_spaces(note[sendable.size..]), style: bad },
+    ],
+    wraps: false,
+    width: :fill,
+  )
+}
+
+fn fit_label(excess: Int, was_refused: Bool, is_practice: Bool) {
+  if was_refused {
+    ui.label("Not sent! Drop {excess} more first.", style: Style { ..bad, reverse: true })
+  } else if excess > 0 {
+    ui.label("Drop {excess} more.", style: bad)
+  } else if is_practice {
+    ui.label("It fits. Enter tries it, for practice.", style: good)
+  } else {
+    ui.label("It fits. Enter sends it.", style: good)
+  }
+}
+
+fn battery(season: Season, note_size: Size) {
   day = season.days.size
   gauge = "█".repeat(plain_allowances.size - day) + "░".repeat(day)
-  next = season.allowance_tomorrow(draft.note().size) else return "Battery {gauge}  the last note"
-  "Battery {gauge}  {next} tomorrow"
+  outlook = match season.allowance_tomorrow(note_size) {
+    some(allowance) => "{allowance} tomorrow"
+    none => "the last note"
+  }
+
+  ui.label("Battery {gauge}  {outlook}", style: muted)
 }
 
 // The items that `letters` could mean stand out.
