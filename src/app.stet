@@ -5,13 +5,15 @@ import ./season { Season }
 
 pub type Page = help | writing | knowledge | delivery | ending
 
+pub type Question = quit | next_season
+
 // `editor` has today's draft, and is none once the season is over.
 pub type App {
   pub readonly season: Season,
   pub readonly editor: Editor?,
   pub readonly page: Page = :help,
-  pub is_confirming_quit: Bool = false,
-  pub is_confirming_next_season: Bool = false,
+  // While a question is open, the page under it takes no keys.
+  pub readonly question: Question? = none,
   past_days: List<PastDay> = [],
   // While this is open it covers `page`, which is where the player comes back to.
   pub practice: Practice? = none,
@@ -109,3 +111,7 @@ pub fn App.show_help(edit self) { @page = :help }
 pub fn App.go_on(edit self) {
   @page = if @season.is_over() { :ending } else { :writing }
 }
+
+pub fn App.ask(edit self, question: Question) { @question = question }
+
+pub fn App.close_question(edit self) { @question = none }

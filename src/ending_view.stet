@@ -29,15 +29,3 @@ fn summary_row(day: Str, note: Str, points: Str, hungry: Str, style: Style) {
     ui.label(hungry, style, align: :right, width: :fixed(6))
   })
 }
-
-// A season can't be practiced once the next has begun.
-fn next_season_question(edit app: App) {
-  ui.dialog("next season", "Start the next season?", () => {
-    key_hints([("y", "start it"), ("n or Esc", "go back")])
-    if ui.is_pressed(:char('y')) { app.start_next_season() }
-    if ui.is_pressed(:char('n')) or ui.is_pressed(:escape) { app.is_confirming_next_season = false }
-
-    // A dialog keeps out every other key but Ctrl-C and this one, which would suspend the game.
-    _ = ui.is_pressed(:char('z'), mods: :ctrl)
-  })
-}

@@ -1,9 +1,15 @@
 // What the screen shows, and what each key does. It's laid out for 80 columns by 24 rows.
-part help_view, writing_view, knowledge_view, delivery_view, ending_view, practice_view
+part help_view
+part writing_view
+part knowledge_view
+part delivery_view
+part ending_view
+part practice_view
+part question_view
 
 import extra/term_ui as ui
 import extra/tui { Key, Mods, Run, Style }
-import ./app { App }
+import ./app { App, Question }
 import ./catalog { Item }
 import ./draft { Draft }
 import ./editor { Command, Editor }
@@ -37,10 +43,11 @@ pub fn show(edit app: App) {
   }
 
   // The days that were sent are all kept, unless the question about the next season was open.
-  claim old app.is_confirming_next_season or (old app.season.days).is_prefix_of(app.season.days)
+  claim old app.question == :next_season or (old app.season.days).is_prefix_of(app.season.days)
 
   ui.with_size((columns, rows) => {
     is_too_small = columns < min_columns or rows < min_rows
+    question = app.question
     if edit app.practice is some(practice) {
       wants_to_leave = show_practice(edit practice, app.season, is_too_small)
       if wants_to_leave { app.practice = none }
@@ -48,7 +55,12 @@ pub fn show(edit app: App) {
       show_season(edit app, is_too_small)
     }
 
-    quit_keys(edit app)
+    if question is some(open) {
+      ask(edit app, open)
+    } else if ui.is_pressed(:char('q')) {
+      if app.has_work_to_lose() { app.ask(:quit) } else { ui.quit() }
+    }
+
     if is_too_small { show_size_notice() }
   })
 }
@@ -82,8 +94,7 @@ fn show_season(edit app: App, is_too_small: Bool) {
       header(app.season, is_too_small, "The season is over")
       ending_page(app.season)
       key_hints([("n", "next season"), ("d", "last delivery"), ("t", "practice"), ("q", "quit")])
-      if app.is_confirming_next_season { return next_season_question(edit app) }
-      if ui.is_pressed(:char('n')) { app.is_confirming_next_season = true }
+      if ui.is_pressed(:char('n')) { app.ask(:next_season) }
       if ui.is_pressed(:char('d')) { app.show_last_delivery() }
       if ui.is_pressed(:char('t')) { app.start_practice() }
     }
@@ -93,27 +104,6 @@ fn show_season(edit app: App, is_too_small: Bool) {
 }
 
 fn is_dismissed() -> Bool { ui.is_pressed(:enter) or ui.is_pressed(:escape) }
-
-// A season isn't saved, so this asks before abandoning one.
-fn quit_keys(edit app: App) {
-  if ui.is_pressed(:char('q')) {
-    if not app.has_work_to_lose() { return ui.quit() }
-    app.is_confirming_quit = true
-  }
-
-  if not app.is_confirming_quit { return }
-
-  // A narrower box would cover the ends of abbreviations, and leave what looks like shorter ones.
-  width: ui.Length = if app.is_showing_knowledge() { :fill } else { :fixed(50) }
-  ui.dialog("quit", "Abandon this season?", width, () => {
-    if ui.is_pressed(:char('y'), help: "quit") { ui.quit() }
-    if ui.is_pressed(:char('n'), help: "keep playing") or ui.is_pressed(:escape) {
-      app.is_confirming_quit = false
-    }
-
-    ui.key_help()
-  })
-}
 
 fn header(season: Season, is_too_small: Bool, stage: Str, stage_style: Style = accent) {
   ui.row(gap: 3, padding: (1, 0), () => {
