@@ -3,9 +3,14 @@ import ./editor { Command, Editor }
 import ./practice { PastDay, Practice }
 import ./season { Season }
 
-pub type Page = help | writing | knowledge | delivery | ending
+// The first three show practice's day while that's open, and otherwise the real one. `tried` is a
+// try's delivery, with the season as it would have been that evening.
+pub type Page = help | writing | knowledge | delivery | ending | tried(evening: Season)
 
 pub type Question = quit | next_season
+
+// Practice, and the real page to come back to.
+type Detour { practice: Practice, start: Page }
 
 // `editor` has today's draft, and is none once the season is over.
 pub type App {
@@ -15,8 +20,7 @@ pub type App {
   // While a question is open, the page under it takes no keys.
   pub readonly question: Question? = none,
   past_days: List<PastDay> = [],
-  // While this is open it covers `page`, which is where the player comes back to.
-  pub practice: Practice? = none,
+  detour: Detour? = none,
 }
   // The draft is always of today's order.
   claim (@editor is none) == @season.is_over()
@@ -25,11 +29,16 @@ pub type App {
   claim @past_days.size == @season.days.size
   claim every at, day in @past_days { day.real == @season.days[at] and day.morning.days.size == at }
   // Each page has something to show.
-  claim match @page {
+  claim match @real_page() {
     :help => true
     :writing | :knowledge => not @season.is_over()
     :delivery => not @season.days.is_empty()
     :ending => @season.is_over()
+    :tried(_) => false
+  }
+  // Practice has none of the pages and questions whose keys change the real season.
+  claim if @detour is not none {
+    @page is not :delivery | :ending and @question != :next_season
   }
 
 pub fn App.new(seed: Int) -> App {
@@ -37,16 +46,44 @@ pub fn App.new(seed: Int) -> App {
   App { editor: Editor(season.order()), season }
 }
 
+pub fn App.practice(self) -> read Practice? { @detour?.practice }
+
+// The real season's page, which in practice is the one to come back to.
+spec fn App.real_page(self) -> Page { @detour?.start else @page }
+
+// All that practice has to leave alone.
+pub spec fn App.has_same_real_game(self, other: App) -> Bool {
+  identical(@season, other.season)
+    and identical(@editor, other.editor)
+    and identical(@real_page(), other.real_page())
+}
+
+// The season on the morning of the day that's open, in practice or not.
+pub fn App.morning(self) -> read Season {
+  if @detour is some(detour) { detour.practice.day().morning } else { @season }
+}
+
+// The draft that's open, in practice or not.
+pub fn App.open_editor(self) -> read Editor? {
+  if @detour is some(detour) { detour.practice.editor } else { @editor }
+}
+
 pub fn App.start_next_season(edit self) {
   self = App(@season.seed +% 1)
   @go_on()
 }
 
+// Edits the draft that's open.
 pub fn App.apply(edit self, command: Command) {
-  if edit @editor is some(editor) { editor.apply(command) }
+  if edit @detour is some(detour) {
+    detour.practice.apply(command)
+  } else if edit @editor is some(editor) {
+    editor.apply(command)
+  }
 }
 
 pub fn App.send(edit self) {
+  proved require @practice() is none
   claim never panics
 
   // A note that fits is sent as it stands, and its delivery is shown. Any other is only refused.
@@ -83,35 +120,73 @@ pub fn App.has_work_to_lose(self) -> Bool {
 }
 
 pub fn App.show_last_delivery(edit self) {
+  proved require @practice() is none
+
   if not @season.days.is_empty() { @page = :delivery }
 }
 
-// Opens the last day that was sent.
-pub fn App.start_practice(edit self) {
-  claim identical(self, App { ..old self, practice: @practice })
-  claim if not @season.days.is_empty() {
-    @practice is some(practice)
-      and identical(practice.days, @past_days)
-      and practice.at == @season.days.size - 1
-  }
-
-  if not @past_days.is_empty() { @practice = Practice(@past_days, @past_days.size - 1) }
-}
-
 pub fn App.show_knowledge(edit self) {
-  if not @season.is_over() { @page = :knowledge }
-}
-
-pub fn App.is_showing_knowledge(self) -> Bool {
-  if @practice is some(practice) { practice.page is :knowledge } else { @page is :knowledge }
+  if not @morning().is_over() { @page = :knowledge }
 }
 
 pub fn App.show_help(edit self) { @page = :help }
 
+// Goes to the draft that's open, or to the last page if there's none.
 pub fn App.go_on(edit self) {
-  @page = if @season.is_over() { :ending } else { :writing }
+  @page = if @open_editor() is none { :ending } else { :writing }
 }
 
-pub fn App.ask(edit self, question: Question) { @question = question }
+pub fn App.ask(edit self, question: Question) {
+  proved require question is :quit or @practice() is none
+
+  @question = question
+}
 
 pub fn App.close_question(edit self) { @question = none }
+
+// Opens the last day that was sent.
+pub fn App.start_practice(edit self) {
+  proved require @practice() is none and @question is none
+  claim identical(self, App { ..old self, detour: @detour, page: @page })
+  claim identical(@real_page(), old @page)
+  claim if not @season.days.is_empty() {
+    @practice() is some(practice)
+      and identical(practice.days, @past_days)
+      and practice.at == @season.days.size - 1
+  }
+
+  if @past_days.is_empty() { return }
+  @detour = Detour { practice: Practice(@past_days, @past_days.size - 1), start: @page }
+  @page = :writing
+}
+
+// This and the methods below it do nothing outside practice.
+pub fn App.leave_practice(edit self) {
+  if @detour.take() is some(detour) { @page = detour.start }
+}
+
+pub fn App.try_note(edit self) {
+  claim never panics
+
+  // The page shows what the try brought, and stays as it is after a refusal.
+  claim if (old self).practice() is some(was) {
+    match was.day().morning.after_sending(was.editor.draft) {
+      some(evening) => identical(@page, :tried(evening))
+      none => identical(@page, old @page)
+    }
+  }
+
+  edit detour = @detour else return
+  if detour.practice.try_note() is some(evening) { @page = :tried(evening) }
+}
+
+pub fn App.ask_for_hint(edit self) {
+  claim identical(@page, old @page)
+
+  if edit @detour is some(detour) { detour.practice.ask_for_hint() }
+}
+
+// Opens the day that's this many after the one that's open.
+pub fn App.step_days(edit self, days: i8) {
+  if edit @detour is some(detour) { detour.practice.open_day(detour.practice.at + days) }
+}

@@ -16,6 +16,4 @@ fn knowledge_page(season: Season) {
       }
     })
   })
-
-  key_hints([("Enter", "back to the draft"), ("↑↓", "scroll"), ("q", "quit")])
 }

@@ -23,15 +23,11 @@ fn replay(morning: Season, draft: Draft) -> Day? {
   evening.last_day()
 }
 
-// A try's delivery has the season as it would have been that evening.
-pub type PracticePage = help | writing | knowledge | delivery(evening: Season)
-
 // `at` is the position in `days` of the one that's open.
 pub type Practice {
   pub readonly days: List<PastDay>,
   pub readonly at: Size,
   pub readonly editor: Editor,
-  pub readonly page: PracticePage = :writing,
   // This lasts until the draft is next edited.
   pub readonly advice: Advice? = none,
 }
@@ -63,10 +59,10 @@ pub fn Practice.apply(edit self, command: Command) {
 }
 
 pub fn Practice.ask_for_hint(edit self) {
-  // The draft becomes the one that the hint offers, or else stays as it is. Nothing is tried.
+  // The draft becomes the one that the hint offers, or else stays as it is.
   claim @advice?.hint == hint.for_draft(@day().morning, old @editor.draft)
   claim @advice is some(said) and @editor.draft == (said.hint.draft() else old @editor.draft)
-  claim @at == old @at and identical(@page, old @page)
+  claim @at == old @at
 
   answer = hint.for_draft(@day().morning, @editor.draft)
   if answer.draft() is some(better) {
@@ -77,31 +73,27 @@ pub fn Practice.ask_for_hint(edit self) {
   }
 }
 
-pub fn Practice.try_note(edit self) {
+// Returns the season as it would have been that evening, or none if the note is too long.
+pub fn Practice.try_note(edit self) -> Season? {
   claim never panics
 
   // A note that fits brings what sending it that morning would have. Any other is refused.
   claim if @editor.draft.note().size <= @day().morning.allowance() {
-    @page is :delivery(evening)
-      and identical(@day().morning.after_sending(@editor.draft), some(evening))
+    result is not none
+      and identical(result, @day().morning.after_sending(@editor.draft))
       and identical(@editor, old @editor)
   } else {
-    identical(@editor, (old @editor).refused()) and identical(@page, old @page)
+    result is none and identical(@editor, (old @editor).refused())
   }
 
   // The note that was really sent brings what it really did.
   claim if @editor.draft == @day().draft {
-    @page is :delivery(evening) and evening.last_day() == @day().real
+    result is some(evening) and evening.last_day() == @day().real
   }
 
   claim @at == old @at
 
-  evening = @day().morning.after_sending(@editor.draft) else return @editor.refuse()
-  @page = :delivery(evening)
+  evening = @day().morning.after_sending(@editor.draft)
+  if evening is none { @editor.refuse() }
+  evening
 }
-
-pub fn Practice.show_knowledge(edit self) { @page = :knowledge }
-
-pub fn Practice.show_help(edit self) { @page = :help }
-
-pub fn Practice.show_draft(edit self) { @page = :writing }

@@ -20,7 +20,7 @@ fn practice_after(seed: Int, drafts: [Draft]) -> Practice {
   }
 
   app.start_practice()
-  app.practice else panic("a note has been sent")
+  app.practice() else panic("a note has been sent")
 }
 
 // Plays a season of its own, which has never been practiced.
@@ -34,7 +34,7 @@ test "there's nothing to practice until a note is sent" {
   var app = App(0)
   app.send()
   app.start_practice()
-  expect app.practice is none
+  expect app.practice() is none
 }
 
 test "each day opens with its real draft, which brings what it really did" (seed: Int) {
@@ -49,8 +49,7 @@ test "each day opens with its real draft, which brings what it really did" (seed
     practice.apply(:undo)
     expect practice.editor.draft == draft
 
-    practice.try_note()
-    expect practice.page is :delivery(evening) and evening.last_day() == real.days[at]
+    expect practice.try_note() is some(evening) and evening.last_day() == real.days[at]
     expect practice.day().real == real.days[at]
   }
 }
@@ -64,9 +63,7 @@ test "every try brings what that note would have brought that day" (seed: Int) {
   for _ in 0..3 {
     other = helpers.random_draft(edit rng, drafts[at].order, allowance)
     practice.trim_to(other)
-    practice.try_note()
-    expect practice.page == :delivery(season_after(seed, drafts[..at] + [other]))
-    practice.show_draft()
+    expect practice.try_note() == season_after(seed, drafts[..at] + [other])
   }
 }
 
@@ -76,13 +73,11 @@ test "a note of exactly that day's allowance can be tried, and a longer one can'
   practice.open_day(at)
   morning = helpers.after_random_days(0, at)
   practice.trim_to(helpers.cut_to(morning.order(), morning.allowance() + 1))
-  practice.try_note()
-  expect practice.editor.was_refused and practice.page is :writing
+  expect practice.try_note() is none and practice.editor.was_refused
 
   practice.apply(:drop_previous)
   expect not practice.editor.was_refused
-  practice.try_note()
-  expect practice.page is :delivery(_)
+  expect practice.try_note() is not none
 }
 
 test "a day that hasn't been sent can't be opened" {

@@ -11,7 +11,7 @@ fn ask(edit app: App, question: Question) {
 
 fn quit_question(edit app: App) {
   // A narrower box would cover the ends of abbreviations, and leave what looks like shorter ones.
-  width: ui.Length = if app.is_showing_knowledge() { :fill } else { :fixed(50) }
+  width: ui.Length = if app.page is :knowledge { :fill } else { :fixed(50) }
   ui.dialog("quit", "Abandon this season?", width, () => {
     if ui.is_pressed(:char('y'), help: "quit") { ui.quit() }
     if ui.is_pressed(:char('n'), help: "keep playing") or ui.is_pressed(:escape) {

@@ -1,4 +1,4 @@
-// The page on which the player trims the order.
+// The page on which the player trims the order, for real or in practice.
 part of view
 
 const catalog_columns = 3
@@ -7,55 +7,7 @@ const catalog_title = "His catalog, with usual quantities and the abbreviations 
 // The underline shows on a dropped space, and on a terminal with no colors.
 const change_mark = Style { color: :yellow, underline: true }
 
-const editing_keys: List<(Key, Mods, Command)> = [
-  (:left, :plain, :left),
-  (:right, :plain, :right),
-  (:up, :plain, :up),
-  (:down, :plain, :down),
-  (:home, :plain, :home),
-  (:end, :plain, :end),
-  (:tab, :plain, :next_word),
-  (:char(' '), :plain, :toggle_character),
-  (:char('x'), :plain, :toggle_character),
-  (:delete, :plain, :toggle_character),
-  (:backspace, :plain, :drop_previous),
-  (:char('h'), :ctrl, :drop_previous),  // Some terminals send this for Backspace.
-  (:char('w'), :plain, :toggle_word),
-  (:char('n'), :plain, :toggle_number),
-  (:char('r'), :plain, :drop_repeated_words),
-  (:char('s'), :plain, :drop_spaces),
-  (:char('u'), :plain, :undo),
-]
-
-fn pressed_command() -> Command? {
-  for (key, mods, command) in editing_keys {
-    if ui.is_pressed(key, mods) { return command }
-  }
-
-  none
-}
-
-fn writing_keys(edit app: App) {
-  if pressed_command() is some(command) { app.apply(command) }
-  if ui.is_pressed(:enter) { app.send() }
-  if ui.is_pressed(:char('d')) { app.show_last_delivery() }
-  if ui.is_pressed(:char('k')) { app.show_knowledge() }
-}
-
-fn writing_page(app: App, editor: Editor) {
-  draft_page(app.season, editor, none)
-  key_hints([
-    ("Enter", "send"),
-    ("u", "undo"),
-    ("d", "last delivery"),
-    ("k", "all he knows"),
-    ("?", "how he reads"),
-    ("q", "quit"),
-  ])
-}
-
-// Draws what the real page and the practice page share, which is all but the last row of keys.
-fn draft_page(season: Season, editor: Editor, practice: read Practice?) {
+fn writing_page(season: Season, editor: Editor, practice: read Practice?) {
   marked = practice?.advice?.changes else []
   ui.panel("The order, Season {season.seed}", padding: (1, 0), () => {
     for line in editor.draft.order.lines { order_line(editor, line, marked) }

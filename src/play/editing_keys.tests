@@ -30,7 +30,7 @@ test "a key does its job and no other, whichever code the terminal sends" (choic
   for choice in choices {
     command = Command.all[choice % Command.all.size]
     before = copy game
-    game.apply(command)
+    game.app.apply(command)
     expected = copy game.app
     for code in codes_for(command) {
       game = copy before

@@ -4,7 +4,7 @@ import extra/tui
 import ../app { App }
 import ../catalog { Item }
 import ../draft { Draft }
-import ../editor { Command }
+import ../editor
 import ../helpers
 import ../players { Player }
 import ../view
@@ -108,19 +108,12 @@ pub fn Game.read_page(edit self, key: Str) -> Text {
   single_spaced(page.join(" "))
 }
 
-pub fn Game.open_draft(self) -> Draft {
-  @app.practice?.editor.draft else @app.editor?.draft else panic("a draft is open")
-}
-
-// Edits the draft that's open, in practice or not.
-pub fn Game.apply(edit self, command: Command) {
-  if edit @app.practice is some(practice) { practice.apply(command) } else { @app.apply(command) }
-}
+pub fn Game.open_draft(self) -> Draft { @app.open_editor()?.draft else panic("a draft is open") }
 
 // Edits the open draft into this one, and returns the screen. It skips the keys, since each would
 // draw a frame.
 pub fn Game.change_to(edit self, draft: Draft) -> Text {
-  for command in helpers.commands_between(@open_draft(), draft) { @apply(command) }
+  for command in helpers.commands_between(@open_draft(), draft) { @app.apply(command) }
   @screen_after("")
 }
 

@@ -12,7 +12,7 @@ import ./keyboard { down, escape, home, right, up }
 test "t and h do nothing on the real writing page" {
   var game = if each(true, false) { Game(0) } else { delivery_of(1) }
   before = game.screen_after("\rx")
-  expect game.screen_after(each("t", "h")) == before and game.app.practice is none
+  expect game.screen_after(each("t", "h")) == before and game.app.practice() is none
 }
 
 test "practice opens with the real draft, and with that morning's pantry and storekeeper" {
@@ -119,11 +119,11 @@ test "every key of the practice draft fits in 80 by 24" {
 fn fool_around(edit game: Game, edit rng: random.Rng) {
   game.press("t")
   for _ in 0..15 {
-    if game.app.practice is none { game.press("t") }
+    if game.app.practice() is none { game.press("t") }
     _ = game.press_any(rng.below(10_000), except_q: true)
   }
 
-  if game.app.practice is not none { game.press("?\r{escape}") }
+  if game.app.practice() is not none { game.press("?\r{escape}") }
 }
 
 test "whatever is tried in between, the real pages and today's draft are the same" (seed: Int) {
