@@ -12,7 +12,7 @@ fn delivery_page(season: Season, real: Day? = none) {
       ])
       ui.styled_text([
         Run { text: "He packed ", style: muted },
-        Run { text: explain.contents(day.guesses), style: strong },
+        Run { text: goods.packed(day.guesses), style: strong },
       ])
 
       // The reasons can push the supper panel, which has these points too, off the screen.
@@ -40,7 +40,7 @@ fn outcome_rows(outcome: Outcome) {
   ordered = "{outcome.party.size} {outcome.party.dish.name}"
   if outcome.cause is none { return ui.label("✓ {ordered}", style: good) }
 
-  ui.label("✗ {ordered} became {explain.contents(outcome.guesses)}", style: bad)
+  ui.label("✗ {ordered} became {goods.packed(outcome.guesses)}", style: bad)
   reason_rows(explain.misreading(outcome))
 }
 
@@ -56,17 +56,17 @@ fn supper_panel(season: Season, day: Day) {
       plates = day.plates.filter(plate => plate.party == outcome.party)
       ui.row(() => {
         ui.styled_text(plates.map(plate => plate_mark(plate.supper())), width: :fixed(10))
-        ui.text(explain.supper(outcome.party, day.plates), width: :fill)
+        ui.text(story.supper(outcome.party, day.plates), width: :fill)
       })
     }
 
     for guess in day.guesses {
-      if guess.parcel is some(parcel) and explain.remark(parcel.item) is some(remark) {
+      if guess.parcel is some(parcel) and story.remark(parcel.item) is some(remark) {
         ui.text(remark, style: Style { color: :yellow, italic: true })
       }
     }
 
-    ui.text("Left in the pantry: {explain.stores(season.hut.pantry)}", style: muted)
+    ui.text("Left in the pantry: {goods.stores(season.hut.pantry)}", style: muted)
   })
 }
 

@@ -16,8 +16,8 @@ fn ending_page(season: Season) {
 
     ui.separator()
     ui.label("The battery is dead. You scored {season.percent()}%.", style: strong)
-    ui.text(explain.verdict(season.percent()), style: accent)
-    ui.text("In the shed: {explain.stores(season.hut.shed)}", style: muted)
+    ui.text(story.verdict(season.percent()), style: accent)
+    ui.text("In the shed: {goods.stores(season.hut.shed)}", style: muted)
   })
 }
 

@@ -1,10 +1,8 @@
-// Puts a day's review and supper, and a hint, into words.
+// Puts the reasons for a misreading into words.
 import ./catalog { Item }
-import ./hint { Advice }
-import ./hut { Plate }
-import ./orders { Party }
 import ./review { Cause, Miscount, Outcome }
 import ./storekeeper { Guess, Parcel, Score, habit_points }
+import ./words/goods
 
 // Returns the paragraphs that say why a line was misread, or none if it wasn't.
 pub fn misreading(outcome: Outcome) -> List<Text> {
@@ -92,14 +90,7 @@ pub fn extra_reasons(miscount: Miscount) -> List<Text> {
   choice(miscount.guess) + [why_quantity(miscount)]
 }
 
-// Returns what these guesses brought, such as "6 soup, 2 rice".
-pub fn contents(guesses: [Guess]) -> Text {
-  parcels = storekeeper.parcels(guesses)
-  if parcels.is_empty() { return "nothing" }
-  parcels.map(parcel => "{parcel.quantity} {parcel.item.name}").join(", ")
-}
-
-fn reading(guess: Guess) -> Text { "\"{guess.scrap.letters}\" ({contents([guess])})" }
+fn reading(guess: Guess) -> Text { "\"{guess.scrap.letters}\" ({goods.packed([guess])})" }
 
 fn contest(letters: Str, winner: Score, loser: Score) -> Text {
   (won, lost) = (winner.item.name, loser.item.name)
@@ -118,75 +109,4 @@ fn points(score: Score) -> Text {
   }
 
   text
-}
-
-// Says what one party ate. `plates` may include other parties' plates.
-pub fn supper(party: Party, plates: [Plate]) -> Text {
-  own = plates.filter(plate => plate.party == party)
-  as_booked = own.count(plate => plate.supper() is :as_booked)
-  if as_booked == party.size {
-    return "The {party.guests.name} had their {party.dish.name}."
-  }
-
-  var parts = List<Text>()
-  if as_booked > 0 { parts.push("{as_booked} had {party.dish.name}") }
-  for item in Item.all {
-    made_do = own.count(plate => plate.supper() is :made_do and plate.food == item)
-    if made_do > 0 { parts.push("{made_do} made do with {item.name}") }
-  }
-
-  hungry = own.count(plate => plate.supper() is :hungry)
-  if hungry > 0 { parts.push("{hungry} went hungry") }
-  "Of the {party.guests.name}, {parts.join(", ")}."
-}
-
-// Counts some stores, as in "4 beans, 1 rice".
-pub fn stores(items: [Item]) -> Text { store_entries(items).join(", ") }
-
-pub fn store_entries(items: [Item]) -> List<Text> {
-  if items.is_empty() { return ["nothing"] }
-  Item.all
-    .filter(item => items.has(item))
-    .map(item => "{items.count(other => other == item)} {item.name}")
-}
-
-// Each of these has to fit in one row of the writing page.
-pub fn hint(advice: Advice, most_points: Int) -> Text {
-  changed = "Changed {advice.changes.size.with_noun("character", "characters")}"
-  match advice.hint {
-    :already_works => "This note already works."
-    :works(_) => "{changed}, for the nearest note that works. u undoes that."
-    :next_best(_, points) =>
-      "No note works. {changed}, for the next best: {points} of {most_points} points."
-    :already_as_good(points) =>
-      "No note works. Yours already scores {points} of {most_points}, as much as the next best."
-    :already_better(points, next_best_points) =>
-      "No note works. Yours scores {points} of {most_points}, "
-        + "more than the next best's {next_best_points}."
-  }
-}
-
-// What happens at the hut when this arrives.
-pub table remark(item: Item) -> Str? {
-  :beads  => "Somebody has started a necklace."
-  :boots  => "The boots were boiled for an hour, to no effect."
-  :cards  => "A game of rummy takes everyone's mind off supper."
-  :chains => "The mule would like a word about the chains."
-  :cord   => "Cord, it turns out, is not a kind of noodle."
-  :oars   => "The nearest lake is a day's walk down."
-  :paste  => "The wallpaper has never looked better."
-  :pegs   => "At least the washing will stay on the line."
-  :rope   => "The rope is high in fiber, but nobody is tempted."
-  :soap   => "The guests have never been so clean."
-  :straw  => "The mule, at least, dines well."
-  else    => none
-}
-
-pub table verdict(percent: Int) -> Str {
-  100     => "Every guest had the dish they booked. The storekeeper thinks you can read his mind."
-  95..=99 => "You and the storekeeper have a language of your own. The hut is booked for years."
-  85..=94 => "The guidebook calls the kitchen \"dependable, with the odd surprise\"."
-  70..=84 => "The guidebook praises the view, and suggests bringing a sandwich."
-  40..=69 => "The guidebook lists the hut under hardware."
-  else    => "Word has spread, and the climbers now take the other ridge."
 }

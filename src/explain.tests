@@ -60,19 +60,3 @@ test "a shortening of a known abbreviation isn't itself called known" {
   expect why([(6, :stew)], "..........s...", earlier_note: "sp")[1]
     == "soap     9 = 7 for spelling + 2 for shortening a known abbreviation"
 }
-
-test "supper is told party by party" {
-  party = Party { guests: :nuns, size: 4, dish: :soup }
-  foods: List<Food?> = [:soup, :rice, :rice, none]
-  expect supper(party, foods.map(food => Plate { party, food }))
-    == "Of the nuns, 1 had soup, 2 made do with rice, 1 went hungry."
-  expect supper(party, List.filled(4, Plate { party, food: :soup })) == "The nuns had their soup."
-}
-
-test "stores are counted" {
-  expect stores([:rice, :beans, :rice]) == "1 beans, 2 rice" and stores([]) == "nothing"
-}
-
-test "there's a remark for all that can't be eaten" {
-  expect Item.all.all(item => (remark(item) is none) == item.is_food())
-}

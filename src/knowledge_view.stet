@@ -4,7 +4,7 @@ part of view
 fn knowledge_page(season: Season) {
   ui.scroll("knowledge", () => {
     ui.column(padding: (2, 0), () => {
-      ui.text("In the pantry: {explain.stores(season.hut.pantry)}")
+      ui.text("In the pantry: {goods.stores(season.hut.pantry)}")
     })
 
     ui.panel(catalog_title, padding: (1, 0), () => {

@@ -15,6 +15,9 @@ import ./review { Outcome }
 import ./scraps
 import ./season { Day, Season, plain_allowances }
 import ./storekeeper { Storekeeper }
+import ./words/goods
+import ./words/hint_words
+import ./words/story
 
 const min_columns = 80
 const min_rows = 24

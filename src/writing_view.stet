@@ -13,7 +13,7 @@ fn writing_page(season: Season, editor: Editor, practice: read Practice?) {
     for line in editor.draft.order.lines { order_line(editor, line, marked) }
     ui.row(() => {
       ui.label("In the pantry: ", style: muted)
-      short_list(explain.store_entries(season.hut.pantry), ", ", muted)
+      short_list(goods.store_entries(season.hut.pantry), ", ", muted)
     })
   })
 
@@ -69,7 +69,9 @@ fn device(season: Season, editor: Editor, practice: read Practice?) {
         battery(season, note.size)
       })
 
-      ui.label(explain.hint(advice, open.day().real.most_points()), style: Style { color: :yellow })
+      ui.label(hint_words.for_advice(advice, open.day().real.most_points()), style: Style {
+        color: :yellow,
+      })
     } else {
       ui.row(() => note_text(note, allowance))
       ui.row(() => {

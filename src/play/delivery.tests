@@ -8,6 +8,8 @@ import ../season { Day, Season }
 import ../season_zero { beans, carrots, first_draft, pears, stew }
 import ../storekeeper { Guess, Parcel, Storekeeper }
 import ../wording { Facts }
+import ../words/goods
+import ../words/story
 import ./game { Game, delivery_of, screen_on_day_one, shows_all, single_spaced }
 import ./keyboard { down, escape, home, right }
 
@@ -90,7 +92,7 @@ fn expect_whole_review(page: Str, draft: Draft, guesses: [Guess], day: Day) {
     expect shown[at].starts_with("✓") == (outcome.cause is none)
     if outcome.cause is not none {
       why = single_spaced(explain.misreading(outcome).join(" "))
-      expect shown[at].ends_with(" became {explain.contents(outcome.guesses)} {why}")
+      expect shown[at].ends_with(" became {goods.packed(outcome.guesses)} {why}")
     }
   }
 
@@ -127,10 +129,10 @@ fn expect_supper(page: Str, draft: Draft, season: Season) {
       if plate.food == line.party.dish { "●" } else if plate.food is none { "○" } else { "◐" }
     })
 
-    expect page.contains(" {marks.join("")} {explain.supper(line.party, plates)}")
+    expect page.contains(" {marks.join("")} {story.supper(line.party, plates)}")
   }
 
-  expect page.ends_with("Left in the pantry: {explain.stores(season.hut.pantry)}")
+  expect page.ends_with("Left in the pantry: {goods.stores(season.hut.pantry)}")
 }
 
 // Plays a season of random notes, checks each day's page, and returns the pages.

@@ -1,10 +1,10 @@
 // What h says, changes and marks on the practice draft.
 import ../catalog
 import ../draft { Draft }
-import ../explain
 import ../helpers
 import ../hint { Advice, Hint }
 import ../season { Season }
+import ../words/hint_words
 import ./game { Game, abbreviations, after_blank_notes, delivery_of, finished_season, shows_all }
 import ./keyboard { down, escape, home, right }
 
@@ -151,5 +151,6 @@ test "the longest of h's words fit in one row at 80 by 24" {
     :already_as_good(108),
     :already_better(108, 107),
   )
-  expect explain.hint(Advice { hint, changes: List.filled_by(79, at => at) }, 108).size <= 76
+  expect hint_words.for_advice(Advice { hint, changes: List.filled_by(79, at => at) }, 108).size
+    <= 76
 }
