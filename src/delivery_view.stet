@@ -23,8 +23,8 @@ fn delivery_page(season: Season, real: Day? = none) {
       ])
       for outcome in day.review.outcomes { outcome_rows(outcome) }
       for extra in day.review.extras {
-        ui.text("✗ {explain.extra(extra)}", style: bad)
-        reason_rows(explain.extra_reasons(extra))
+        ui.text("✗ {reasons.leftovers_heading(extra)}", style: bad)
+        reason_rows(reasons.for_leftovers(extra))
       }
     })
 
@@ -41,7 +41,7 @@ fn outcome_rows(outcome: Outcome) {
   if outcome.cause is none { return ui.label("✓ {ordered}", style: good) }
 
   ui.label("✗ {ordered} became {goods.packed(outcome.guesses)}", style: bad)
-  reason_rows(explain.misreading(outcome))
+  reason_rows(reasons.for_line(outcome))
 }
 
 fn reason_rows(paragraphs: [Text]) {

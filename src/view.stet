@@ -7,7 +7,6 @@ import ./app { App, Page, Question }
 import ./catalog { Item }
 import ./draft { Draft }
 import ./editor { Command, Editor }
-import ./explain
 import ./hut { Supper }
 import ./orders { Line }
 import ./practice { Practice }
@@ -17,6 +16,7 @@ import ./season { Day, Season, plain_allowances }
 import ./storekeeper { Storekeeper }
 import ./words/goods
 import ./words/hint_words
+import ./words/reasons
 import ./words/story
 
 const min_columns = 80

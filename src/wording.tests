@@ -2,12 +2,12 @@
 import random
 import ./catalog { Item }
 import ./draft { Draft }
-import ./explain
 import ./helpers
 import ./orders { Line }
 import ./scraps { fits }
 import ./season { Season, plain_allowances }
 import ./storekeeper { Guess, Parcel, Score, Storekeeper }
+import ./words/reasons
 
 // One line of a note that has been sent. `reader` is the storekeeper as he was before he read it.
 pub data Facts { reader: Storekeeper, draft: Draft, line: Line, guesses: List<Guess> }
@@ -214,7 +214,7 @@ test "whatever is sent, each sentence of a reason is true" (seed: Int) {
     day = season.days[at]
     for row, line in draft.order.lines {
       truths = Facts { reader, draft, line, guesses: day.guesses }.truths()
-      for sentence in explain.misreading(day.review.outcomes[row]) {
+      for sentence in reasons.for_line(day.review.outcomes[row]) {
         expect truths.has(sentence.words().list().join(" "))
       }
     }

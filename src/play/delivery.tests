@@ -1,7 +1,6 @@
 // Reads the delivery page as a player would, after random notes and then after chosen ones.
 import random
 import ../draft { Draft }
-import ../explain
 import ../helpers
 import ../review
 import ../season { Day, Season }
@@ -9,6 +8,7 @@ import ../season_zero { beans, carrots, first_draft, pears, stew }
 import ../storekeeper { Guess, Parcel, Storekeeper }
 import ../wording { Facts }
 import ../words/goods
+import ../words/reasons
 import ../words/story
 import ./game { Game, delivery_of, screen_on_day_one, shows_all, single_spaced }
 import ./keyboard { down, escape, home, right }
@@ -23,7 +23,7 @@ fn entries(page: Str) -> List<Text> {
 }
 
 // Some words from each kind of reason.
-const reasons: List<Text> = [
+const line_reasons: List<Text> = [
   "You dropped every letter of",
   "ran together with",
   "in full, so he had no doubt",
@@ -57,7 +57,7 @@ fn expect_differences_explained(page: Str, draft: Draft, packed: [Parcel]) {
       expect shown[at].starts_with("✗ {label(ordered)} became ")
       expect not shown[at].contains("became {label(ordered)}")
       first_sentence = shown[at].cut('.').0
-      expect reasons.count(reason => first_sentence.contains(reason)) == 1
+      expect line_reasons.count(reason => first_sentence.contains(reason)) == 1
     }
   }
 
@@ -91,13 +91,13 @@ fn expect_whole_review(page: Str, draft: Draft, guesses: [Guess], day: Day) {
   for at, outcome in found.outcomes {
     expect shown[at].starts_with("✓") == (outcome.cause is none)
     if outcome.cause is not none {
-      why = single_spaced(explain.misreading(outcome).join(" "))
+      why = single_spaced(reasons.for_line(outcome).join(" "))
       expect shown[at].ends_with(" became {goods.packed(outcome.guesses)} {why}")
     }
   }
 
   expect shown[found.outcomes.size..] == found.extras.map(extra => {
-    single_spaced("✗ {explain.extra(extra)} {explain.extra_reasons(extra).join(" ")}")
+    single_spaced("✗ {reasons.leftovers_heading(extra)} {reasons.for_leftovers(extra).join(" ")}")
   })
 }
 
@@ -165,7 +165,7 @@ test "whatever is sent, the delivery gives a reason for every difference" (seed:
 test "the random notes bring every kind of reason to the page" {
   set_time_limit(120s)
   pages = List.filled_by(12, seed => checked_pages(seed).join("\n")).join("\n")
-  for reason in reasons { expect pages.contains(reason) }
+  for reason in line_reasons { expect pages.contains(reason) }
 
   expect pages.contains(extra_reason) and pages.contains("✓")
   for reason in parcel_reasons { expect pages.contains(reason) }

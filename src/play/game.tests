@@ -4,7 +4,6 @@ import extra/tui
 import ../app { App }
 import ../catalog { Item }
 import ../draft { Draft }
-import ../editor
 import ../helpers
 import ../players { Player }
 import ../view

@@ -1,5 +1,4 @@
 // What h says, changes and marks on the practice draft.
-import ../catalog
 import ../draft { Draft }
 import ../helpers
 import ../hint { Advice, Hint }

@@ -1,7 +1,6 @@
 // Reads his abbreviations and the pantry from the screen, and compares them with the season's.
 import random
 import ../catalog { Item }
-import ../draft
 import ../helpers
 import ../season { Season, plain_allowances }
 import ./game { Game, catalog_words }

@@ -1,11 +1,6 @@
 // The pages of practice. What h does on them is in hints.tests.
 import random
-import ../catalog
-import ../draft
-import ../explain
 import ../helpers
-import ../hint
-import ../season
 import ./game { Game, abbreviations, after_blank_notes, delivery_of, shows_all }
 import ./keyboard { down, escape, home, right, up }
 

@@ -1,8 +1,6 @@
 // Plays on terminals of other sizes than 80 by 24.
-import ../editor
 import ../season { plain_allowances }
 import ./game { Game, finished_season, shows_all }
-import ./keyboard
 
 const notice = "Needs 80 by 24"
 const title = " ▲ Short Note Down the Mountain"

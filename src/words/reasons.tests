@@ -1,14 +1,14 @@
-import ./catalog { Quantity }
-import ./helpers
-import ./orders { Food }
-import ./storekeeper { Storekeeper }
+import ../catalog { Quantity }
+import ../helpers
+import ../orders { Food }
+import ../storekeeper { Storekeeper }
 
 // Explains the last line.
 fn why(bookings: [(Quantity, Food)], trimmed: Str, earlier_note: Str = "") -> List<Text> {
   var reader = Storekeeper.new()
   reader.remember(reader.read(earlier_note))
   draft = helpers.draft_of(bookings, trimmed)
-  misreading(review.review(draft, reader.read(draft.note())).outcomes[bookings.size - 1])
+  for_line(review.review(draft, reader.read(draft.note())).outcomes[bookings.size - 1])
 }
 
 test "a lost contest shows both items' points" {
