@@ -29,9 +29,8 @@ pub fn for_draft(morning: Season, draft: Draft) -> Hint uses nothing {
   claim if result is :works(nearest) { works(morning, nearest) }
   claim if result is :next_best(best, points) {
     best == next_best_note(morning, draft)
-      and morning.after_sending(best) is some(evening)
-      and evening.last_day().has_only_dishes()
-      and evening.last_day().points() == points
+      and scores(morning, best, points)
+      and brings_only_dishes(morning, best)
   }
 
   // The next best never takes the place of a draft that fits and scores as much.
@@ -82,6 +81,12 @@ spec fn works(morning: Season, draft: Draft) -> Bool {
 spec fn scores(morning: Season, draft: Draft, points: Int) -> Bool {
   if morning.is_over() or draft.order != morning.order() { return false }
   morning.after_sending(draft) is some(evening) and evening.last_day().points() == points
+}
+
+// The note fits, and each parcel is of a dish in the order.
+spec fn brings_only_dishes(morning: Season, draft: Draft) -> Bool {
+  if morning.is_over() or draft.order != morning.order() { return false }
+  morning.after_sending(draft) is some(evening) and evening.last_day().has_only_dishes()
 }
 
 fn next_best_note(morning: Season, draft: Draft) -> Draft {

@@ -69,7 +69,6 @@ pub spec fn seats(parties: [Party]) -> [Party] {
 // Everyone who can have their own dish gets it, before anyone makes do with another.
 pub fn Hut.serve(edit self, parties: [Party]) -> List<Plate> {
   // There's one plate for each guest, in the parties' order.
-  claim result.size == parties.sum(party => party.size)
   claim result.map(plate => plate.party) == seats(parties)
 
   // Serving neither makes food nor loses any.

@@ -43,11 +43,8 @@ pub fn review(draft: Draft, guesses: [Guess]) -> Review {
   // A panic here would lose the player's season.
   claim never panics
 
-  // Each line either has a cause, or brought exactly what it asked for.
+  // Each line has a true cause, unless it brought exactly what it asked for, and then it has none.
   claim result.outcomes.size == draft.order.lines.size
-  claim every at, line in draft.order.lines { is_accounted_for(line, result.outcomes[at], guesses) }
-
-  // Each cause is true, and a line that brought what it asked for has none.
   claim every at, line in draft.order.lines { result.outcomes[at].is_true(draft, line, guesses) }
 
   // Each parcel under a line has that line's quantity, or else a true cause for the one it has.
@@ -91,20 +88,9 @@ pub fn review(draft: Draft, guesses: [Guess]) -> Review {
   Review { outcomes, extras }
 }
 
-spec fn is_accounted_for(line: Line, outcome: Outcome, all: [Guess]) -> Bool {
-  if outcome.party != line.party { return false }
-  if outcome.cause is not none { return true }
-  outcome.guesses.size == 1
-    and all.has(outcome.guesses[0])
-    and outcome.guesses[0].parcel is some(parcel)
-    and parcel.item == line.party.dish
-    and parcel.quantity == line.party.size
-}
-
 fn outcome(draft: Draft, line: Line, all: [Guess]) -> Outcome {
   proved require is_reading(draft.sent(), all) and line.is_written_in(draft.order.text)
   claim never panics
-  claim is_accounted_for(line, result, all)
   claim result.is_true(draft, line, all)
   claim result.explains_quantities(draft, line, all)
   claim if is_kept_whole(draft, line) { result.cause is none } by {
