@@ -87,11 +87,11 @@ pub fn App.send(edit self) {
   claim never panics
 
   // A note that fits is sent as it stands, and its delivery is shown. Any other is only refused.
-  claim if old @editor is some(was) and was.draft.sent().size <= (old @season).allowance() {
+  claim if old @editor is some(was) and was.draft.note_bytes().size <= (old @season).allowance() {
     @page is :delivery
       and @season.days.size == old @season.days.size + 1
       and @season.days.last() is some(today)
-      and today.note.bytes == was.draft.sent()
+      and today.note.bytes == was.draft.note_bytes()
   } else {
     identical(@season, old @season) and identical(@editor, (old @editor)?.refused())
   }

@@ -17,12 +17,12 @@ pub spec fn Draft.place_in_note(self, at: Int) -> Int {
   kept_of(@order.text.bytes, @kept, 0, at).size
 }
 
-// The note's bytes, for claims to use.
-pub spec fn Draft.sent(self) -> [u8] { kept_of(@order.text.bytes, @kept, 0, @kept.size) }
+// The bytes of `note()`, for claims to use.
+pub spec fn Draft.note_bytes(self) -> [u8] { kept_of(@order.text.bytes, @kept, 0, @kept.size) }
 
 // Returns the position in the order of each character of the note.
 pub fn Draft.sources(self) -> List<Size> {
-  claim result.size == @sent().size
+  claim result.size == @note_bytes().size
   claim every place, at in result {
     at < @kept.size and @kept[at] and @place_in_note(at) == place
   }

@@ -6,7 +6,7 @@ const introduction: Text = "You keep a mountain hut. Trim each order to fit. A g
   + "over to tomorrow, but each day still has fewer than the last."
 
 // Each of the storekeeper's rules has a heading.
-const reading_rules: List<(Text, Text)> = [
+const storekeeper_guide: List<(Text, Text)> = [
   ("In full", "A name with all its letters is always understood."),
   (
     "Splitting",
@@ -38,7 +38,7 @@ fn help_page() {
     ui.column(padding: (1, 0), () => ui.text(introduction))
     definitions(
       "How the storekeeper reads (teach him while you can spare the letters)",
-      reading_rules,
+      storekeeper_guide,
     )
     definitions("How to trim, and practice", key_guide)
   })

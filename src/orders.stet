@@ -63,7 +63,8 @@ pub fn book_season(seed: Int, days: Size) -> List<List<Party>> {
 // text, and the number is at `start`.
 pub data Line { party: Party, start: Size, name_start: Size, name_end: Size, end: Size }
 
-// The text has the line's number and its name, with no other number between them.
+// The text has the line's number and its name, with no other number between them. Every packing
+// has four letters, so the name comes after 10 characters, as in "6 tins of ".
 pub spec fn Line.is_written_in(self, text: [u8]) -> Bool {
   @start + 10 == @name_start
     and @name_start < @name_end <= @end <= text.size

@@ -70,7 +70,8 @@ pub spec fn Storekeeper.has_right_points(self, guess: Guess) -> Bool {
   every score in guess.scores { @is_right_score(score, guess.scrap.letters, guess.number) }
 }
 
-// These figures are the help page's, and deliberately not the code's constants.
+// These figures are the help page's, and deliberately not the code's constants. A missing first
+// letter costs 1 as any other does, and then 2 more.
 spec fn Storekeeper.is_right_score(self, score: Score, letters: Str, number: Number?) -> Bool {
   opaque
   (item, name) = (score.item, score.item.name.bytes)

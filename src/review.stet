@@ -38,7 +38,7 @@ pub data Outcome {
 pub data Review { outcomes: List<Outcome>, extras: List<Miscount> }
 
 pub fn review(draft: Draft, guesses: [Guess]) -> Review {
-  proved require is_reading(draft.sent(), guesses)
+  proved require is_reading(draft.note_bytes(), guesses)
 
   // A panic here would lose the player's season.
   claim never panics
@@ -89,7 +89,7 @@ pub fn review(draft: Draft, guesses: [Guess]) -> Review {
 }
 
 fn outcome(draft: Draft, line: Line, all: [Guess]) -> Outcome {
-  proved require is_reading(draft.sent(), all) and line.is_written_in(draft.order.text)
+  proved require is_reading(draft.note_bytes(), all) and line.is_written_in(draft.order.text)
   claim never panics
   claim result.is_true(draft, line, all)
   claim result.explains_quantities(draft, line, all)
@@ -124,7 +124,7 @@ fn outcome(draft: Draft, line: Line, all: [Guess]) -> Outcome {
 
 // Returns the guesses that were made from any letter in this stretch of the order.
 fn guesses_between(draft: Draft, start: Size, end: Size, all: [Guess]) -> List<Guess> {
-  proved require is_reading(draft.sent(), all) and start <= end <= draft.kept.size
+  proved require is_reading(draft.note_bytes(), all) and start <= end <= draft.kept.size
   claim never panics
   claim result == all.filter(guess => reads_between(draft, start, end, guess))
 
@@ -151,7 +151,7 @@ fn guesses_between(draft: Draft, start: Size, end: Size, all: [Guess]) -> List<G
 }
 
 fn wrong_item(draft: Draft, line: Line, guesses: [Guess], all: [Guess]) -> Cause {
-  proved require is_reading(draft.sent(), all) and line.is_written_in(draft.order.text)
+  proved require is_reading(draft.note_bytes(), all) and line.is_written_in(draft.order.text)
   proved require guesses == own_guesses(draft, line, all)
   proved require every guess in guesses { guess.parcel?.item != line.party.dish }
   claim never panics
@@ -164,7 +164,7 @@ fn wrong_item(draft: Draft, line: Line, guesses: [Guess], all: [Guess]) -> Cause
   if guess.scrap.letters != letters { return :ran_together }
 
   dish = line.party.dish
-  proof storekeeper.fitting_item_is_weighed_or_packed(draft.sent(), all, guess, dish)
+  proof storekeeper.fitting_item_is_weighed_or_packed(draft.note_bytes(), all, guess, dish)
   if guess.scrap.in_full is not none { return :spelled_another }
   if guess.scores.first_where(score => score.item == dish) is some(meant) {
     return :outscored(guess.scores[0], meant)
@@ -176,7 +176,7 @@ fn wrong_item(draft: Draft, line: Line, guesses: [Guess], all: [Guess]) -> Cause
 }
 
 fn miscounts_among(draft: Draft, line: Line, guesses: [Guess], all: [Guess]) -> List<Miscount> {
-  proved require is_reading(draft.sent(), all) and line.is_written_in(draft.order.text)
+  proved require is_reading(draft.note_bytes(), all) and line.is_written_in(draft.order.text)
   proved require every guess in guesses { all.has(guess) and reads_name(draft, line, guess) }
   claim never panics
   claim are_miscounts_of(draft, line, guesses, result, all)
@@ -187,7 +187,7 @@ fn miscounts_among(draft: Draft, line: Line, guesses: [Guess], all: [Guess]) -> 
 }
 
 fn wrong_quantity(draft: Draft, line: Line, guess: Guess, all: [Guess]) -> QuantityCause {
-  proved require is_reading(draft.sent(), all) and line.is_written_in(draft.order.text)
+  proved require is_reading(draft.note_bytes(), all) and line.is_written_in(draft.order.text)
   proved require all.has(guess) and reads_name(draft, line, guess)
   proved require guess.parcel is some(parcel) and parcel.quantity != line.party.size
   claim never panics
@@ -199,14 +199,14 @@ fn wrong_quantity(draft: Draft, line: Line, guess: Guess, all: [Guess]) -> Quant
   number_at = draft.kept[..line.start].count(is_kept => is_kept)
   proof kept_size_is_count(draft.order.text, draft.kept, 0, line.start)
   proof number_is_before_guess(draft, line, guess, all)
-  proof storekeeper.missing_number_was_taken(draft.sent(), all, guess, number_at)
+  proof storekeeper.missing_number_was_taken(draft.note_bytes(), all, guess, number_at)
   other = all.first_where(other => other.parcel is not none and other.number?.at == number_at)
     else panic("a number carries over until a parcel uses it")
   :number_taken(other)
 }
 
 fn quantity_source(draft: Draft, guess: Guess, all: [Guess]) -> QuantityCause {
-  proved require is_reading(draft.sent(), all) and all.has(guess) and guess.parcel is not none
+  proved require is_reading(draft.note_bytes(), all) and all.has(guess) and guess.parcel is not none
   claim never panics
   claim result.is_source(draft, guess)
 

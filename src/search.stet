@@ -30,6 +30,9 @@ type Wanted = own_parcels | any_dishes
 
 // A note, or its beginning. `kept` has a bit for each character of the order, `changes` counts
 // those that differ from the draft, and `brought` is how much has been packed of each row's dish.
+//
+// An order fits in `kept`, since it has four lines, and none is longer than the 22 characters of
+// "7 bags of carrots and ".
 data Note {
   kept: i128 = 0,
   size: Size = 0,

@@ -1,5 +1,6 @@
 // Compares the search with a slow model, which sends every note to the real storekeeper.
 import random
+import ./catalog { Item }
 import ./helpers
 import ./review
 import ./season { Season }
@@ -97,6 +98,12 @@ fn expect_like_model(morning: Season, order: Order, longest: Size, edit rng: ran
       expect_best_of(all, morning, helpers.random_draft(edit rng, order, draft_size), allowance)
     }
   }
+}
+
+test "a note of the search has a bit for each character of the longest order" {
+  dish = each(Item.all.filter(item => item.is_food()))
+  order = Order(helpers.parties(List.filled_by(parties_per_day, _ => (9, dish))))
+  expect order.text.size < 128
 }
 
 test "the search finds the best of all notes for an order of two lines" {

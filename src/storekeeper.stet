@@ -6,7 +6,9 @@ import ./catalog { Item, Packing, Quantity }
 import ./scraps { Scrap, fits, is_trimmed_from }
 
 const whole_name_points = 10
-const missing_first_letter_cost = 2
+
+// Each missing letter costs 1, and the first letter costs this much more, which makes the help's 3.
+const first_letter_surcharge = 2
 
 pub type Nearness = exact | near | far
 
@@ -229,7 +231,7 @@ fn Storekeeper.score(self, item: Item, letters: Str, number: Number?) -> Score {
 
 fn spelling_points(letters: [u8], name: [u8]) -> Int {
   points = whole_name_points - (name.size - letters.size)
-  if letters.first() == name.first() { points } else { points - missing_first_letter_cost }
+  if letters.first() == name.first() { points } else { points - first_letter_surcharge }
 }
 
 fn Storekeeper.nearness_to_usual(self, item: Item, number: Number?) -> Nearness {

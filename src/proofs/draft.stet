@@ -10,8 +10,8 @@ proof fn kept_parts_join(text: [u8], kept: [Bool], middle: Int, end: Int) {
 // What's kept of any stretch of the order is a stretch of the note.
 pub proof fn stretch_is_in_note(draft: Draft, start: Int, end: Int) {
   require 0 <= start <= end <= draft.kept.size
-  claim draft.place_in_note(start) <= draft.place_in_note(end) <= draft.sent().size
-  claim draft.sent()[draft.place_in_note(start)..draft.place_in_note(end)]
+  claim draft.place_in_note(start) <= draft.place_in_note(end) <= draft.note_bytes().size
+  claim draft.note_bytes()[draft.place_in_note(start)..draft.place_in_note(end)]
     == kept_of(draft.order.text, draft.kept, start, end)
 
   kept_parts_join(draft.order.text, draft.kept, end, draft.kept.size)
@@ -20,7 +20,7 @@ pub proof fn stretch_is_in_note(draft: Draft, start: Int, end: Int) {
 pub proof fn kept_character_is_in_note(draft: Draft, at: Int) {
   require 0 <= at < draft.kept.size, draft.kept[at]
   claim draft.place_in_note(at + 1) == draft.place_in_note(at) + 1
-  claim draft.sent().get(draft.place_in_note(at)) == draft.order.text[at]
+  claim draft.note_bytes().get(draft.place_in_note(at)) == draft.order.text[at]
 }
 
 // A character is on the same side of any place in the note as it was in the order.

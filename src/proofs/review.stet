@@ -3,7 +3,7 @@ part of review
 
 // Unless they run together with others, the letters of a name are one scrap.
 proof fn name_is_read_alone(draft: Draft, line: Line, all: [Guess]) {
-  require is_reading(draft.sent(), all), line.is_written_in(draft.order.text)
+  require is_reading(draft.note_bytes(), all), line.is_written_in(draft.order.text)
 
   spec own = own_guesses(draft, line, all)
   spec letters = kept_of_name(draft, line)
@@ -13,7 +13,7 @@ proof fn name_is_read_alone(draft: Draft, line: Line, all: [Guess]) {
       == every guess in own { not runs_past_name(draft, line, guess) }
   }
 
-  (note, split) = (draft.sent(), all.map(guess => guess.scrap))
+  (note, split) = (draft.note_bytes(), all.map(guess => guess.scrap))
   (from, to) = (draft.place_in_note(line.name_start), draft.place_in_note(line.name_end))
   kept_is_trimmed(draft.order.text, draft.kept, line.name_start, line.name_end)
   stretch_is_in_note(draft, line.name_start, line.name_end)
@@ -52,14 +52,14 @@ proof fn kept_is_trimmed(text: [u8], kept: [Bool], start: Int, end: Int) {
 
 // If a line's number was sent, it's the last one before any guess at that line's name.
 proof fn number_is_before_guess(draft: Draft, line: Line, guess: Guess, all: [Guess]) {
-  require is_reading(draft.sent(), all), line.is_written_in(draft.order.text)
+  require is_reading(draft.note_bytes(), all), line.is_written_in(draft.order.text)
   require all.has(guess), reads_name(draft, line, guess), draft.kept[line.start]
 
   spec place = draft.place_in_note(line.start)
-  claim place < guess.scrap.start < draft.sent().size
-    and draft.sent()[place] == '0' + line.party.size
+  claim place < guess.scrap.start < draft.note_bytes().size
+    and draft.note_bytes()[place] == '0' + line.party.size
   claim every later in place + 1..guess.scrap.start {
-    not storekeeper.is_number_at(draft.sent(), later)
+    not storekeeper.is_number_at(draft.note_bytes(), later)
   } by {
     source = draft.source_of(later, draft.kept.size)
     kept_character_is_in_note(draft, source)
@@ -72,7 +72,7 @@ proof fn number_is_before_guess(draft: Draft, line: Line, guess: Guess, all: [Gu
 }
 
 proof fn wrong_number_is_an_earlier_lines(draft: Draft, line: Line, guess: Guess, all: [Guess]) {
-  require is_reading(draft.sent(), all), line.is_written_in(draft.order.text)
+  require is_reading(draft.note_bytes(), all), line.is_written_in(draft.order.text)
   require all.has(guess), reads_name(draft, line, guess)
   require guess.parcel is some(parcel) and parcel.quantity != line.party.size
   claim guess.number is none or not draft.kept[line.start]
@@ -83,7 +83,7 @@ proof fn wrong_number_is_an_earlier_lines(draft: Draft, line: Line, guess: Guess
   }
 
   number = guess.number else return
-  note = draft.sent()
+  note = draft.note_bytes()
   if all.find(guess) is some(at) { prove has_last_number(note, all[..at], all[at]) }
   source = draft.source_of(number.at, draft.kept.size)
 
@@ -93,7 +93,7 @@ proof fn wrong_number_is_an_earlier_lines(draft: Draft, line: Line, guess: Guess
 }
 
 proof fn whole_line_brings_its_parcel(draft: Draft, line: Line, all: [Guess]) {
-  require is_reading(draft.sent(), all), line.is_written_in(draft.order.text)
+  require is_reading(draft.note_bytes(), all), line.is_written_in(draft.order.text)
   require is_kept_whole(draft, line)
 
   spec parcel = Parcel { item: line.party.dish, quantity: line.party.size }
@@ -109,5 +109,5 @@ proof fn whole_line_brings_its_parcel(draft: Draft, line: Line, all: [Guess]) {
     parcel,
   }
 
-  storekeeper.whole_line_is_understood(draft.sent(), all, whole)
+  storekeeper.whole_line_is_understood(draft.note_bytes(), all, whole)
 }
