@@ -3,8 +3,8 @@ import ./editor { Command, Editor }
 import ./practice { PastDay, Practice }
 import ./season { Season }
 
-// The first three show practice's day while that's open, and otherwise the real one. `tried` is a
-// try's delivery, with the season as it would have been that evening.
+// Practice shares the first three pages with the real season. `tried` is a try's delivery, with the
+// season as it would have been that evening.
 pub type Page = help | writing | knowledge | delivery | ending | tried(evening: Season)
 
 pub type Question = quit | next_season
@@ -187,6 +187,6 @@ pub fn App.ask_for_hint(edit self) {
 }
 
 // Opens the day that's this many after the one that's open.
-pub fn App.step_days(edit self, days: i8) {
+pub fn App.step_days(edit self, days: Int) {
   if edit @detour is some(detour) { detour.practice.open_day(detour.practice.at + days) }
 }
