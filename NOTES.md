@@ -35,9 +35,9 @@ None.
 **The guests and the hut**
 - Four of a season's seven regular parties come each day. Each keeps to one dish, and is one guest
   larger or smaller than usual about one day in four. A party has 2 to 9 guests.
-- The pantry starts with 4 beans, and food keeps, but the order always asks for every booked portion.
-  Everyone who can have their own dish is served first, and then the others get the oldest food, in
-  the order's order.
+- The pantry starts with 4 beans, and food keeps, but the order always asks for every booked
+  portion. Everyone who can have their own dish is served first, and then the others get the oldest
+  food, in the order's order.
 - The season's percentage rounds down.
 
 **The writing page**
@@ -51,7 +51,8 @@ None.
 
 **The storekeeper**
 - A quantity is one digit. It goes to the next item that he packs, and of several numbers the last
-  counts. So only a whole line settles the quantity, and stray letters may take it, as in "2 t soup".
+  counts. So only a whole line settles the quantity, and stray letters may take it, as in
+  "2 t soup".
 - He passes over letters that fit no item he can still guess at, such as "tns".
 - Letters that happen to spell a name count as that name in full. Names may share letters, so
   "peasoup" brings both.
@@ -64,7 +65,8 @@ None.
   real points too. The rest may need scrolling.
 - A line is ticked if the letters kept of its name brought exactly what it asked for. If they
   brought nothing, its other letters count, so "6s" may be ticked though the s came from "tins".
-  Another line's letters never count, so two lines that he takes for each other both get a cross.
+  Goods that came only from another line's letters earn no tick, so two lines that he takes for
+  each other both get a cross.
 - A wrong item is explained by its points against my dish's, if he read my letters alone and weighed
   my dish. Otherwise it's compared with the next best item that he weighed, and a tie names the
   alphabet. If it was a name in full, or the only item that he weighed, the page says that instead.

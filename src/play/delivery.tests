@@ -284,3 +284,23 @@ test "a real delivery ignores the draft's keys, and the help goes on from it to 
   expect shows_all(game.screen_after("?"), ["How to play", "Enter play"])
   expect shows_all(game.screen_after("\r"), ["Day 2 of 10", "The order", "74 of 27 characters"])
 }
+
+test "README.md's example brings the delivery that it shows" {
+  var game = Game(0)
+  expect game.screen_after("rs{down}n{right.repeat(3)}xxx").contains("21 of 34")
+  expect game.rows_after("\r")[1..12] == [
+    "You sent 4beanscars3stew4pears",
+    "He packed 4 beans, 2 cards, 3 stew, 4 pears",
+    "You got 37 of 54 points",
+    "✓ 4 beans",
+    "✗ 7 carrots became 2 cards",
+    `For "cars", cards beat carrots on points.`,
+    "cards 9 = 9 for spelling",
+    "carrots 7 = 7 for spelling",
+    `He had no number for "cars", and 2 is the usual quantity of cards.`,
+    "✓ 3 stew",
+    "✓ 4 pears",
+  ]
+
+  expect game.screen_after("th").contains("4beans7carrs3stew4pears_")
+}
