@@ -110,8 +110,8 @@ works out, and not about what it draws.
   yesterday's if that's less. It's never below the plain one. The figure for tomorrow comes true,
   and a shorter note never makes it lower.
 - **The storekeeper** reads and learns by the rules here and in NOTES.md, from nothing but the note
-  and his memory. A name in full always brings that item, and a whole line, such as `6 tins of
-  soup`, `6 soup` or `6soup`, brings exactly that many.
+  and his memory. A name in full always brings that item, and a whole line, such as
+  `6 tins of soup`, `6 soup` or `6soup`, brings exactly that many.
 - **A line is ticked** if and only if its letters brought its dish in the right quantity. Every
   cross and every wrong quantity has a true cause, and every parcel is reported.
 - **The hut** gets exactly what he packed, and loses only what's eaten. Each guest has one plate.
@@ -130,8 +130,9 @@ memory doesn't run out.
 ## What's only tested
 `stet test --scripts` runs the tests, many of them on random seasons and random keys.
 
-- **The screen and the keys** are only tested. That covers every page, the wording of the reasons
-  and of h, undo, both questions, small terminals, `--season`, and that drawing doesn't panic.
+- **What the screen shows and which job each key does** are only tested. That covers every page, the
+  wording of the reasons and of h, undo, both questions, small terminals, `--season`, and that
+  drawing doesn't panic.
 - **h's search** is compared with sending every note for small cases, and with nearby notes for real
   ones. Each note that h gives is also checked on every call, by trying it. It isn't proved that the
   note is the nearest or scores most, that h is right when it says that none works, or that h can't
